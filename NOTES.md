@@ -1,0 +1,19 @@
+# Notes
+
+## Open questions about the spec
+- It doesn't say whether a counter can be reset or forgotten. Its counters only grow, so none can:
+  a monitor keeps every key that it has counted or watched.
+- It doesn't say whether a trigger counts what its counters held before it was registered. "One
+  already satisfied fires on registration" suggests that it does, so a threshold is for the whole sum.
+
+## Rules that must always hold
+1. **My trigger fires on time.** It fires on the very update that brings the sum of its counters to
+   its threshold, never earlier and never later. If the sum is already there, it fires as I register it.
+2. **It fires once,** and hands back the payload that I gave it.
+3. **A trigger that I canceled never fires,** and canceling it disturbs no other.
+4. **No count is lost or wraps around.** A counter is the sum of the increments that were accepted,
+   and one that's refused changes nothing.
+5. **A large threshold costs little.** Each round at least halves a trigger's slack, and within a
+   round the trigger is woken at most twice as many times as it has counters.
+6. **Waiting triggers don't slow my increments.** One that wakes nobody only checks its counter's
+   nearest wake-up point.
