@@ -1,0 +1,94 @@
+// Each rule by example, through the package's public interface.
+import thresholds { Fired, Monitor, TriggerId }
+
+type Names = Monitor<Text, Text>
+
+const largest = Int.max_value()
+
+// Registers a trigger that has to be left waiting.
+fn waiting(edit monitor: Names, keys: [Text], threshold: Int, name: Str) -> TriggerId {
+  :waiting(id) = monitor.watch(keys, threshold, name) else panic("{name} fired at once")
+  id
+}
+
+// Adds to a counter, and returns the names of the triggers that fired.
+fn add(edit monitor: Names, key: Str, amount: Int) -> List<Text> {
+  monitor.add(key, amount).map(fired => fired.payload)
+}
+
+test "a trigger fires once, on the update that reaches its threshold" {
+  var monitor = Names.new()
+  id = waiting(edit monitor, ["a", "b"], 100, "quota")
+  expect add(edit monitor, "a", 60) == []
+  expect add(edit monitor, "other", 500) == []
+  expect add(edit monitor, "b", 39) == []
+  expect add(edit monitor, "b", 0) == []
+  expect monitor.add("a", 1) == [Fired<Text> { id, payload: "quota" }]
+  expect add(edit monitor, "a", 1000) == []
+  expect monitor.value("a") == 1061 and monitor.value("b") == 39 and monitor.value("unseen") == 0
+}
+
+test "what the counters already hold counts toward the threshold" {
+  var monitor = Names.new()
+  _ = add(edit monitor, "a", 7)
+  _ = add(edit monitor, "b", 3)
+  expect monitor.watch(["a", "b"], 10, "met") == :fired("met")
+  _ = waiting(edit monitor, ["a", "b"], 11, "nearly")
+  expect add(edit monitor, "b", 1) == ["nearly"]
+}
+
+test "a threshold of zero or less is already met" {
+  var monitor = Names.new()
+  threshold = each(0, -1, Int.min_value())
+  expect monitor.watch(["a"], threshold, "one") == :fired("one")
+  expect monitor.watch([], threshold, "none") == :fired("none")
+}
+
+test "a trigger with no counters never reaches a positive threshold" {
+  var monitor = Names.new()
+  _ = waiting(edit monitor, [], 1, "never")
+  expect add(edit monitor, "a", largest) == []
+}
+
+test "a key that's given twice counts once" {
+  var monitor = Names.new()
+  _ = waiting(edit monitor, ["a", "b", "a"], 10, "set")
+  expect add(edit monitor, "a", 9) == []
+  expect add(edit monitor, "a", 1) == ["set"]
+}
+
+test "triggers that fire together come in the order they were registered" {
+  var monitor = Names.new()
+  _ = waiting(edit monitor, ["a"], 30, "first")
+  _ = waiting(edit monitor, ["a", "b"], 10, "second")
+  _ = waiting(edit monitor, ["a"], 31, "later")
+  _ = waiting(edit monitor, ["a"], 20, "third")
+  expect add(edit monitor, "a", 30) == ["first", "second", "third"]
+}
+
+test "an amount that's refused changes nothing" {
+  var monitor = Names.new()
+  _ = add(edit monitor, "a", largest - 5)
+  _ = waiting(edit monitor, ["a"], largest, "top")
+  expect monitor.add("a", -1) fails :negative_amount
+  expect monitor.add("a", 6) fails :overflow
+  expect monitor.value("a") == largest - 5
+  expect add(edit monitor, "a", 5) == ["top"]
+}
+
+test "a sum may be too large for an Int" {
+  var monitor = Names.new()
+  _ = waiting(edit monitor, ["a", "b", "c"], largest, "top")
+  expect add(edit monitor, "a", largest - 1) == []
+  expect add(edit monitor, "b", largest) == ["top"]
+  expect add(edit monitor, "c", largest) == []
+  expect monitor.watch(["a", "b", "c"], largest, "again") == :fired("again")
+}
+
+unique type Voucher { code: Int }
+
+test "a key can be a tuple, and a payload needn't be copyable" {
+  var monitor = Monitor<(Int, Text), Voucher>.new()
+  _ = monitor.watch([(1, "wins"), (2, "wins")], 2, Voucher { code: 7 })
+  expect monitor.add((2, "wins"), 2).map(fired => fired.payload.code) == [7]
+}
