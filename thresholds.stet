@@ -103,6 +103,27 @@ pub fn Monitor.add(edit self, key: K, amount: Int) -> List<Fired<Payload>> fails
   fired
 }
 
+// Removes a trigger and returns its payload, or returns none if it has already fired or been
+// canceled.
+pub fn Monitor.cancel(edit self, id: TriggerId) -> Payload? {
+  Trigger { watches, payload, .. } = try @triggers.swap_remove(id.number)
+  for watch in watches {
+    @counters.value_at(watch.counter).wakeups.remove(watch.ticket)
+  }
+
+  payload
+}
+
+// Returns how much a trigger's sum still lacks, or none if it has fired or been canceled. This
+// reads each of its counters.
+pub fn Monitor.remaining(self, id: TriggerId) -> Int? {
+  trigger = try @triggers.get(id.number)
+  slack_of(@counters, trigger.watches, trigger.threshold)
+}
+
+// Returns how many triggers are waiting.
+pub fn Monitor.waiting_count(self) -> Size { @triggers.size }
+
 // Tells a trigger that a counter has passed its wake-up point. That either moves the point up to
 // the counter's value or beyond, or fires the trigger and returns its payload.
 fn Monitor.wake(edit self, position: Size, wakeup: Wakeup) -> Payload? {
@@ -113,8 +134,8 @@ fn Monitor.wake(edit self, position: Size, wakeup: Wakeup) -> Payload? {
     return none
   }
 
-  slack =
-    slack_of(@counters, trigger.watches, trigger.threshold) else return @remove(wakeup.trigger)
+  slack = slack_of(@counters, trigger.watches, trigger.threshold)
+    else return @cancel(TriggerId { number: wakeup.trigger })
   trigger.round = Round.start(slack, trigger.watches.size)
   for watch in trigger.watches {
     edit watched = @counters.value_at(watch.counter)
@@ -122,15 +143,6 @@ fn Monitor.wake(edit self, position: Size, wakeup: Wakeup) -> Payload? {
   }
 
   none
-}
-
-fn Monitor.remove(edit self, number: Int) -> Payload? {
-  Trigger { watches, payload, .. } = try @triggers.swap_remove(number)
-  for watch in watches {
-    @counters.value_at(watch.counter).wakeups.remove(watch.ticket)
-  }
-
-  payload
 }
 
 // Returns what the sum of these counters lacks, or none if it has reached the threshold. It counts

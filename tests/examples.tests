@@ -66,6 +66,35 @@ test "triggers that fire together come in the order they were registered" {
   expect add(edit monitor, "a", 30) == ["first", "second", "third"]
 }
 
+test "a canceled trigger never fires, and the others still do" {
+  var monitor = Names.new()
+  gone = waiting(edit monitor, ["a", "b"], 5, "gone")
+  _ = waiting(edit monitor, ["a", "b"], 8, "kept")
+  expect monitor.cancel(gone) == "gone" and monitor.waiting_count() == 1
+  expect add(edit monitor, "a", 7) == []
+  expect add(edit monitor, "b", 1) == ["kept"] and monitor.waiting_count() == 0
+}
+
+test "an old id doesn't reach a newer trigger" {
+  var monitor = Names.new()
+  canceled = waiting(edit monitor, ["a"], 5, "canceled")
+  fired = waiting(edit monitor, ["a"], 5, "fired")
+  _ = monitor.cancel(canceled)
+  _ = add(edit monitor, "a", 5)
+  _ = waiting(edit monitor, ["a"], 6, "new")
+  expect monitor.cancel(canceled) is none and monitor.cancel(fired) is none
+  expect add(edit monitor, "a", 1) == ["new"]
+}
+
+test "what remains is exact, even when the trigger hasn't been woken" {
+  var monitor = Names.new()
+  id = waiting(edit monitor, ["a", "b"], 1000, "quota")
+  _ = add(edit monitor, "a", 3)
+  expect monitor.remaining(id) == 997
+  _ = add(edit monitor, "b", 997)
+  expect monitor.remaining(id) is none
+}
+
 test "an amount that's refused changes nothing" {
   var monitor = Names.new()
   _ = add(edit monitor, "a", largest - 5)
