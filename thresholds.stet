@@ -47,10 +47,14 @@ pub type Monitor<K: Key + Copy + Owned, Payload: Owned> {
   // The triggers that are waiting, by their numbers.
   triggers: Map<Int, Trigger<Payload>>,
   next_number: Count,
+  // How many times a counter has woken a trigger.
+  pub readonly wakes: Int,
+  // How many rounds have begun, including each waiting trigger's first.
+  pub readonly rounds: Int,
 }
 
 pub fn Monitor.new() -> Monitor<K, Payload> {
-  Monitor { counters: Map(), triggers: Map(), next_number: 0 }
+  Monitor { counters: Map(), triggers: Map(), next_number: 0, wakes: 0, rounds: 0 }
 }
 
 // Returns a counter's value. Every counter starts at 0.
@@ -74,6 +78,7 @@ pub fn Monitor.watch(
   round = Round.start(slack, watches.size)
   number = @next_number
   @next_number += 1
+  @rounds += 1
   for edit watch in watches {
     edit counter = @counters.value_at(watch.counter)
     watch.ticket = counter.wakeups.add(counter.value + round.share, number)
@@ -127,6 +132,7 @@ pub fn Monitor.waiting_count(self) -> Size { @triggers.size }
 // Tells a trigger that a counter has passed its wake-up point. That either moves the point up to
 // the counter's value or beyond, or fires the trigger and returns its payload.
 fn Monitor.wake(edit self, position: Size, wakeup: Wakeup) -> Payload? {
+  @wakes += 1
   edit trigger = @triggers[wakeup.trigger]
   edit counter = @counters.value_at(position)
   if trigger.round.renew(counter.value - wakeup.point) {
@@ -136,6 +142,7 @@ fn Monitor.wake(edit self, position: Size, wakeup: Wakeup) -> Payload? {
 
   slack = slack_of(@counters, trigger.watches, trigger.threshold)
     else return @cancel(TriggerId { number: wakeup.trigger })
+  @rounds += 1
   trigger.round = Round.start(slack, trigger.watches.size)
   for watch in trigger.watches {
     edit watched = @counters.value_at(watch.counter)

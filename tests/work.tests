@@ -1,0 +1,56 @@
+// How often triggers are woken.
+import random
+import thresholds { Monitor }
+
+// Ways to spread a sum over a trigger's counters.
+type Spread = one_counter | in_turn | at_random
+
+fn binary_digits(n: Int) -> Int { n.to_radix(2, 1).size }
+
+test "rounds are logarithmic in the threshold, and each has few wakes" {
+  counters = each(1, 2, 3, 50)
+  threshold = each(1, 7, 1000, 1 << 40, Int.max_value())
+  spread = each(Spread.all)
+
+  // Each increment is this fraction of what's left, so small ones make for the most rounds.
+  fraction = each(2, 150)
+
+  var monitor = Monitor<Int, Int>.new(), rng = random.new(1), left = threshold, turn = 0
+  _ = monitor.watch(List.filled_by(counters, key => key), threshold, 0)
+  while left > 0 {
+    key = match spread {
+      :one_counter => 0
+      :in_turn => turn % counters
+      :at_random => rng.below(counters)
+    }
+
+    amount = max(left / fraction, 1)
+    left -= amount
+    turn += 1
+    expect monitor.add(key, amount).size == Int(left == 0)
+  }
+
+  expect 1 <= monitor.rounds <= binary_digits(threshold)
+  expect monitor.rounds <= monitor.wakes <= 2 * counters * monitor.rounds
+}
+
+test "most increments wake nobody" {
+  var monitor = Monitor<Int, Int>.new(), fired = 0
+  _ = monitor.watch(List.filled_by(10, key => key), 100_000, 0)
+  for n in 0..100_000 { fired += monitor.add(n % 10, 1).size }
+  expect fired == 1 and monitor.wakes < 200
+}
+
+test "a trigger on one counter is only woken to fire" {
+  var monitor = Monitor<Int, Int>.new()
+  for threshold in 1..=100 { _ = monitor.watch([0], 10 * threshold, threshold) }
+  for _ in 0..1000 { _ = monitor.add(0, 1) }
+  expect monitor.waiting_count() == 0 and monitor.wakes == 100
+}
+
+test "a canceled trigger leaves nothing to wake" {
+  var monitor = Monitor<Int, Int>.new()
+  :waiting(id) = monitor.watch([0, 1], 100, 0) else panic("it fired at once")
+  _ = monitor.cancel(id)
+  expect monitor.add(0, 1000).is_empty() and monitor.wakes == 0
+}
