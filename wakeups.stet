@@ -19,15 +19,42 @@ pub type Queue {
   // Where each ticket is in `entries`.
   positions: List<Size> = [],
 }
+  claim @size <= @entries.size and are_linked(@entries, @positions)
+  claim is_ordered(@entries, @size)
+  claim @nearest == if @size > 0 { @entries[0].point } else { Int.max_value() }
 
-pub fn Queue.new() -> Queue { Queue {} }
+// The entry that has this ticket, if it's in the queue.
+pub spec fn Queue.get(self, ticket: Int) -> Wakeup? { lookup(@entries, @positions, @size, ticket) }
+
+pub fn Queue.new() -> Queue {
+  claim every ticket: Ticket { result.get(ticket) is none }
+
+  Queue {}
+}
+
+pub fn Queue.has(self, ticket: Ticket) -> Bool {
+  claim result == (@get(ticket) is not none)
+
+  @positions.get(ticket) is some(position) and position < @size
+}
 
 // Returns the nearest wake-up, if a counter with this value has passed it.
 pub fn Queue.due(self, value: Int) -> Wakeup? {
+  claim if result is some(wakeup) { @get(wakeup.ticket) == wakeup and wakeup.point < value }
+  claim if result is none {
+    every ticket: Ticket {
+      if @get(ticket) is some(wakeup) { value <= wakeup.point }
+    }
+  }
+
+  proof first_is_nearest(@entries, @size)
   if value > @nearest { @entries[0] } else { none }
 }
 
 pub fn Queue.add(edit self, point: Int, trigger: Int) -> Ticket {
+  claim (old self).get(result) is none and @get(result) == Wakeup { point, trigger, ticket: result }
+  claim every other: Ticket { other == result or @get(other) == (old self).get(other) }
+
   position = @size
   if position == @entries.size {
     @entries.push(Wakeup { point, trigger, ticket: position })
@@ -43,6 +70,10 @@ pub fn Queue.add(edit self, point: Int, trigger: Int) -> Ticket {
 }
 
 pub fn Queue.move(edit self, ticket: Ticket, point: Int) {
+  require @has(ticket)
+  claim (old self).get(ticket) is some(before) and @get(ticket) == Wakeup { ..before, point }
+  claim every other: Ticket { other == ticket or @get(other) == (old self).get(other) }
+
   position = @positions[ticket]
   @entries[position].point = point
   settle(edit @entries, edit @positions, @size, position)
@@ -50,6 +81,10 @@ pub fn Queue.move(edit self, ticket: Ticket, point: Int) {
 }
 
 pub fn Queue.remove(edit self, ticket: Ticket) {
+  require @has(ticket)
+  claim @get(ticket) is none
+  claim every other: Ticket { other == ticket or @get(other) == (old self).get(other) }
+
   position = @positions[ticket]
   @size -= 1
   if position < @size {
@@ -62,13 +97,28 @@ pub fn Queue.remove(edit self, ticket: Ticket) {
 
 // Restores the heap's order after a change to the entry at `start`.
 fn settle(edit entries: [Wakeup], edit positions: [Size], size: Size, start: Size) {
+  proved require start < size <= entries.size and are_linked(entries, positions)
+  proved require is_ordered_around(entries, size, start)
+  claim entries.size == old entries.size and are_linked(entries, positions)
+  claim is_ordered(entries, size)
+  claim hold_the_same(old entries, old positions, entries, positions, size)
+
   var at = start
   while at > 0 and entries[at].point < entries[parent(at)].point {
+    invariant 0 <= at < size and entries.size == old entries.size and are_linked(entries, positions)
+    invariant hold_the_same(old entries, old positions, entries, positions, size)
+    invariant is_ordered_around(entries, size, at)
+
     exchange(edit entries, edit positions, at, parent(at))
     at = parent(at)
   }
 
   while 2 * at + 1 < size {
+    invariant 0 <= at < size and entries.size == old entries.size and are_linked(entries, positions)
+    invariant hold_the_same(old entries, old positions, entries, positions, size)
+    invariant is_ordered_around(entries, size, at)
+    invariant at == 0 or entries[parent(at)].point <= entries[at].point
+
     var child = 2 * at + 1
     if child + 1 < size {
       child += Int(entries[child + 1].point < entries[child].point)
@@ -86,4 +136,58 @@ fn exchange(edit entries: [Wakeup], edit positions: [Size], a: Size, b: Size) {
   entries.swap(a, b)
   positions[entries[a].ticket] = a
   positions[entries[b].ticket] = b
+}
+
+// The claims above are written in terms of these definitions.
+
+spec fn lookup(entries: [Wakeup], positions: [Size], size: Int, ticket: Int) -> Wakeup? {
+  if 0 <= ticket < positions.size and positions[ticket] < min(size, entries.size) {
+    entries[positions[ticket]]
+  } else {
+    none
+  }
+}
+
+// Each entry's ticket leads back to it, and each ticket has an entry.
+spec fn are_linked(entries: [Wakeup], positions: [Size]) -> Bool {
+  entries.size == positions.size
+    and (every at, entry in entries {
+      entry.ticket < positions.size and positions[entry.ticket] == at
+    })
+    and every ticket, at in positions { at < entries.size and entries[at].ticket == ticket }
+}
+
+spec fn hold_the_same(
+  entries: [Wakeup],
+  positions: [Size],
+  new_entries: [Wakeup],
+  new_positions: [Size],
+  size: Int,
+) -> Bool {
+  every ticket: Ticket {
+    lookup(new_entries, new_positions, size, ticket) == lookup(entries, positions, size, ticket)
+  }
+}
+
+spec fn is_ordered(entries: [Wakeup], size: Int) -> Bool {
+  size <= entries.size and every i in 1..size { entries[(i - 1) / 2].point <= entries[i].point }
+}
+
+// The heap would be in order if the entry at `at` had a suitable point.
+spec fn is_ordered_around(entries: [Wakeup], size: Int, at: Int) -> Bool {
+  0 <= at < size <= entries.size and every i in 1..size {
+    if (i - 1) / 2 == at {
+      at == 0 or entries[(at - 1) / 2].point <= entries[i].point
+    } else {
+      i == at or entries[(i - 1) / 2].point <= entries[i].point
+    }
+  }
+}
+
+proof fn first_is_nearest(entries: [Wakeup], size: Int) {
+  require is_ordered(entries, size)
+  claim every i in 0..size { entries[0].point <= entries[i].point }
+  decreases size
+
+  if size > 1 { first_is_nearest(entries, size - 1) }
 }
