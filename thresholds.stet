@@ -1,13 +1,13 @@
 // Triggers that fire when the sum of some counters reaches a threshold.
 //
 // Each trigger shares out its slack among its counters, and only hears from one that goes past its
-// share, so most increments wake no trigger at all. round.stet has the arithmetic, and wakeups.stet
-// has each counter's queue of wake-up points.
+// share, so most increments wake no trigger at all. trigger.stet does that, with the arithmetic in
+// round.stet and each counter's queue of wake-up points in wakeups.stet.
 
 pub module
 
-import ./round { Count, Round, Slack }
-import ./wakeups { Queue, Ticket, Wakeup }
+import ./round { Count }
+import ./trigger { Counter, Counters, Trigger }
 
 // Names a trigger in the monitor that it came from. A monitor never uses an id twice.
 pub type TriggerId { number: Int }
@@ -29,23 +29,12 @@ Refusal is Shown {
   }
 }
 
-type Counter { value: Count = 0, wakeups: Queue = Queue.new() }
-
-// One of a trigger's counters, by its position in the monitor, and the trigger's wake-up there.
-type Watch { counter: Size, ticket: Ticket }
-
-type Trigger<Payload: Owned> {
-  threshold: Int,
-  watches: List<Watch>,
-  round: Round,
-  payload: Payload,
-}
+type Waiting<Payload: Owned> { trigger: Trigger, payload: Payload }
 
 pub type Monitor<K: Key + Copy + Owned, Payload: Owned> {
-  // No counter is ever removed, so each keeps its position.
-  counters: Map<K, Counter>,
+  counters: Counters<K>,
   // The triggers that are waiting, by their numbers.
-  triggers: Map<Int, Trigger<Payload>>,
+  waiting: Map<Int, Waiting<Payload>>,
   next_number: Count,
   // How many times a counter has woken a trigger.
   pub readonly wakes: Int,
@@ -54,7 +43,7 @@ pub type Monitor<K: Key + Copy + Owned, Payload: Owned> {
 }
 
 pub fn Monitor.new() -> Monitor<K, Payload> {
-  Monitor { counters: Map(), triggers: Map(), next_number: 0, wakes: 0, rounds: 0 }
+  Monitor { counters: Map(), waiting: Map(), next_number: 0, wakes: 0, rounds: 0 }
 }
 
 // Returns a counter's value. Every counter starts at 0.
@@ -73,18 +62,11 @@ pub fn Monitor.watch(
   positions.sort()
   positions.dedup()
 
-  var watches = positions.map(counter => Watch { counter, ticket: 0 })
-  slack = slack_of(@counters, watches, threshold) else return :fired(payload)
-  round = Round.start(slack, watches.size)
   number = @next_number
+  trigger = Trigger.arm(edit @counters, number, positions, threshold) else return :fired(payload)
+  @waiting[number] = Waiting { trigger, payload }
   @next_number += 1
   @rounds += 1
-  for edit watch in watches {
-    edit counter = @counters.value_at(watch.counter)
-    watch.ticket = counter.wakeups.add(counter.value + round.share, number)
-  }
-
-  @triggers[number] = Trigger { threshold, watches, round, payload }
   :waiting(TriggerId { number })
 }
 
@@ -99,8 +81,15 @@ pub fn Monitor.add(edit self, key: K, amount: Int) -> List<Fired<Payload>> fails
 
   var fired = List<Fired<Payload>>()
   while @counters.value_at(position).wakeups.due(value) is some(wakeup) {
-    if @wake(position, wakeup) is some(payload) {
-      fired.push(Fired { id: TriggerId { number: wakeup.trigger }, payload })
+    @wakes += 1
+    match @waiting[wakeup.trigger].trigger.wake(edit @counters, position, wakeup) {
+      :renewed => {}
+      :new_round => @rounds += 1
+      :reached => {
+        id = TriggerId { number: wakeup.trigger }
+        payload = retire(edit @counters, edit @waiting, id) else panic("it was just woken")
+        fired.push(Fired { id, payload })
+      }
     }
   }
 
@@ -111,54 +100,24 @@ pub fn Monitor.add(edit self, key: K, amount: Int) -> List<Fired<Payload>> fails
 // Removes a trigger and returns its payload, or returns none if it has already fired or been
 // canceled.
 pub fn Monitor.cancel(edit self, id: TriggerId) -> Payload? {
-  Trigger { watches, payload, .. } = try @triggers.swap_remove(id.number)
-  for watch in watches {
-    @counters.value_at(watch.counter).wakeups.remove(watch.ticket)
-  }
-
-  payload
+  retire(edit @counters, edit @waiting, id)
 }
 
 // Returns how much a trigger's sum still lacks, or none if it has fired or been canceled. This
 // reads each of its counters.
 pub fn Monitor.remaining(self, id: TriggerId) -> Int? {
-  trigger = try @triggers.get(id.number)
-  slack_of(@counters, trigger.watches, trigger.threshold)
+  (try @waiting.get(id.number)).trigger.slack(@counters)
 }
 
 // Returns how many triggers are waiting.
-pub fn Monitor.waiting_count(self) -> Size { @triggers.size }
+pub fn Monitor.waiting_count(self) -> Size { @waiting.size }
 
-// Tells a trigger that a counter has passed its wake-up point. That either moves the point up to
-// the counter's value or beyond, or fires the trigger and returns its payload.
-fn Monitor.wake(edit self, position: Size, wakeup: Wakeup) -> Payload? {
-  @wakes += 1
-  edit trigger = @triggers[wakeup.trigger]
-  edit counter = @counters.value_at(position)
-  if trigger.round.renew(counter.value - wakeup.point) {
-    counter.wakeups.move(wakeup.ticket, counter.value + trigger.round.share)
-    return none
-  }
-
-  slack = slack_of(@counters, trigger.watches, trigger.threshold)
-    else return @cancel(TriggerId { number: wakeup.trigger })
-  @rounds += 1
-  trigger.round = Round.start(slack, trigger.watches.size)
-  for watch in trigger.watches {
-    edit watched = @counters.value_at(watch.counter)
-    watched.wakeups.move(watch.ticket, watched.value + trigger.round.share)
-  }
-
-  none
-}
-
-// Returns what the sum of these counters lacks, or none if it has reached the threshold. It counts
-// down from the threshold, since the sum itself may not fit in an Int.
-fn slack_of<K: Key>(counters: Map<K, Counter>, watches: [Watch], threshold: Int) -> Slack? {
-  var slack = try Slack.of(threshold)
-  for watch in watches {
-    slack = try Slack.of(slack - counters.value_at(watch.counter).value)
-  }
-
-  slack
+fn retire<K: Key, Payload: Owned>(
+  edit counters: Counters<K>,
+  edit waiting: Map<Int, Waiting<Payload>>,
+  id: TriggerId,
+) -> Payload? {
+  Waiting { trigger, payload } = try waiting.swap_remove(id.number)
+  trigger.disarm(edit counters)
+  payload
 }
