@@ -265,19 +265,21 @@ spec fn has_fresh_share<K: Key>(
     and point_at(counters, watch) == value_at(counters, watch.counter) + share
 }
 
+pub spec fn have_same_values<K: Key>(before: Counters<K>, after: Counters<K>) -> Bool {
+  after.size == before.size and every at in 0..before.size {
+    after.entry_list()[at].key == before.entry_list()[at].key
+      and value_at(after, at) == value_at(before, at)
+  }
+}
+
 // Only the wake-ups that carry this number have changed, and that has made none of them due.
 pub spec fn only_changes<K: Key>(before: Counters<K>, after: Counters<K>, number: Int) -> Bool {
-  after.size == before.size
-    and (every at in 0..before.size {
-      after.entry_list()[at].key == before.entry_list()[at].key
-        and value_at(after, at) == value_at(before, at)
-    })
-    and every watch: Watch {
-      wakeup_at(after, watch) == wakeup_at(before, watch)
-        or ((wakeup_at(before, watch) is none or belongs_to(before, watch, number))
-          and (wakeup_at(after, watch) is none or belongs_to(after, watch, number))
-          and not is_due(after, watch))
-    }
+  have_same_values(before, after) and every watch: Watch {
+    wakeup_at(after, watch) == wakeup_at(before, watch)
+      or ((wakeup_at(before, watch) is none or belongs_to(before, watch, number))
+        and (wakeup_at(after, watch) is none or belongs_to(after, watch, number))
+        and not is_due(after, watch))
+  }
 }
 
 pub spec fn nothing_is_due<K: Key>(counters: Counters<K>) -> Bool {
