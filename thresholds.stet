@@ -6,12 +6,14 @@
 
 pub module
 
+must only panic explicitly
+
 part proofs/thresholds
 
-import ./round { Count }
 import ./trigger {
   Counter, Counters, Outcome, Trigger, Watch, have_same_values, is_due, is_increasing, is_short,
-  nothing_is_due, only_changes, only_grows, same_sum, stays_armed, sum_at, value_at, wakeup_at,
+  due_count, fewer_are_due, nothing_is_due, only_changes, only_grows, same_sum, stays_armed, sum_at,
+  value_at, wakeup_at,
 }
 import ./wakeups { Wakeup }
 
@@ -48,7 +50,7 @@ pub type Monitor<K: Key + Copy + Owned, Payload: Owned> {
   counters: Counters<K>,
   // The triggers that are waiting, by their numbers.
   waiting: Map<Int, Waiting<K, Payload>>,
-  next_number: Count,
+  next_number: Size,
   // How many times a counter has woken a trigger.
   pub readonly wakes: Int,
   // How many rounds have begun, including each waiting trigger's first.
@@ -80,6 +82,7 @@ pub fn Monitor.watch(
   threshold: Int,
   take payload: Payload,
 ) -> Registration<Payload> {
+  claim terminates
   claim (result is :fired(_)) == ((old self).sum(keys) >= threshold)
   claim match result {
     :fired(returned) => identical(returned, old payload)
@@ -115,6 +118,7 @@ pub fn Monitor.watch(
 // Adds to a counter, and returns the triggers that this fires, in the order they were registered.
 // An amount that's refused changes nothing.
 pub fn Monitor.add(edit self, key: K, amount: Int) -> List<Fired<Payload>> fails Refusal {
+  claim terminates
   claim fails == (amount < 0 or (old self).value(key) + amount > Int.max_value())
   claim @value(key) == (old self).value(key) + if succeeds { amount } else { 0 }
   claim every other: K { other == key or @value(other) == (old self).value(other) }
@@ -180,8 +184,10 @@ pub fn Monitor.add(edit self, key: K, amount: Int) -> List<Fired<Payload>> fails
     }
 
     invariant fired.all_distinct(each => each.id.number)
+    decreases due_count(@counters, position)
 
     @wakes += 1
+    spec unwoken = @counters
     proof same_values(updated, @counters)
     proof same_sum_of(updated, @counters, @waiting[wakeup.trigger].keys.list)
     match wake(edit @counters, edit @waiting, position, wakeup) {
@@ -189,10 +195,17 @@ pub fn Monitor.add(edit self, key: K, amount: Int) -> List<Fired<Payload>> fails
       :new_round => @rounds += 1
       :reached => {
         id = TriggerId { number: wakeup.trigger }
-        payload = retire(edit @counters, edit @waiting, id) else panic("it was just woken")
+        payload = retire(edit @counters, edit @waiting, id) else never
         fired.push(Fired { id, payload })
       }
     }
+
+    proof fewer_are_due(
+      unwoken,
+      @counters,
+      Watch { counter: position, ticket: wakeup.ticket },
+      wakeup.trigger,
+    )
   }
 
   proof all_are_short(@counters, @waiting)
@@ -210,6 +223,7 @@ pub fn Monitor.add(edit self, key: K, amount: Int) -> List<Fired<Payload>> fails
 // Removes a trigger and returns its payload, or returns none if it has already fired or been
 // canceled.
 pub fn Monitor.cancel(edit self, id: TriggerId) -> Payload? {
+  claim terminates
   claim identical(result, (old self).terms(id)?.payload) and @terms(id) is none
   claim every other: TriggerId {
     other == id or identical(@terms(other), (old self).terms(other))
@@ -292,6 +306,7 @@ fn wake<K: Key + Owned, Payload: Owned>(
     identical(terms_in(waiting, number), terms_in(old waiting, number))
   }
 
+  claim result is :reached or not is_due(counters, woken)
   claim if result is :reached {
     terms_in(waiting, wakeup.trigger) is some(terms)
       and sum_of(old counters, terms.keys) >= terms.threshold

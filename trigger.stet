@@ -174,6 +174,7 @@ fn share_out<K: Key>(
   number: ProofOnly<Int>,
 ) {
   proved require owns(counters, watches, number)
+  proved require sum_at(counters, watches.map(watch => watch.counter)) + share <= Int.max_value()
   claim owns(counters, watches, number) and only_changes(old counters, counters, number)
   claim every watch in watches { has_fresh_share(counters, watch, number, share) }
 

@@ -130,9 +130,11 @@ fn settle(edit entries: [Wakeup], edit positions: [Size], size: Size, start: Siz
   }
 }
 
-fn parent(position: Int) -> Int { (position - 1) / 2 }
+fn parent(position: Size) -> Size { (position - 1) / 2 }
 
 fn exchange(edit entries: [Wakeup], edit positions: [Size], a: Size, b: Size) {
+  proved require a < entries.size and b < entries.size and are_linked(entries, positions)
+
   entries.swap(a, b)
   positions[entries[a].ticket] = a
   positions[entries[b].ticket] = b

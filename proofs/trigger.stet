@@ -59,3 +59,34 @@ pub proof fn is_short<K: Key>(trigger: Trigger, counters: Counters<K>, number: I
     watch => point_at(counters, watch),
   )
 }
+
+// How many of a counter's wake-ups are due.
+pub spec fn due_count<K: Key>(counters: Counters<K>, position: Size) -> Int {
+  claim result >= 0
+
+  range_list(0, Size.largest() + 1).count(ticket => is_due_at(counters, position, ticket))
+}
+
+spec fn is_due_at<K: Key>(counters: Counters<K>, position: Size, ticket: Int) -> Bool {
+  0 <= ticket <= Size.largest() and is_due(counters, Watch { counter: position, ticket })
+}
+
+pub proof fn fewer_are_due<K: Key>(
+  before: Counters<K>,
+  after: Counters<K>,
+  woken: Watch,
+  number: Int,
+) {
+  require only_changes(before, after, number), is_due(before, woken), not is_due(after, woken)
+  claim due_count(after, woken.counter) < due_count(before, woken.counter)
+
+  tickets = range_list(0, Size.largest() + 1)
+  count_differs_at(
+    tickets,
+    woken.ticket,
+    ticket => is_due_at(before, woken.counter, ticket),
+    ticket => ticket != woken.ticket and is_due_at(before, woken.counter, ticket),
+  )
+  prove tickets.count(ticket => is_due_at(after, woken.counter, ticket))
+    <= tickets.count(ticket => ticket != woken.ticket and is_due_at(before, woken.counter, ticket))
+}
