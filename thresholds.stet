@@ -58,6 +58,7 @@ pub type Monitor<K: Key + Copy + Owned, Payload: Owned> {
 }
   claim are_armed(@counters, @waiting) and nothing_is_due(@counters)
   claim every number, _ in @waiting { number < @next_number }
+  claim every pub method { @next_number >= old @next_number }
 
 pub fn Monitor.new() -> Monitor<K, Payload> {
   claim every key: K { result.value(key) == 0 }
