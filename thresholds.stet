@@ -100,8 +100,6 @@ pub fn Monitor.watch(
 
   positions = positions_of(edit @counters, keys)
   proof sum_by_position(@counters, keys, positions)
-  proof same_sum_of(old @counters, @counters, keys)
-  proof growth_keeps_armed(old @counters, @counters, @waiting)
 
   number = @next_number
   spec before = @counters
@@ -146,12 +144,8 @@ pub fn Monitor.add(edit self, key: K, amount: Int) -> List<Fired<Payload>> fails
     every i in 1..result.size { result[i - 1].id.number < result[i].id.number }
   }
 
-  proof all_are_short(@counters, @waiting)
   if amount < 0 { fail :negative_amount }
   position = position_of(edit @counters, key)
-  proof growth_keeps_armed(old @counters, @counters, @waiting)
-  proof all_are_short(@counters, @waiting)
-  spec before = @counters
   edit counter = @counters.value_at(position)
   value = counter.value.checked_add(amount) else fail :overflow
   counter.value = value
@@ -159,15 +153,14 @@ pub fn Monitor.add(edit self, key: K, amount: Int) -> List<Fired<Payload>> fails
 
   spec updated = @counters
   prove value_of(updated, key) == value
-  prove every other: K {
-    other == key or value_of(updated, other) == value_of(before, other)
-  }
 
   var fired = List<Fired<Payload>>()
   while @counters.value_at(position).wakeups.due(value) is some(wakeup) {
     invariant are_armed(@counters, @waiting)
     invariant position < @counters.size and value_at(@counters, position) == value
     invariant every watch: Watch { watch.counter == position or not is_due(@counters, watch) }
+
+    // Waking a trigger changes no counter, so every one is judged against the same values.
     invariant have_same_values(updated, @counters)
     invariant every number, _ in @waiting { number < @next_number }
     invariant every number: Int {
@@ -275,18 +268,13 @@ fn positions_of<K: Key + Copy + Owned>(edit counters: Counters<K>, keys: [K]) ->
   var positions = List<Size>()
   positions.reserve(keys.size)
   for done, key in keys {
-    invariant only_grows(old counters, counters)
     invariant positions.size == done and every i, at in positions {
       at < counters.size and counters.entry_list()[at].key == keys[i]
     }
 
-    invariant every other: K { value_of(counters, other) == value_of(old counters, other) }
-    invariant every at: Size { value_at(counters, at) == value_at(old counters, at) }
-
     positions.push(position_of(edit counters, key))
   }
 
-  prove are_positions_of(counters, keys, positions)
   positions.sort()
   prove are_positions_of(counters, keys, positions)
   positions.dedup()

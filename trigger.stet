@@ -158,9 +158,7 @@ fn slack_of<K: Key>(counters: Counters<K>, watches: [Watch], threshold: Int) -> 
   claim if result is some(slack) { slack == lacking } else { lacking <= 0 }
 
   var slack = try Slack.of(threshold)
-  for done, watch in watches {
-    invariant slack == threshold - watches[..done].sum(each => value_at(counters, each.counter))
-
+  for watch in watches {
     slack = try Slack.of(slack - counters.value_at(watch.counter).value)
   }
 

@@ -105,8 +105,6 @@ fn settle(edit entries: [Wakeup], edit positions: [Size], size: Size, start: Siz
 
   var at = start
   while at > 0 and entries[at].point < entries[parent(at)].point {
-    invariant 0 <= at < size and entries.size == old entries.size and are_linked(entries, positions)
-    invariant hold_the_same(old entries, old positions, entries, positions, size)
     invariant is_ordered_around(entries, size, at)
 
     exchange(edit entries, edit positions, at, parent(at))

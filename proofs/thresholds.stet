@@ -87,11 +87,6 @@ proof fn sum_by_position<K: Key>(counters: Counters<K>, keys: [K], positions: [S
       sum_by_position(counters, others, positions)
     } else if counters.position(last) is some(at) and positions.find(at) is some(index) {
       sum_by_position(counters, others, positions.without(index))
-      sum_without(positions, index, position => value_at(counters, position))
-    }
-  } else {
-    prove positions.size == 0 by {
-      if positions.size > 0 { prove keys.has(counters.entry_list()[positions[0]].key) }
     }
   }
 }

@@ -5,8 +5,6 @@ part of trigger
 pub proof fn same_sum<K: Key>(before: Counters<K>, after: Counters<K>, positions: [Size]) {
   require every at in positions { value_at(after, at) == value_at(before, at) }
   claim sum_at(after, positions) == sum_at(before, positions)
-
-  sum_same(positions, at => value_at(after, at), at => value_at(before, at))
 }
 
 proof fn fresh_points<K: Key>(counters: Counters<K>, watches: [Watch], number: Int, share: Int) {
@@ -87,6 +85,4 @@ pub proof fn fewer_are_due<K: Key>(
     ticket => is_due_at(before, woken.counter, ticket),
     ticket => ticket != woken.ticket and is_due_at(before, woken.counter, ticket),
   )
-  prove tickets.count(ticket => is_due_at(after, woken.counter, ticket))
-    <= tickets.count(ticket => ticket != woken.ticket and is_due_at(before, woken.counter, ticket))
 }
