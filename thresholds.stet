@@ -11,9 +11,9 @@ must only panic explicitly
 part proofs/thresholds
 
 import ./trigger {
-  Counter, Counters, Outcome, Trigger, Watch, have_same_values, is_due, is_increasing, is_short,
-  due_count, fewer_are_due, nothing_is_due, only_changes, only_grows, same_sum, stays_armed, sum_at,
-  value_at, wakeup_at,
+  Counter, Counters, Outcome, Trigger, Watch, due_count, fewer_are_due, have_same_values, is_due,
+  is_increasing, is_short, nothing_is_due, only_changes, only_grows, stays_armed, sum_at, value_at,
+  wakeup_at,
 }
 import ./wakeups { Wakeup }
 
@@ -37,7 +37,8 @@ Refusal is Shown {
   }
 }
 
-// In a record, a proof's list is known to hold only values that code could.
+// The keys that a trigger was given. As a bare ProofOnly list, its keys would have no size limit,
+// and a proof couldn't look them up in a Map.
 type KeyList<K: Owned> { list: List<K> }
 
 type Waiting<K: Key + Owned, Payload: Owned> {
@@ -58,6 +59,8 @@ pub type Monitor<K: Key + Copy + Owned, Payload: Owned> {
 }
   claim are_armed(@counters, @waiting) and nothing_is_due(@counters)
   claim every number, _ in @waiting { number < @next_number }
+
+  // So no id is issued twice.
   claim every pub method { @next_number >= old @next_number }
 
 pub fn Monitor.new() -> Monitor<K, Payload> {
@@ -140,6 +143,7 @@ pub fn Monitor.add(edit self, key: K, amount: Int) -> List<Fired<Payload>> fails
     }
   }
 
+  // Ids increase in the order of registration.
   claim if succeeds {
     every i in 1..result.size { result[i - 1].id.number < result[i].id.number }
   }
@@ -259,6 +263,7 @@ fn position_of<K: Key + Copy + Owned>(edit counters: Counters<K>, key: K) -> Siz
   counters.position_or_insert(key, Counter {})
 }
 
+// Returns these counters' positions in increasing order, with each only once.
 fn positions_of<K: Key + Copy + Owned>(edit counters: Counters<K>, keys: [K]) -> List<Size> {
   claim only_grows(old counters, counters)
   claim is_increasing(result) and are_positions_of(counters, keys, result)
@@ -281,6 +286,7 @@ fn positions_of<K: Key + Copy + Owned>(edit counters: Counters<K>, keys: [K]) ->
   positions
 }
 
+// Wakes the trigger that this wake-up belongs to.
 fn wake<K: Key + Owned, Payload: Owned>(
   edit counters: Counters<K>,
   edit waiting: Map<Int, Waiting<K, Payload>>,
@@ -311,6 +317,7 @@ fn wake<K: Key + Owned, Payload: Owned>(
   outcome
 }
 
+// Removes a trigger along with its wake-ups, and returns its payload if it was waiting.
 fn retire<K: Key + Owned, Payload: Owned>(
   edit counters: Counters<K>,
   edit waiting: Map<Int, Waiting<K, Payload>>,
