@@ -59,10 +59,30 @@ bench/main.stet gave these times, which include the wakes, on one core:
 | Counters | Triggers | Keys in each | Increments | Wakes | Time for an increment |
 |-:|-:|-:|-:|-:|-:|
 | 1,000 | 100 | 10 | 50 million | 6,628 | 12 ns |
-| 100 | 100,000 | 4 | 10 million | 2.8 million | 110 ns |
+| 100 | 100,000 | 4 | 10 million | 2.8 million | 120 ns |
 | 100,000 | 10 | about 63,000 | 10 million | 1.0 million | 95 ns |
 | 1,000,000 | 500,000 | 4 | 10 million | 2.9 million | 300 ns |
 
 ## What's proved, and what's tested
-The arithmetic of a round is proved. The rest is tested, against a model that adds up every sum
-after every update.
+These are proved, for any series of calls and any numbers:
+- `add` returns exactly the waiting triggers whose sums have now reached their thresholds, each once,
+  with its own payload and in the order they were registered. The others keep waiting.
+- `watch` fires at once exactly when the sum is already there. Otherwise it returns an id that the
+  monitor has never used.
+- A trigger that has fired or been canceled never fires again. Registering or canceling one changes no
+  other trigger and no counter.
+- A counter is the sum of the amounts that were accepted. `add` refuses only a negative amount or an
+  overflow, and then every counter and trigger is as it was.
+- `remaining` is exact.
+- Each new round has less than half of the last one's slack, and a round's reserve pays for fewer
+  than 2k fresh shares.
+- `watch`, `add` and `cancel` always end, and the package's own indexes and arithmetic never panic.
+  The exceptions are the tallies of ids, wakes and rounds, which are checked as it runs, and would take
+  decades to overflow.
+
+The proofs are checked here for `Int` and `Text` keys. When you prove your own program, some of them
+are checked again for your types, which takes a few seconds for each type of monitor.
+
+These are only tested: `waiting_count`, the `wakes` and `rounds` tallies, the bounds above on a
+trigger's total rounds and wakes, and that most increments wake nobody. Times are only measured. The
+tests also compare the package with a model that adds up every sum after every update.
