@@ -76,9 +76,8 @@ These are proved, for any series of calls and any numbers:
 - `remaining` is exact.
 - Each new round has less than half of the last one's slack, and a round's reserve pays for fewer
   than 2k fresh shares.
-- `watch`, `add` and `cancel` always end, and the package's own indexes and arithmetic never panic.
-  The exceptions are the tallies of ids, wakes and rounds, which are checked as it runs, and would take
-  decades to overflow.
+- `watch`, `add` and `cancel` always end, and neither they nor `remaining` can panic. The one
+  exception is an overflow in the tally of ids, wakes or rounds, which would take centuries.
 
 The proofs are checked here for `Int` and `Text` keys. When you prove your own program, some of them
 are checked again for your types, which takes a few seconds for each type of monitor.

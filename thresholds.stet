@@ -6,8 +6,6 @@
 
 pub module
 
-must only panic explicitly
-
 part proofs/thresholds
 
 import ./trigger {
@@ -51,7 +49,7 @@ pub type Monitor<K: Key + Copy + Owned, Payload: Owned> {
   counters: Counters<K>,
   // The triggers that are waiting, by their numbers.
   waiting: Map<Int, Waiting<K, Payload>>,
-  next_number: Size,
+  next_number: Int,
   // How many times a counter has woken a trigger.
   pub readonly wakes: Int,
   // How many rounds have begun, including each waiting trigger's first.
@@ -87,6 +85,7 @@ pub fn Monitor.watch(
   take payload: Payload,
 ) -> Registration<Payload> {
   claim terminates
+  claim never panics except [tally]
   claim (result is :fired(_)) == ((old self).sum(keys) >= threshold)
   claim match result {
     :fired(returned) => identical(returned, old payload)
@@ -112,8 +111,8 @@ pub fn Monitor.watch(
   proof keeps_positions(before, @counters, keys, positions)
   trigger = armed else return :fired(payload)
   @waiting[number] = Waiting { trigger, payload, keys: proof_only(KeyList { list: keys }) }
-  @next_number += 1
-  @rounds += 1
+  tally(edit @next_number)
+  tally(edit @rounds)
   :waiting(TriggerId { number })
 }
 
@@ -121,6 +120,7 @@ pub fn Monitor.watch(
 // An amount that's refused changes nothing.
 pub fn Monitor.add(edit self, key: K, amount: Int) -> List<Fired<Payload>> fails Refusal {
   claim terminates
+  claim never panics except [tally]
   claim fails == (amount < 0 or (old self).value(key) + amount > Int.max_value())
   claim @value(key) == (old self).value(key) + if succeeds { amount } else { 0 }
   claim every other: K { other == key or @value(other) == (old self).value(other) }
@@ -184,13 +184,13 @@ pub fn Monitor.add(edit self, key: K, amount: Int) -> List<Fired<Payload>> fails
     invariant fired.all_distinct(each => each.id.number)
     decreases due_count(@counters, position)
 
-    @wakes += 1
+    tally(edit @wakes)
     spec unwoken = @counters
     proof same_values(updated, @counters)
     proof same_sum_of(updated, @counters, @waiting[wakeup.trigger].keys.list)
     match wake(edit @counters, edit @waiting, position, wakeup) {
       :renewed => {}
-      :new_round => @rounds += 1
+      :new_round => tally(edit @rounds)
       :reached => {
         id = TriggerId { number: wakeup.trigger }
         payload = retire(edit @counters, edit @waiting, id) else never
@@ -222,6 +222,7 @@ pub fn Monitor.add(edit self, key: K, amount: Int) -> List<Fired<Payload>> fails
 // canceled.
 pub fn Monitor.cancel(edit self, id: TriggerId) -> Payload? {
   claim terminates
+  claim never panics
   claim identical(result, (old self).terms(id)?.payload) and @terms(id) is none
   claim every other: TriggerId {
     other == id or identical(@terms(other), (old self).terms(other))
@@ -237,6 +238,7 @@ pub fn Monitor.cancel(edit self, id: TriggerId) -> Payload? {
 // Returns how much a trigger's sum still lacks, or none if it has fired or been canceled. This
 // reads each of its counters.
 pub fn Monitor.remaining(self, id: TriggerId) -> Int? {
+  claim never panics
   claim (result is none) == (@terms(id) is none)
 
   // No trigger is ever left waiting at its threshold.
@@ -252,6 +254,9 @@ pub fn Monitor.remaining(self, id: TriggerId) -> Int? {
 
 // Returns how many triggers are waiting.
 pub fn Monitor.waiting_count(self) -> Size { @waiting.size }
+
+// This would take centuries to overflow.
+fn tally(edit count: Int) { count += 1 }
 
 // Returns a counter's position, adding the counter if it's new.
 fn position_of<K: Key + Copy + Owned>(edit counters: Counters<K>, key: K) -> Size {
