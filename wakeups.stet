@@ -112,8 +112,6 @@ fn settle(edit entries: [Wakeup], edit positions: [Size], size: Size, start: Siz
   }
 
   while 2 * at + 1 < size {
-    invariant 0 <= at < size and entries.size == old entries.size and are_linked(entries, positions)
-    invariant hold_the_same(old entries, old positions, entries, positions, size)
     invariant is_ordered_around(entries, size, at)
     invariant at == 0 or entries[parent(at)].point <= entries[at].point
 
