@@ -40,6 +40,12 @@ fn Pair.watch_ahead(edit self, keys: [Int], slack: Int) {
   if Int.of(@sum(Set.of(keys)) + slack) is some(threshold) { @watch(keys, threshold) }
 }
 
+// Registers a trigger on the counters of one that's waiting, which it names in the opposite order.
+fn Pair.watch_same_keys(edit self, pick: Int, slack: Int) {
+  if @waiting.is_empty() { return }
+  @watch_ahead(@waiting[pick % @waiting.size].keys.keys().reversed(), slack)
+}
+
 fn Pair.add(edit self, key: Int, amount: Int) {
   if amount < 0 {
     expect @monitor.add(key, amount) fails :negative_amount
@@ -86,6 +92,7 @@ type FewKeys = Int where 0 <= it < 4
 type Step =
   | watch(keys: List<FewKeys>, threshold: Int)
   | watch_ahead(keys: List<FewKeys>, slack: u8)
+  | watch_same_keys(pick: u8, slack: u8)
   | add(key: FewKeys, amount: Int)
   | add_little(key: FewKeys, amount: u8)
   | approach(pick: u8, short_by: FewKeys)
@@ -97,6 +104,7 @@ test "any steps, with any numbers, agree with the model" (steps: List<Step>) {
     match step {
       :watch(keys, threshold) => pair.watch(keys.map(key => Int(key)), threshold)
       :watch_ahead(keys, slack) => pair.watch_ahead(keys.map(key => Int(key)), slack)
+      :watch_same_keys(pick, slack) => pair.watch_same_keys(pick, slack)
       :add(key, amount) => pair.add(key, amount)
       :add_little(key, amount) => pair.add(key, amount)
       :approach(pick, short_by) => pair.approach(pick, short_by)
@@ -139,4 +147,48 @@ test "in a small world, every order of increments agrees with the model" {
     for step in 0..6 { pair.add(order / 3.pow(step) % 3, 1 + step % 3) }
     pair.expect_same_waiting()
   }
+}
+
+// With so few sets of keys, many triggers wait on each, and some have the same threshold.
+test "a turnover of triggers on the same keys agrees with the model" {
+  scale = each(2, 100, 1 << 50)
+  sets: List<List<Int>> = [[], [0], [1], [0, 1], [1, 2], [0, 1, 2], [1, 3], [0, 1, 2, 3]]
+  var pair = Pair {}, rng = random.new(scale)
+  for _ in 0..2000 {
+    match rng.below(100) {
+      0..=39 => pair.watch_ahead(sets[rng.below(sets.size)], rng.below(60 * scale))
+      40..=59 => pair.cancel(max(pair.ids.size - 1 - rng.below(60), 0))
+      else => pair.add(rng.below(4), rng.below(scale))
+    }
+  }
+
+  pair.expect_same_waiting()
+  expect pair.ids.size - pair.waiting.size > 500
+}
+
+// This is bench/quotas in small, with a quota's triggers registered in any order.
+test "a month of pooled quotas agrees with the model" {
+  percents = each([50, 80, 100], [100, 80, 50], [80, 100, 50])
+  accounts = 24
+  quotas = [1, 4, 12].flat_map(
+    size => List.filled_by(accounts, key => key).chunks(size).map(keys => copy keys)
+  )
+  var pair = Pair {}, rng = random.new(1), first_ids = List<Int>()
+  for keys in quotas {
+    first_ids.push(pair.ids.size)
+    limit = keys.size * rng.between(2000, 12_000)
+    for percent in percents { pair.watch(keys, limit * percent / 100) }
+  }
+
+  for increment in 0..1000 {
+    pair.add(rng.below(if rng.chance(0.5) { 3 } else { accounts }) * 7 % accounts, rng.below(201))
+    if increment % 32 == 31 {
+      raised = increment / 32 * 13 % quotas.size
+      for level in 0..3 { pair.cancel(first_ids[raised] + level) }
+      limit = quotas[raised].size * rng.between(4000, 16_000)
+      for percent in percents { pair.watch(quotas[raised], limit * percent / 100) }
+    }
+  }
+
+  pair.expect_same_waiting()
 }
