@@ -1,0 +1,77 @@
+import random
+
+const owners: [Owner; 3] = [:counter(0), :counter(1), :pool(0)]
+
+type Plain { number: Int, line: Int, threshold: Int }
+
+// A roster with three lines, and a list of the same triggers. A payload is its trigger's threshold.
+type Pair {
+  roster: Roster<Int> = Roster.new(),
+  lines: [Link; 3] = [nobody; 3],
+  model: List<Plain> = [],
+  last_number: Int = 0,
+}
+
+fn Pair.add(edit self, line: Int, threshold: Int) {
+  number = @roster.add(edit @lines[line], owners[line], threshold, threshold)
+  expect number > @last_number
+  @last_number = number
+  @model.push(Plain { number, line, threshold })
+}
+
+fn Pair.remove(edit self, at: Int) {
+  plain = @model.swap_remove(at)
+  link = @roster.find(plain.number) else panic("a trigger was lost")
+  expect @roster.owner(link) == owners[plain.line] and @roster.number(link) == plain.number
+  expect @roster.remove(edit @lines[plain.line], link) == plain.threshold
+  expect @roster.find(plain.number) is none
+}
+
+fn Pair.expect_same(self) {
+  expect @roster.is_sound() and @roster.size == @model.size
+  for line, first in @lines {
+    thresholds = @model.filter(plain => plain.line == line).map(plain => plain.threshold)
+    expect @roster.line_size(first, owners[line]) == thresholds.size
+    if first != nobody { expect @roster.threshold(first) == thresholds.min() }
+  }
+}
+
+// The numbers start near 2^32 too, where their links wrap around.
+test "it agrees with a list as it grows and shrinks" (seed: u16) {
+  var pair = Pair {}, rng = random.new(seed)
+  pair.roster.next_number = each(0, (1 << 32) - 100)
+  for adding in [0.55, 0.8, 0.3, 0.7] {
+    for step in 0..100 {
+      if pair.model.is_empty() or rng.chance(adding) {
+        pair.add(rng.below(3), 1 + rng.below(20))
+      } else {
+        pair.remove(rng.below(pair.model.size))
+      }
+
+      if step % 10 == 0 { pair.expect_same() }
+    }
+  }
+}
+
+test "a steady turnover needs no more memory, and skips few numbers" {
+  var pair = Pair {}
+  for n in 1..=45 { pair.add(0, n) }
+  for n in 1..=1000 {
+    pair.add(0, n)
+    pair.remove(45)
+  }
+
+  pair.expect_same()
+  expect pair.roster.entries.size == 64 and pair.last_number <= 4 * 1045
+}
+
+test "an old number doesn't find the trigger that has its place now" {
+  var pair = Pair {}
+  pair.add(0, 5)
+  gone = pair.last_number
+  for _ in 0..100 {
+    pair.remove(0)
+    pair.add(0, 5)
+    expect pair.roster.find(gone) is none
+  }
+}
