@@ -1,13 +1,14 @@
 // Triggers that fire when the sum of some counters reaches a threshold.
 //
 // Each trigger shares out its slack among its counters, and only hears from one that goes past its
-// share, so most increments wake no trigger at all. trigger.stet does that, with the arithmetic in
-// round.stet and each counter's queue of wake-up points in wakeups.stet.
+// share, so most increments wake no trigger at all. pools.stet does that, with the arithmetic in
+// round.stet and each counter's queue of wake-up points in wakeups.stet. roster.stet keeps the
+// triggers themselves.
 
 pub module
 
-import ./trigger { Counter, Counters, Outcome, Trigger }
-import ./wakeups { Wakeup }
+import ./pools { Counter, Counters, Pools, Watch }
+import ./roster { Link, Roster, nobody }
 
 // Names a trigger in the monitor that it came from. A monitor never uses an id twice.
 pub type TriggerId { number: Int }
@@ -29,34 +30,25 @@ Refusal is Shown {
   }
 }
 
-type Waiting<Payload: Owned> { trigger: Trigger, payload: Payload }
-
 pub type Monitor<K: Key + Copy + Owned, Payload: Owned> {
   counters: Counters<K>,
-  // The triggers that are waiting, by their numbers.
-  waiting: Map<Int, Waiting<Payload>>,
-  next_number: Int,
+  pools: Pools,
+  roster: Roster<Payload>,
   // How many times a counter has woken a trigger.
   pub readonly wakes: Int,
   // How many rounds have begun, including each waiting trigger's first.
   pub readonly rounds: Int,
 }
-  tested claim every number, each in @waiting {
-    number < @next_number and each.trigger.is_armed(@counters, number)
-  }
-
-  // There's no wake-up for any other trigger.
-  tested claim @counters.values().sum(counter => counter.wakeups.size)
-    == @waiting.map((_, each) => each.trigger.watches.size).sum()
+  tested claim @roster.is_sound() and @pools.are_armed(@counters) and are_in_line(@pools, @roster)
 
   // So no id is issued twice.
-  claim every pub method { @next_number >= old @next_number }
+  claim every pub method { @roster.next_number >= old @roster.next_number }
 
 pub fn Monitor.new() -> Monitor<K, Payload> {
   tested claim every key: K { result.value(key) == 0 }
   tested claim every id: TriggerId { result.terms(id) is none }
 
-  Monitor { counters: Map(), waiting: Map(), next_number: 0, wakes: 0, rounds: 0 }
+  Monitor { counters: Map(), pools: Pools.new(), roster: Roster.new(), wakes: 0, rounds: 0 }
 }
 
 // Returns a counter's value. Every counter starts at 0.
@@ -92,13 +84,9 @@ pub fn Monitor.watch(
 
   tested claim every key: K { @value(key) == (old self).value(key) }
 
-  positions = positions_of(edit @counters, keys)
-
-  number = @next_number
-  armed = Trigger.arm(edit @counters, number, positions, threshold)
-  trigger = armed else return :fired(payload)
-  @waiting[number] = Waiting { trigger, payload }
-  tally(edit @next_number)
+  watches = watches_of(edit @counters, keys)
+  pool = @pools.admit(edit @counters, watches, threshold) else return :fired(payload)
+  number = @roster.add(edit @pools.at(pool).line, :pool(pool), threshold, payload)
   tally(edit @rounds)
   :waiting(TriggerId { number })
 }
@@ -142,14 +130,17 @@ pub fn Monitor.add(edit self, key: K, amount: Int) -> List<Fired<Payload>> fails
   var fired = List<Fired<Payload>>()
   while @counters.value_at(position).wakeups.due(value) is some(wakeup) {
     tally(edit @wakes)
-    match wake(edit @counters, edit @waiting, position, wakeup) {
-      :renewed => {}
-      :new_round => tally(edit @rounds)
-      :reached => {
-        id = TriggerId { number: wakeup.trigger }
-        payload = retire(edit @counters, edit @waiting, id) else never
-        fired.push(Fired { id, payload })
-      }
+    id = u32(wakeup.trigger)
+    edit pool = @pools.at(id)
+    if pool.renew(edit @counters, position, wakeup) { continue }
+
+    sum = pool.sum(@counters)
+    if sum < pool.threshold {
+      tally(edit @rounds)
+      pool.begin_round(edit @counters, pool.threshold, sum)
+    } else {
+      fire(edit @roster, edit pool.line, sum, edit fired)
+      hand_over(edit @pools, edit @counters, @roster, id, sum)
     }
   }
 
@@ -167,7 +158,16 @@ pub fn Monitor.cancel(edit self, id: TriggerId) -> Payload? {
 
   tested claim every key: K { @value(key) == (old self).value(key) }
 
-  retire(edit @counters, edit @waiting, id)
+  link = try @roster.find(id.number)
+  :pool(pool) = @roster.owner(link) else panic("every line is a pool's")
+  was_first = @pools.at(pool).line == link
+  payload = @roster.remove(edit @pools.at(pool).line, link)
+  if was_first {
+    sum = @pools.at(pool).sum(@counters)
+    hand_over(edit @pools, edit @counters, @roster, pool, sum)
+  }
+
+  payload
 }
 
 // Returns how much a trigger's sum still lacks, or none if it has fired or been canceled. This
@@ -180,51 +180,58 @@ pub fn Monitor.remaining(self, id: TriggerId) -> Int? {
     result is some(slack) and slack == terms.threshold - @sum(terms.keys) and slack > 0
   }
 
-  waiting = try @waiting.get(id.number)
-  waiting.trigger.slack(@counters)
+  link = try @roster.find(id.number)
+  :pool(pool) = @roster.owner(link) else panic("every line is a pool's")
+  Int(@roster.threshold(link) - @pools.at(pool).sum(@counters))
 }
 
 // Returns how many triggers are waiting.
-pub fn Monitor.waiting_count(self) -> Size { @waiting.size }
+pub fn Monitor.waiting_count(self) -> Size { @roster.size }
 
 // This would take centuries to overflow.
 fn tally(edit count: Int) { count += 1 }
 
 // Returns a counter's position, adding the counter if it's new.
-fn position_of<K: Key + Copy + Owned>(edit counters: Counters<K>, key: K) -> Size {
-  counters.position_or_insert(key, Counter {})
+fn position_of<K: Key + Copy + Owned>(edit counters: Counters<K>, key: K) -> u32 {
+  u32(counters.position_or_insert(key, Counter {}))
 }
 
-// Returns these counters' positions in increasing order, with each only once.
-fn positions_of<K: Key + Copy + Owned>(edit counters: Counters<K>, keys: [K]) -> List<Size> {
-  var positions = List<Size>()
-  positions.reserve(keys.size)
-  for key in keys { positions.push(position_of(edit counters, key)) }
-
-  positions.sort()
-  positions.dedup()
-  positions
+// Returns a watch for each of these counters, in increasing order of position and with each once.
+fn watches_of<K: Key + Copy + Owned>(edit counters: Counters<K>, keys: [K]) -> List<Watch> {
+  var watches = keys.map(key => Watch { counter: position_of(edit counters, key), ticket: 0 })
+  watches.sort_by_int(watch => watch.counter)
+  watches.dedup()
+  watches
 }
 
-// Wakes the trigger that this wake-up belongs to.
-fn wake<K: Key + Owned, Payload: Owned>(
+// Fires the triggers in a line whose thresholds this sum has reached.
+fn fire<Payload: Owned>(
+  edit roster: Roster<Payload>,
+  edit line: Link,
+  sum: i128,
+  edit fired: List<Fired<Payload>>,
+) {
+  while line != nobody and roster.threshold(line) <= sum {
+    first = line
+    id = TriggerId { number: roster.number(first) }
+    fired.push(Fired { id, payload: roster.remove(edit line, first) })
+  }
+}
+
+// Gives a pool whose first trigger has gone to the next in line, or closes it if there's none.
+fn hand_over<K: Key, Payload: Owned>(
+  edit pools: Pools,
   edit counters: Counters<K>,
-  edit waiting: Map<Int, Waiting<Payload>>,
-  position: Size,
-  wakeup: Wakeup,
-) -> Outcome {
-  waiting[wakeup.trigger].trigger.wake(edit counters, position, wakeup)
-}
-
-// Removes a trigger along with its wake-ups, and returns its payload if it was waiting.
-fn retire<K: Key + Owned, Payload: Owned>(
-  edit counters: Counters<K>,
-  edit waiting: Map<Int, Waiting<Payload>>,
-  id: TriggerId,
-) -> Payload? {
-  Waiting { trigger, payload, .. } = try waiting.swap_remove(id.number)
-  trigger.disarm(edit counters)
-  payload
+  roster: Roster<Payload>,
+  id: u32,
+  sum: i128,
+) {
+  next = pools.at(id).line
+  if next == nobody {
+    pools.close(edit counters, id)
+  } else {
+    pools.at(id).begin_round(edit counters, roster.threshold(next), sum)
+  }
 }
 
 // The claims above are written in terms of these definitions.
@@ -234,15 +241,16 @@ pub data Terms<K: Owned, Payload: Owned> { keys: List<K>, threshold: Int, payloa
 
 // A trigger's terms, if it's waiting.
 pub spec fn Monitor.terms(self, id: TriggerId) -> Terms<K, Payload>? {
-  each = @waiting.get(id.number) else return none
-  keys = each.trigger.watches.map(watch => @counters.key_at(watch.counter))
-  Terms { keys, threshold: each.trigger.threshold, payload: each.payload }
+  link = @roster.find(id.number) else return none
+  :pool(pool) = @roster.owner(link) else return none
+  keys = @pools.at(pool).watches.map(watch => @counters.key_at(watch.counter))
+  Terms { keys, threshold: @roster.threshold(link), payload: try @roster.payload(link) }
 }
 
 // The exact sum of these counters, with each counted once.
 pub spec fn Monitor.sum(self, keys: [K]) -> Int { sum_of(@counters, keys) }
 
-pub spec fn Monitor.has_issued(self, id: TriggerId) -> Bool { id.number < @next_number }
+pub spec fn Monitor.has_issued(self, id: TriggerId) -> Bool { id.number < @roster.next_number }
 
 spec fn value_of<K: Key>(counters: Counters<K>, key: K) -> Int {
   if counters.get(key) is some(counter) { counter.value } else { 0 }
@@ -252,4 +260,17 @@ spec fn sum_of<K: Key>(counters: Counters<K>, keys: [K]) -> Int {
   last = keys.last() else return 0
   others = keys[..keys.size - 1]
   sum_of(counters, others) + if others.has(last) { 0 } else { value_of(counters, last) }
+}
+
+// Each waiting trigger is in its pool's line, and the pool has the first one's threshold.
+spec fn are_in_line<Payload: Owned>(pools: Pools, roster: Roster<Payload>) -> Bool {
+  sizes = List.filled_by(pools.all().size, id => {
+    roster.line_size(pools.all()[id].line, :pool(u32(id)))
+  })
+
+  not sizes.has(none)
+    and sizes.sum(size => size else 0) == roster.size
+    and every pool in pools.all() {
+      pool.line == nobody or pool.threshold == roster.threshold(pool.line)
+    }
 }

@@ -12,6 +12,6 @@ test "each alert comes with the upload that earns it, and the canceled one never
     "design buys a larger plan",
     "ann uploads 1 MB at a time",
     "  design: quota reached",
-    "That took 99200 uploads. In all, triggers were woken 33 times.",
+    "That took 99200 uploads. In all, triggers were woken 31 times.",
   ]
 }

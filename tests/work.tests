@@ -54,3 +54,30 @@ test "a canceled trigger leaves nothing to wake" {
   _ = monitor.cancel(id)
   expect monitor.add(0, 1000).is_empty() and monitor.wakes == 0
 }
+
+// Registers these thresholds on the same ten counters, and adds 1 to each counter in turn.
+fn wakes_on_the_way(thresholds: [Int], increments: Int) -> Int {
+  var monitor = Monitor<Int, Int>.new()
+  for threshold in thresholds {
+    _ = monitor.watch(List.filled_by(10, key => key), threshold, 0)
+  }
+
+  for n in 0..increments { _ = monitor.add(n % 10, 1) }
+  monitor.wakes
+}
+
+test "of the triggers on the same counters, only the lowest is woken" {
+  thresholds = each([500, 800, 1000], [1000, 800, 500], [800, 500, 500])
+  expect wakes_on_the_way(thresholds, 500) == wakes_on_the_way([500], 500)
+}
+
+// If it began again after each of them, nothing would bound its wakes.
+test "a trigger that has been woken keeps its round while a lower one comes and goes" {
+  var monitor = Monitor<Int, Int>.new()
+  _ = monitor.watch([0, 1], 1000, 0)
+  _ = monitor.add(0, 250)  // This is one more than its share.
+  :waiting(id) = monitor.watch([0, 1], 900, 1) else panic("it fired at once")
+  _ = monitor.cancel(id)
+  _ = monitor.add(0, 249)
+  expect monitor.wakes == 1
+}
