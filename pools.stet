@@ -3,17 +3,9 @@
 // Only the first in line shares out its slack. The others have the same sum and no lower a
 // threshold, so they can't fire before it does, and each takes over when its turn comes.
 
+import ./counters { Counters, Due, Position, Watch }
 import ./roster { Link, nobody }
-import ./round { Count, Round, Slack }
-import ./wakeups { Queue, Ticket, Wakeup }
-
-pub data Counter { value: Count = 0, wakeups: Queue = Queue.new() }
-
-// No counter is ever removed, so each keeps its position.
-pub type Counters<K: Key> = Map<K, Counter>
-
-// One of a pool's counters, by its position, and the pool's wake-up there.
-pub data Watch { counter: u32, ticket: u32 }
+import ./round { Round, Slack }
 
 pub type Pool {
   // These are in increasing order of position.
@@ -40,7 +32,7 @@ pub fn Pools.at(self, id: u32) -> edit Pool { @list[id] }
 
 // Returns the pool whose line a new trigger is to join, or none if the sum has already reached its
 // threshold. The watches have to be in order, and needn't have tickets.
-pub fn Pools.admit<K: Key>(
+pub fn Pools.admit<K: Key + Copy + Owned>(
   edit self,
   edit counters: Counters<K>,
   take watches: List<Watch>,
@@ -60,11 +52,7 @@ pub fn Pools.admit<K: Key>(
 
   id = @closed.pop() else u32(@list.size)
   round = Round.start(Slack(threshold - sum), watches.size)
-  for edit watch in watches {
-    edit counter = counters.value_at(watch.counter)
-    watch.ticket = u32(counter.wakeups.add(counter.value + round.share, id))
-  }
-
+  for edit watch in watches { watch.ticket = counters.arm(watch.counter, id, round.share) }
   pool = Pool { watches, round, threshold }
   if id < @list.size { @list[id] = pool } else { @list.push(pool) }
   @by_hash[hash] = id
@@ -72,11 +60,9 @@ pub fn Pools.admit<K: Key>(
 }
 
 // Takes the wake-ups of a pool whose line is empty off its counters.
-pub fn Pools.close<K: Key>(edit self, edit counters: Counters<K>, id: u32) {
+pub fn Pools.close<K: Key + Copy + Owned>(edit self, edit counters: Counters<K>, id: u32) {
   watches = @list[id].watches.take()
-  for watch in watches {
-    counters.value_at(watch.counter).wakeups.remove(watch.ticket)
-  }
+  for watch in watches { counters.disarm(watch) }
 
   hash = hash_of(watches)
   if @by_hash.get(hash) == id { @by_hash.swap_remove(hash) }
@@ -103,38 +89,41 @@ fn hash_of(watches: [Watch]) -> u64 {
   hash
 }
 
-// Hears from the counter at `position`, which has passed this wake-up, and gives it a fresh share.
+// Hears from a counter that has passed its wake-up, and gives it a fresh share.
 // Returns false if the reserve can't pay for that, which ends the round.
-pub fn Pool.renew<K: Key>(
+pub fn Pool.renew<K: Key + Copy + Owned>(
   edit self,
   edit counters: Counters<K>,
-  position: u32,
-  wakeup: Wakeup,
+  at: Position,
+  due: Due,
 ) -> Bool {
-  edit counter = counters.value_at(position)
-  if not @round.renew(counter.value - wakeup.point) { return false }
-  counter.wakeups.move(wakeup.ticket, counter.value + @round.share)
+  if not @round.renew(due.excess) { return false }
+  counters.grant(Watch { counter: at, ticket: due.ticket }, @round.share)
   @is_woken = true
   true
 }
 
 // Shares out what the counters' sum lacks of this threshold.
-pub fn Pool.begin_round<K: Key>(edit self, edit counters: Counters<K>, threshold: Int, sum: i128) {
+pub fn Pool.begin_round<K: Key + Copy + Owned>(
+  edit self,
+  edit counters: Counters<K>,
+  threshold: Int,
+  sum: i128,
+) {
   @threshold = threshold
   @round = Round.start(Slack(threshold - sum), @watches.size)
   @is_woken = false
-  for watch in @watches {
-    edit counter = counters.value_at(watch.counter)
-    counter.wakeups.move(watch.ticket, counter.value + @round.share)
-  }
+  for watch in @watches { counters.grant(watch, @round.share) }
 }
 
 // The sum may not fit in an Int.
-pub fn Pool.sum<K: Key>(self, counters: Counters<K>) -> i128 { sum_at(counters, @watches) }
+pub fn Pool.sum<K: Key + Copy + Owned>(self, counters: Counters<K>) -> i128 {
+  sum_at(counters, @watches)
+}
 
-fn sum_at<K: Key>(counters: Counters<K>, watches: [Watch]) -> i128 {
+fn sum_at<K: Key + Copy + Owned>(counters: Counters<K>, watches: [Watch]) -> i128 {
   var sum: i128 = 0
-  for watch in watches { sum += counters.value_at(watch.counter).value }
+  for watch in watches { sum += counters.value(watch.counter) }
   sum
 }
 
@@ -143,7 +132,7 @@ fn sum_at<K: Key>(counters: Counters<K>, watches: [Watch]) -> i128 {
 pub spec fn Pools.all(self) -> [Pool] { @list }
 
 // Each pool is either armed or closed, and there's no wake-up for any other.
-pub spec fn Pools.are_armed<K: Key>(self, counters: Counters<K>) -> Bool {
+pub spec fn Pools.are_armed<K: Key + Copy + Owned>(self, counters: Counters<K>) -> Bool {
   (every id, pool in @list {
     if pool.line == nobody { pool.watches.is_empty() } else { pool.is_armed(counters, id) }
   })
@@ -152,24 +141,17 @@ pub spec fn Pools.are_armed<K: Key>(self, counters: Counters<K>) -> Bool {
     and (every hash, id in @by_hash {
       id < @list.size and @list[id].line != nobody and hash_of(@list[id].watches) == hash
     })
-    and counters.values().sum(counter => counter.wakeups.size)
-      == @list.sum(pool => pool.watches.size)
+    and counters.wakeup_count() == @list.sum(pool => pool.watches.size)
 }
 
 // The pool has a wake-up on each of its counters, and can't reach its threshold until one is
 // passed.
-spec fn Pool.is_armed<K: Key>(self, counters: Counters<K>, id: Int) -> Bool {
+spec fn Pool.is_armed<K: Key + Copy + Owned>(self, counters: Counters<K>, id: Int) -> Bool {
   (every i in 1..@watches.size { @watches[i - 1].counter < @watches[i].counter })
     and (every watch in @watches {
-      wakeup_at(counters, watch) is some(wakeup)
-        and wakeup.trigger == id
-        and 0 <= wakeup.point - counters.value_at(watch.counter).value <= @round.share
+      counters.wakeup(watch) is some((point, pool))
+        and pool == id
+        and point - counters.value(watch.counter) <= @round.share
     })
-    and @watches.sum(watch => wakeup_at(counters, watch)?.point else 0) + @round.reserve
-      == @threshold - 1
-}
-
-spec fn wakeup_at<K: Key>(counters: Counters<K>, watch: Watch) -> Wakeup? {
-  if watch.counter >= counters.size { return none }
-  counters.value_at(watch.counter).wakeups.get(watch.ticket)
+    and @watches.sum(watch => counters.wakeup(watch)?.0 else 0) + @round.reserve == @threshold - 1
 }

@@ -2,12 +2,13 @@
 //
 // Each trigger shares out its slack among its counters, and only hears from one that goes past its
 // share, so most increments wake no trigger at all. pools.stet does that, with the arithmetic in
-// round.stet and each counter's queue of wake-up points in wakeups.stet. roster.stet keeps the
-// triggers themselves.
+// round.stet. counters.stet keeps the wake-up points, and roster.stet the triggers themselves.
 
 pub module
 
-import ./pools { Counter, Counters, Pools, Watch }
+import hint
+import ./counters { Counters, Watch }
+import ./pools { Pools }
 import ./roster { Link, Roster, nobody }
 
 // Names a trigger in the monitor that it came from. A monitor never uses an id twice.
@@ -39,7 +40,8 @@ pub type Monitor<K: Key + Copy + Owned, Payload: Owned> {
   // How many rounds have begun, including each waiting trigger's first.
   pub readonly rounds: Int,
 }
-  tested claim @roster.is_sound() and @pools.are_armed(@counters) and are_in_line(@pools, @roster)
+  tested claim @counters.are_at_rest() and @roster.is_sound()
+  tested claim @pools.are_armed(@counters) and are_in_line(@pools, @roster)
 
   // So no id is issued twice.
   claim every pub method { @roster.next_number >= old @roster.next_number }
@@ -48,14 +50,20 @@ pub fn Monitor.new() -> Monitor<K, Payload> {
   tested claim every key: K { result.value(key) == 0 }
   tested claim every id: TriggerId { result.terms(id) is none }
 
-  Monitor { counters: Map(), pools: Pools.new(), roster: Roster.new(), wakes: 0, rounds: 0 }
+  Monitor {
+    counters: Counters.new(),
+    pools: Pools.new(),
+    roster: Roster.new(),
+    wakes: 0,
+    rounds: 0,
+  }
 }
 
 // Returns a counter's value. Every counter starts at 0.
 pub fn Monitor.value(self, key: K) -> Int {
   tested claim result == value_of(@counters, key)
 
-  @counters.get(key)?.value else 0
+  if @counters.find(key) is some(at) { @counters.value(at) } else { 0 }
 }
 
 // Registers a trigger that waits for the sum of these counters to be at least `threshold`. The sum
@@ -93,7 +101,7 @@ pub fn Monitor.watch(
 
 // Adds to a counter, and returns the triggers that this fires, in the order they were registered.
 // An amount that's refused changes nothing.
-pub fn Monitor.add(edit self, key: K, amount: Int) -> List<Fired<Payload>> fails Refusal {
+pub inline fn Monitor.add(edit self, key: K, amount: Int) -> List<Fired<Payload>> fails Refusal {
   tested claim fails == (amount < 0 or (old self).value(key) + amount > Int.max_value())
   tested claim @value(key) == (old self).value(key) + if succeeds { amount } else { 0 }
   tested claim every other: K { other == key or @value(other) == (old self).value(other) }
@@ -121,18 +129,22 @@ pub fn Monitor.add(edit self, key: K, amount: Int) -> List<Fired<Payload>> fails
     every i in 1..result.size { result[i - 1].id.number < result[i].id.number }
   }
 
+  // This is kept short, so that the processor can fetch the counters of several calls at once.
+  if @counters.add_quietly(key, amount) { [] } else { @add_and_wake(key, amount) }
+}
+
+fn Monitor.add_and_wake(edit self, key: K, amount: Int) -> List<Fired<Payload>> fails Refusal {
+  hint.no_inline()
   if amount < 0 { fail :negative_amount }
-  position = position_of(edit @counters, key)
-  edit counter = @counters.value_at(position)
-  value = counter.value.checked_add(amount) else fail :overflow
-  counter.value = value
+  at = @counters.find_or_add(key)
+  if amount > Int.max_value() - @counters.value(at) { fail :overflow }
+  @counters.add(at, amount)
 
   var fired = List<Fired<Payload>>()
-  while @counters.value_at(position).wakeups.due(value) is some(wakeup) {
+  while @counters.due(at) is some(due) {
     tally(edit @wakes)
-    id = u32(wakeup.trigger)
-    edit pool = @pools.at(id)
-    if pool.renew(edit @counters, position, wakeup) { continue }
+    edit pool = @pools.at(due.pool)
+    if pool.renew(edit @counters, at, due) { continue }
 
     sum = pool.sum(@counters)
     if sum < pool.threshold {
@@ -140,7 +152,7 @@ pub fn Monitor.add(edit self, key: K, amount: Int) -> List<Fired<Payload>> fails
       pool.begin_round(edit @counters, pool.threshold, sum)
     } else {
       fire(edit @roster, edit pool.line, sum, edit fired)
-      hand_over(edit @pools, edit @counters, @roster, id, sum)
+      hand_over(edit @pools, edit @counters, @roster, due.pool, sum)
     }
   }
 
@@ -191,14 +203,9 @@ pub fn Monitor.waiting_count(self) -> Size { @roster.size }
 // This would take centuries to overflow.
 fn tally(edit count: Int) { count += 1 }
 
-// Returns a counter's position, adding the counter if it's new.
-fn position_of<K: Key + Copy + Owned>(edit counters: Counters<K>, key: K) -> u32 {
-  u32(counters.position_or_insert(key, Counter {}))
-}
-
 // Returns a watch for each of these counters, in increasing order of position and with each once.
 fn watches_of<K: Key + Copy + Owned>(edit counters: Counters<K>, keys: [K]) -> List<Watch> {
-  var watches = keys.map(key => Watch { counter: position_of(edit counters, key), ticket: 0 })
+  var watches = keys.map(key => Watch { counter: counters.find_or_add(key), ticket: 0 })
   watches.sort_by_int(watch => watch.counter)
   watches.dedup()
   watches
@@ -219,7 +226,7 @@ fn fire<Payload: Owned>(
 }
 
 // Gives a pool whose first trigger has gone to the next in line, or closes it if there's none.
-fn hand_over<K: Key, Payload: Owned>(
+fn hand_over<K: Key + Copy + Owned, Payload: Owned>(
   edit pools: Pools,
   edit counters: Counters<K>,
   roster: Roster<Payload>,
@@ -243,7 +250,7 @@ pub data Terms<K: Owned, Payload: Owned> { keys: List<K>, threshold: Int, payloa
 pub spec fn Monitor.terms(self, id: TriggerId) -> Terms<K, Payload>? {
   link = @roster.find(id.number) else return none
   :pool(pool) = @roster.owner(link) else return none
-  keys = @pools.at(pool).watches.map(watch => @counters.key_at(watch.counter))
+  keys = @pools.at(pool).watches.map(watch => @counters.key(watch.counter))
   Terms { keys, threshold: @roster.threshold(link), payload: try @roster.payload(link) }
 }
 
@@ -252,11 +259,11 @@ pub spec fn Monitor.sum(self, keys: [K]) -> Int { sum_of(@counters, keys) }
 
 pub spec fn Monitor.has_issued(self, id: TriggerId) -> Bool { id.number < @roster.next_number }
 
-spec fn value_of<K: Key>(counters: Counters<K>, key: K) -> Int {
-  if counters.get(key) is some(counter) { counter.value } else { 0 }
+spec fn value_of<K: Key + Copy + Owned>(counters: Counters<K>, key: K) -> Int {
+  if counters.find(key) is some(at) { counters.value(at) } else { 0 }
 }
 
-spec fn sum_of<K: Key>(counters: Counters<K>, keys: [K]) -> Int {
+spec fn sum_of<K: Key + Copy + Owned>(counters: Counters<K>, keys: [K]) -> Int {
   last = keys.last() else return 0
   others = keys[..keys.size - 1]
   sum_of(counters, others) + if others.has(last) { 0 } else { value_of(counters, last) }

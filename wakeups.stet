@@ -12,7 +12,7 @@ pub data Wakeup { point: Int, trigger: Int, ticket: Ticket }
 pub type Queue {
   // The nearest point, copied here so that a quiet increment needn't reach into the heap. If there
   // is none, it's the largest Int, which no counter can pass.
-  nearest: Int = Int.max_value(),
+  pub readonly nearest: Int = Int.max_value(),
   // The first `size` entries are the heap. The others only hold the tickets that are free.
   pub readonly size: Size = 0,
   entries: List<Wakeup> = [],
