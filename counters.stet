@@ -1,8 +1,10 @@
 // The counters, each with the points at which it has to wake somebody.
 //
 // A quiet increment spends nearly all of its time waiting for memory, so a counter is kept whole in
-// its key's entry. It has two places for wake-ups there, and only needs a queue if those are taken.
+// its key's entry. It has two places for pools' wake-ups there, and only needs a queue if those are
+// taken.
 
+import ./roster { Link, nobody }
 import ./round { Count }
 import ./wakeups { Queue }
 
@@ -25,6 +27,10 @@ type Counter {
   // How much it can grow before it passes its nearest point. That point can't be more than the
   // largest Int, so one comparison rules out both a wake and an overflow. The value isn't stored.
   room: Int = out_of_reach,
+  // The triggers on this counter alone need no pool and no rounds. They stand in this line, and the
+  // first fires once the value is greater than `line_point`.
+  line: Link = nobody,
+  line_point: Int = out_of_reach,
   // A pool is to be woken once the value is greater than its point.
   points: [Int; places] = [out_of_reach; places],
   pools: [u32; places] = [0; places],
@@ -55,7 +61,21 @@ pub inline fn Counters.add_quietly(edit self, key: K, amount: Int) -> Bool {
 // Adds to a counter that can hold this much more. The caller has to deal with all that's then due.
 pub fn Counters.add(edit self, at: Position, amount: Count) { @by_key.value_at(at).room -= amount }
 
-// Returns the nearest wake-up, if the counter has passed it.
+pub fn Counters.line(self, at: Position) -> Link { @by_key.value_at(at).line }
+
+pub fn Counters.line_point(self, at: Position) -> Int { @by_key.value_at(at).line_point }
+
+// Stores a counter's line, along with the threshold of its first trigger, if it has one.
+pub fn Counters.set_line(edit self, at: Position, line: Link, threshold: Int?) {
+  edit counter = @by_key.value_at(at)
+  value = counter.value(@queues)
+  counter.line = line
+  counter.line_point = if threshold is some(lowest) { lowest - 1 } else { out_of_reach }
+  counter.room = counter.nearest(@queues) - value
+}
+
+// Returns the nearest of the pools' wake-ups, if the counter has passed it. What was due in the
+// counter's own line has to have been fired.
 pub fn Counters.due(self, at: Position) -> Due? {
   counter = @by_key.value_at(at)
   if counter.room >= 0 { return none }
@@ -117,12 +137,15 @@ pub fn Counters.disarm(edit self, watch: Watch) {
 inline fn Counter.value(self, queues: [Queue]) -> Int { @nearest(queues) - @room }
 
 inline fn Counter.nearest(self, queues: [Queue]) -> Int {
-  var nearest = if @queue == 0 { out_of_reach } else { queues[@queue - 1].nearest }
+  var nearest = @line_point
+  if @queue != 0 { nearest = min(nearest, queues[@queue - 1].nearest) }
   for point in @points { nearest = min(nearest, point) }
   nearest
 }
 
 // The monitor's claims are written in terms of these definitions.
+
+pub spec fn Counters.size(self) -> Int { @by_key.size }
 
 pub spec fn Counters.key(self, at: Position) -> K { @by_key.key_at(at) }
 

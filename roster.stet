@@ -50,6 +50,11 @@ pub fn Roster.number(self, link: Link) -> Int { @entry(link).number }
 
 pub fn Roster.threshold(self, link: Link) -> Int { @entry(link).threshold }
 
+// Returns the lowest threshold in a line, or none if it's empty.
+pub fn Roster.lowest(self, line: Link) -> Int? {
+  if line == nobody { none } else { @threshold(line) }
+}
+
 pub fn Roster.owner(self, link: Link) -> Owner {
   entry = @entry(link)
   if entry.contents is :of_counter(_) { :counter(entry.owner) } else { :pool(entry.owner) }

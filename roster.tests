@@ -32,7 +32,7 @@ fn Pair.expect_same(self) {
   for line, first in @lines {
     thresholds = @model.filter(plain => plain.line == line).map(plain => plain.threshold)
     expect @roster.line_size(first, owners[line]) == thresholds.size
-    if first != nobody { expect @roster.threshold(first) == thresholds.min() }
+    expect @roster.lowest(first) == thresholds.min()
   }
 }
 

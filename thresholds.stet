@@ -41,7 +41,7 @@ pub type Monitor<K: Key + Copy + Owned, Payload: Owned> {
   pub readonly rounds: Int,
 }
   tested claim @counters.are_at_rest() and @roster.is_sound()
-  tested claim @pools.are_armed(@counters) and are_in_line(@pools, @roster)
+  tested claim @pools.are_armed(@counters) and are_in_line(@counters, @pools, @roster)
 
   // So no id is issued twice.
   claim every pub method { @roster.next_number >= old @roster.next_number }
@@ -92,9 +92,19 @@ pub fn Monitor.watch(
 
   tested claim every key: K { @value(key) == (old self).value(key) }
 
-  watches = watches_of(edit @counters, keys)
-  pool = @pools.admit(edit @counters, watches, threshold) else return :fired(payload)
-  number = @roster.add(edit @pools.at(pool).line, :pool(pool), threshold, payload)
+  var number = 0
+  if keys is [key] {
+    at = @counters.find_or_add(key)
+    if @counters.value(at) >= threshold { return :fired(payload) }
+    var line = @counters.line(at)
+    number = @roster.add(edit line, :counter(at), threshold, payload)
+    @counters.set_line(at, line, @roster.lowest(line))
+  } else {
+    watches = watches_of(edit @counters, keys)
+    pool = @pools.admit(edit @counters, watches, threshold) else return :fired(payload)
+    number = @roster.add(edit @pools.at(pool).line, :pool(pool), threshold, payload)
+  }
+
   tally(edit @rounds)
   :waiting(TriggerId { number })
 }
@@ -137,10 +147,17 @@ fn Monitor.add_and_wake(edit self, key: K, amount: Int) -> List<Fired<Payload>> 
   hint.no_inline()
   if amount < 0 { fail :negative_amount }
   at = @counters.find_or_add(key)
-  if amount > Int.max_value() - @counters.value(at) { fail :overflow }
+  value = @counters.value(at).checked_add(amount) else fail :overflow
   @counters.add(at, amount)
 
   var fired = List<Fired<Payload>>()
+  if value > @counters.line_point(at) {
+    var line = @counters.line(at)
+    fire(edit @roster, edit line, value, edit fired)
+    @counters.set_line(at, line, @roster.lowest(line))
+    @wakes += fired.size
+  }
+
   while @counters.due(at) is some(due) {
     tally(edit @wakes)
     edit pool = @pools.at(due.pool)
@@ -171,15 +188,24 @@ pub fn Monitor.cancel(edit self, id: TriggerId) -> Payload? {
   tested claim every key: K { @value(key) == (old self).value(key) }
 
   link = try @roster.find(id.number)
-  :pool(pool) = @roster.owner(link) else panic("every line is a pool's")
-  was_first = @pools.at(pool).line == link
-  payload = @roster.remove(edit @pools.at(pool).line, link)
-  if was_first {
-    sum = @pools.at(pool).sum(@counters)
-    hand_over(edit @pools, edit @counters, @roster, pool, sum)
-  }
+  match @roster.owner(link) {
+    :counter(at) => {
+      var line = @counters.line(at)
+      payload = @roster.remove(edit line, link)
+      @counters.set_line(at, line, @roster.lowest(line))
+      payload
+    }
+    :pool(pool) => {
+      was_first = @pools.at(pool).line == link
+      payload = @roster.remove(edit @pools.at(pool).line, link)
+      if was_first {
+        sum = @pools.at(pool).sum(@counters)
+        hand_over(edit @pools, edit @counters, @roster, pool, sum)
+      }
 
-  payload
+      payload
+    }
+  }
 }
 
 // Returns how much a trigger's sum still lacks, or none if it has fired or been canceled. This
@@ -193,8 +219,12 @@ pub fn Monitor.remaining(self, id: TriggerId) -> Int? {
   }
 
   link = try @roster.find(id.number)
-  :pool(pool) = @roster.owner(link) else panic("every line is a pool's")
-  Int(@roster.threshold(link) - @pools.at(pool).sum(@counters))
+  sum: i128 = match @roster.owner(link) {
+    :counter(at) => @counters.value(at)
+    :pool(pool) => @pools.at(pool).sum(@counters)
+  }
+
+  Int(@roster.threshold(link) - sum)
 }
 
 // Returns how many triggers are waiting.
@@ -233,11 +263,9 @@ fn hand_over<K: Key + Copy + Owned, Payload: Owned>(
   id: u32,
   sum: i128,
 ) {
-  next = pools.at(id).line
-  if next == nobody {
-    pools.close(edit counters, id)
-  } else {
-    pools.at(id).begin_round(edit counters, roster.threshold(next), sum)
+  match roster.lowest(pools.at(id).line) {
+    some(threshold) => pools.at(id).begin_round(edit counters, threshold, sum)
+    none => pools.close(edit counters, id)
   }
 }
 
@@ -249,8 +277,11 @@ pub data Terms<K: Owned, Payload: Owned> { keys: List<K>, threshold: Int, payloa
 // A trigger's terms, if it's waiting.
 pub spec fn Monitor.terms(self, id: TriggerId) -> Terms<K, Payload>? {
   link = @roster.find(id.number) else return none
-  :pool(pool) = @roster.owner(link) else return none
-  keys = @pools.at(pool).watches.map(watch => @counters.key(watch.counter))
+  keys: List<K> = match @roster.owner(link) {
+    :counter(at) => [@counters.key(at)]
+    :pool(pool) => @pools.at(pool).watches.map(watch => @counters.key(watch.counter))
+  }
+
   Terms { keys, threshold: @roster.threshold(link), payload: try @roster.payload(link) }
 }
 
@@ -269,15 +300,24 @@ spec fn sum_of<K: Key + Copy + Owned>(counters: Counters<K>, keys: [K]) -> Int {
   sum_of(counters, others) + if others.has(last) { 0 } else { value_of(counters, last) }
 }
 
-// Each waiting trigger is in its pool's line, and the pool has the first one's threshold.
-spec fn are_in_line<Payload: Owned>(pools: Pools, roster: Roster<Payload>) -> Bool {
-  sizes = List.filled_by(pools.all().size, id => {
-    roster.line_size(pools.all()[id].line, :pool(u32(id)))
-  })
+// Each waiting trigger is in its owner's line, and the owner is waiting for the first of them.
+spec fn are_in_line<K: Key + Copy + Owned, Payload: Owned>(
+  counters: Counters<K>,
+  pools: Pools,
+  roster: Roster<Payload>,
+) -> Bool {
+  positions = List.filled_by(counters.size(), at => u32(at))
+  ids = List.filled_by(pools.all().size, id => u32(id))
+  sizes = positions.map(at => roster.line_size(counters.line(at), :counter(at)))
+    + ids.map(id => roster.line_size(pools.at(id).line, :pool(id)))
 
   not sizes.has(none)
     and sizes.sum(size => size else 0) == roster.size
+    and (every at in positions {
+      counters.line_point(at)
+        == (roster.lowest(counters.line(at)).map(lowest => lowest - 1) else Int.max_value())
+    })
     and every pool in pools.all() {
-      pool.line == nobody or pool.threshold == roster.threshold(pool.line)
+      pool.line == nobody or roster.lowest(pool.line) == pool.threshold
     }
 }
