@@ -53,6 +53,7 @@ pub fn Pools.admit<K: Key + Copy + Owned>(
   id = @closed.pop() else u32(@list.size)
   round = Round.start(Slack(threshold - sum), watches.size)
   for edit watch in watches { watch.ticket = counters.arm(watch.counter, id, round.share) }
+  watches.shrink_to_fit()  // The caller may have repeated its keys.
   pool = Pool { watches, round, threshold }
   if id < @list.size { @list[id] = pool } else { @list.push(pool) }
   @by_hash[hash] = id

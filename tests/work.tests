@@ -1,6 +1,6 @@
 // How often triggers are woken.
 import random
-import thresholds { Monitor }
+import thresholds { Monitor, TriggerId }
 
 // Ways to spread a sum over a trigger's counters.
 type Spread = one_counter | in_turn | at_random
@@ -80,4 +80,27 @@ test "a trigger that has been woken keeps its round while a lower one comes and 
   _ = monitor.cancel(id)
   _ = monitor.add(0, 249)
   expect monitor.wakes == 1
+}
+
+test "the bounds hold for triggers that come and go on the same counters" (seed: u16) {
+  counters = 3
+  var monitor = Monitor<Int, Int>.new(), rng = random.new(seed), ids = List<TriggerId>()
+  var sum = 0, most_rounds = 0
+  for _ in 0..100 {
+    match rng.below(10) {
+      0 => {
+        slack = 1 + rng.below(5000)
+        if monitor.watch([0, 1, 2], sum + slack, 0) is :waiting(id) { ids.push(id) }
+        most_rounds += binary_digits(slack)
+      }
+      1 => if rng.choice(ids) is some(id) { _ = monitor.cancel(id) }
+      else => {
+        amount = rng.below(200)
+        _ = monitor.add(rng.below(counters), amount)
+        sum += amount
+      }
+    }
+  }
+
+  expect monitor.rounds <= most_rounds and monitor.wakes <= 2 * counters * monitor.rounds
 }
