@@ -47,8 +47,8 @@ pub type Monitor<K: Key + Copy + Owned, Payload: Owned> {
   claim every pub method { @roster.next_number >= old @roster.next_number }
 
 pub fn Monitor.new() -> Monitor<K, Payload> {
-  tested claim every key: K { result.value(key) == 0 }
-  tested claim every id: TriggerId { result.terms(id) is none }
+  claim every key: K { result.value(key) == 0 }
+  claim every id: TriggerId { result.terms(id) is none }
 
   Monitor {
     counters: Counters.new(),
@@ -61,7 +61,7 @@ pub fn Monitor.new() -> Monitor<K, Payload> {
 
 // Returns a counter's value. Every counter starts at 0.
 pub fn Monitor.value(self, key: K) -> Int {
-  tested claim result == value_of(@counters, key)
+  claim result == value_of(@counters, key)
 
   if @counters.find(key) is some(at) { @counters.value(at) } else { 0 }
 }
