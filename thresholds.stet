@@ -6,7 +6,6 @@
 
 pub module
 
-import hint
 import ./counters { Counters, Watch }
 import ./pools { Pools }
 import ./roster { Link, Roster, nobody }
@@ -144,7 +143,6 @@ pub inline fn Monitor.add(edit self, key: K, amount: Int) -> List<Fired<Payload>
 }
 
 fn Monitor.add_and_wake(edit self, key: K, amount: Int) -> List<Fired<Payload>> fails Refusal {
-  hint.no_inline()
   if amount < 0 { fail :negative_amount }
   at = @counters.find_or_add(key)
   value = @counters.value(at).checked_add(amount) else fail :overflow
