@@ -117,6 +117,7 @@ test "any steps, with any numbers, agree with the model" (steps: List<Step>) {
 
 // Generated lists are short. These runs are long enough for deep heaps and for many rounds.
 test "long runs agree with the model" {
+  set_time_limit(120s)
   key_count = each(1, 5, 40)
   scale = each(2, 100, 1 << 50)
   var pair = Pair {}, rng = random.new(u64(key_count + scale))
