@@ -17,3 +17,8 @@
    round the trigger is woken at most twice as many times as it has counters.
 6. **Waiting triggers don't slow my increments.** One that wakes nobody only checks its counter's
    nearest wake-up point.
+
+## Other rules
+- Triggers on the same counters are woken as one, so `wakes` counts that once, and `rounds` counts
+  only the first round of one that's waiting in line. A newcomer with the lowest threshold keeps its
+  own shares if the first in line has been woken in its current round, which keeps rule 5 for both.

@@ -45,26 +45,49 @@ demo/main.stet is a longer example. Build it with `stet build demo/main.stet -o 
 ## How it works, and what it costs
 A trigger's *slack* is what its sum still lacks. A round shares just under half of the slack among
 the trigger's k counters, and keeps the rest in reserve. Each counter keeps its triggers' wake-up
-points in a heap. When it passes one, that trigger *wakes*, and gives it a fresh share from the
-reserve. When the reserve can't pay, over half of the slack is gone. The trigger then adds up its
-counters, and either fires or begins a new round.
+points. When it passes one, that trigger *wakes*, and gives it a fresh share from the reserve. When
+the reserve can't pay, over half of the slack is gone. The trigger then adds up its counters, and
+either fires or begins a new round.
 
 So a trigger with threshold T has at most log2(T) + 1 rounds. Each visits its k counters, and has at
-most 2k wakes. A visit or a wake takes O(log m) time, on a counter with m triggers. A trigger on one
-counter is only woken to fire. An increment that wakes nobody looks up its counter, and compares it
-with the nearest wake-up point. Memory is reused as triggers come and go, but doesn't shrink.
+most 2k wakes. A visit or a wake takes O(log m) time, on a counter with m wake-up points. A trigger
+on one counter is only woken to fire. An increment that wakes nobody looks up its counter, and
+compares the amount with the room that's left before the nearest wake-up point.
 
-bench/main.stet gave these times, which include the wakes, on one core:
+Triggers on the same set of counters, such as the alerts at 50, 80 and 100 percent of a quota, stand
+in line. Only the one with the lowest threshold shares out its slack, and when it fires or is
+canceled, one visit to the counters hands over to the next. Joining or leaving a line takes O(log n)
+time, in a monitor that has held n triggers at once. Memory is reused as triggers come and go, but
+doesn't shrink.
+
+bench/quotas/main.stet is a billing service's month. It has 200,000 accounts in teams and
+organizations, 660,000 triggers of which a third fire, 20 million increments, and 11,000 quotas that
+are raised. These are medians of five runs on one core, and runs vary by about 15%.
+
+| Keys | To register | For the month | Time for an increment | Peak memory, with the caller's |
+|-|-:|-:|-:|-:|
+| Integers | 0.13 s | 2.3 s | 115 ns | 66 MB |
+| Text of about 16 bytes | 0.18 s | 5.7 s | 290 ns | 80 MB |
+
+Most of that is the wait for memory as a key is looked up, on a machine where a cache miss takes
+250 ns. bench/main.stet gave these times there, with integer keys. They include the wakes too.
 
 | Counters | Triggers | Keys in each | Increments | Wakes | Time for an increment |
 |-:|-:|-:|-:|-:|-:|
-| 1,000 | 100 | 10 | 50 million | 6,628 | 12 ns |
-| 100 | 100,000 | 4 | 10 million | 2.8 million | 120 ns |
-| 100,000 | 10 | about 63,000 | 10 million | 1.0 million | 95 ns |
-| 1,000,000 | 500,000 | 4 | 10 million | 2.9 million | 300 ns |
+| 1,000 | 100 | 10 | 50 million | 6,628 | 13 ns |
+| 100 | 100,000 | 4 | 10 million | 2.8 million | 220 ns |
+| 100,000 | 10 | about 63,000 | 10 million | 1.0 million | 190 ns |
+| 1,000,000 | 500,000 | 4 | 10 million | 2.9 million | 450 ns |
 
 ## What's proved, and what's tested
-These are proved, for any series of calls and any numbers:
+Only these parts are proved, for any numbers:
+- A round's shares and reserve come to one less than the slack. With several counters, the shares
+  come to under half of it, and the reserve pays for fewer than 2k fresh shares.
+- The queue that a counter uses beyond its first two wake-up points loses none, and reports one
+  whenever any has been passed.
+- A new monitor has no triggers, and all of its counters are 0.
+
+That the monitor uses those parts correctly is only tested, and so is all that its calls promise:
 - `add` returns exactly the waiting triggers whose sums have now reached their thresholds, each once,
   with its own payload and in the order they were registered. The others keep waiting.
 - `watch` fires at once exactly when the sum is already there. Otherwise it returns an id that the
@@ -73,15 +96,10 @@ These are proved, for any series of calls and any numbers:
   other trigger and no counter.
 - A counter is the sum of the amounts that were accepted. `add` refuses only a negative amount or an
   overflow, and then every counter and trigger is as it was.
-- `remaining` is exact.
-- Each new round has less than half of the last one's slack, and a round's reserve pays for fewer
-  than 2k fresh shares.
-- `watch`, `add` and `cancel` always end, and neither they nor `remaining` can panic. The one
-  exception is an overflow in the tally of ids, wakes or rounds, which would take centuries.
+- `remaining` and `waiting_count` are exact.
+- The bounds above on rounds and wakes hold, and most increments wake nobody.
+- Calls end, and don't panic.
 
-The proofs are checked here for `Int` and `Text` keys. When you prove your own program, some of them
-are checked again for your types, which takes a few seconds for each type of monitor.
-
-These are only tested: `waiting_count`, the `wakes` and `rounds` tallies, the bounds above on a
-trigger's total rounds and wakes, and that most increments wake nobody. Times are only measured. The
-tests also compare the package with a model that adds up every sum after every update.
+Most of those are written as `tested` claims, so your own proofs can't rely on them. The tests also
+compare the package with a plain model that adds up every sum after every update. Times are only
+measured.
