@@ -1,0 +1,64 @@
+// What always holds of a roster's list, and why.
+
+part of roster
+
+// The entry in a link's place, which may be vacant or another trigger's.
+spec fn Roster.in_place_of(self, link: Link) -> Entry<Payload> {
+  @entries.get(link & @mask) else Entry {}
+}
+
+spec fn Roster.has(self, link: Link) -> Bool {
+  entry = @in_place_of(link)
+  entry.is_taken() and u32.wrap(entry.number) == link
+}
+
+spec fn Entry.is_taken(self) -> Bool { @contents is not :vacant }
+
+spec fn is_mask(mask: u32) -> Bool {
+  opaque
+  mask >= 7 and mask & (mask +% 1) == 0
+}
+
+// Each trigger is in its place, and has a number that was issued.
+spec fn Roster.is_in_place(self) -> Bool {
+  is_mask(@mask)
+    and @entries.size <= Int(@mask) + 1
+    and @next_number >= 0
+    and @size == @entries.count(entry => entry.is_taken())
+    and every place, entry in @entries {
+      if entry.is_taken() {
+        0 < place and place == u32.wrap(entry.number) & @mask and 0 < entry.number < @next_number
+      }
+    }
+}
+
+// The same triggers are waiting, with the same entries, though those may have moved.
+spec fn Roster.has_entries_of(self, before: Roster<Payload>) -> Bool {
+  @size == before.size and every link: Link {
+    @has(link) == before.has(link)
+      and (not @has(link) or identical(@in_place_of(link), before.in_place_of(link)))
+  }
+}
+
+// When the lap doubles, a number's next bit says whether its place moves up by a lap.
+proof fn place_in_double_lap(number: Int, mask: u32) {
+  require is_mask(mask), mask < 1 << 31, 0 <= number <= Int.max_value()
+
+  spec lap = Int(mask) + 1
+  claim is_mask(2 * mask + 1)
+  claim u32.wrap(number) & (2 * mask + 1)
+    == (u32.wrap(number) & mask) + if number & lap == 0 { 0 } else { lap }
+  claim if number <= lap and u32.wrap(number) & mask != 0 { number & lap == 0 }
+
+  unfold is_mask(mask)
+  unfold is_mask(2 * mask + 1)
+}
+
+pub proof fn numbers_were_issued<Payload: Owned>(roster: Roster<Payload>) {
+  require roster.is_valid()
+  claim every link: Link {
+    if roster.get(link) is some(trigger) { link != nobody and trigger.number < roster.next_number }
+  }
+
+  unfold roster.is_valid()
+}
