@@ -150,9 +150,10 @@ pub spec fn Pools.are_armed<K: Key + Copy + Owned>(self, counters: Counters<K>) 
 spec fn Pool.is_armed<K: Key + Copy + Owned>(self, counters: Counters<K>, id: Int) -> Bool {
   (every i in 1..@watches.size { @watches[i - 1].counter < @watches[i].counter })
     and (every watch in @watches {
-      counters.wakeup(watch) is some((point, pool))
-        and pool == id
-        and point - counters.value(watch.counter) <= @round.share
+      counters.wakeup(watch) is some(wakeup)
+        and wakeup.pool == id
+        and wakeup.point - counters.value(watch.counter) <= @round.share
     })
-    and @watches.sum(watch => counters.wakeup(watch)?.0 else 0) + @round.reserve == @threshold - 1
+    and @watches.sum(watch => counters.wakeup(watch)?.point else 0) + @round.reserve
+      == @threshold - 1
 }

@@ -304,7 +304,7 @@ spec fn are_in_line<K: Key + Copy + Owned, Payload: Owned>(
   pools: Pools,
   roster: Roster<Payload>,
 ) -> Bool {
-  positions = List.filled_by(counters.size(), at => u32(at))
+  positions = List.filled_by(counters.count(), at => u32(at))
   ids = List.filled_by(pools.all().size, id => u32(id))
   sizes = positions.map(at => roster.line_size(counters.line(at), :counter(at)))
     + ids.map(id => roster.line_size(pools.at(id).line, :pool(id)))

@@ -41,6 +41,7 @@ pub fn Queue.has(self, ticket: Ticket) -> Bool {
 // Returns the nearest wake-up, if a counter with this value has passed it.
 pub fn Queue.due(self, value: Int) -> Wakeup? {
   claim if result is some(wakeup) { @get(wakeup.ticket) == wakeup and wakeup.point < value }
+  claim if result is some(wakeup) { wakeup.point == @nearest } else { value <= @nearest }
   claim if result is none {
     every ticket: Ticket {
       if @get(ticket) is some(wakeup) { value <= wakeup.point }
@@ -189,3 +190,16 @@ proof fn first_is_nearest(entries: [Wakeup], size: Int) {
 
   if size > 1 { first_is_nearest(entries, size - 1) }
 }
+
+// No wake-up is nearer than `nearest`, and unless the queue is empty, one of them is there.
+pub proof fn nearest_is_least(queue: Queue) {
+  claim every ticket: Ticket {
+    if queue.get(ticket) is some(wakeup) { queue.nearest <= wakeup.point }
+  }
+
+  claim queue.nearest == Int.max_value() or queue.get(queue.first_ticket())?.point == queue.nearest
+
+  first_is_nearest(queue.entries, queue.size)
+}
+
+pub spec fn Queue.first_ticket(self) -> Ticket { @entries.first()?.ticket else 0 }

@@ -1,0 +1,149 @@
+// Why a counter's room stands for its value, and for its nearest point.
+
+part of counters
+
+pub spec fn Counters.is_valid(self) -> Bool {
+  opaque
+  @totals.values.size == @by_key.size
+    and (every key: K { @by_key.position(key) == @totals.position(key) })
+    and (every at in 0..@by_key.size { is_sound(@counter_at(at), @queues, @totals.values[at]) })
+    and every b in 0..@by_key.size {
+      every a in 0..b {
+        @counter_at(a).queue == 0 or @counter_at(a).queue != @counter_at(b).queue
+      }
+    }
+}
+
+spec fn Counters.counter_at(self, at: Int) -> Counter {
+  if 0 <= at < @by_key.size { @by_key.entry_list()[at].value } else { Counter {} }
+}
+
+spec fn is_sound(counter: Counter, queues: [Queue], value: Int) -> Bool {
+  counter.queue <= queues.size
+    and 0 <= value <= Int.max_value()
+    and counter.room == nearest_point(counter, queues) - value
+    and counter.line_point >= 0
+    and counter.points[0] >= 0
+    and counter.points[1] >= 0
+    and (counter.queue == 0 or fits(queues[counter.queue - 1]))
+}
+
+spec fn fits(queue: Queue) -> Bool {
+  queue.nearest >= 0 and every ticket: Ticket {
+    if queue.get(ticket) is some(wakeup) {
+      0 <= wakeup.point < out_of_reach
+        and 0 <= wakeup.trigger < 1 << 32
+        and places + ticket < 1 << 32
+    }
+  }
+}
+
+spec fn nearest_point(counter: Counter, queues: [Queue]) -> Int {
+  queued = queues.get(Int(counter.queue) - 1)?.nearest else out_of_reach
+  min(min(counter.line_point, queued), min(counter.points[0], counter.points[1]))
+}
+
+spec fn wakeup_of(counter: Counter, queues: [Queue], ticket: u32) -> Wakeup? {
+  if ticket < places {
+    point = counter.points[ticket]
+    return if point == out_of_reach { none } else { Wakeup { point, pool: counter.pools[ticket] } }
+  }
+
+  queue = queues.get(Int(counter.queue) - 1) else return none
+  wakeup = queue.get(ticket - places) else return none
+  Wakeup { point: wakeup.point, pool: u32.of(wakeup.trigger) else 0 }
+}
+
+proof fn look_at<K: Key + Copy + Owned>(counters: Counters<K>, at: Position) {
+  require counters.is_valid(), at < counters.size()
+
+  spec counter = counters.counter_at(at)
+  claim counters.size() == counters.by_key.size
+  claim is_sound(counter, counters.queues, counters.value_at(at))
+  claim counters.line_at(at) == Line { first: counter.line, point: counter.line_point }
+  claim every watch: Watch {
+    if watch.counter == at {
+      counters.wakeup(watch) == wakeup_of(counter, counters.queues, watch.ticket)
+    }
+  }
+
+  unfold counters.is_valid()
+}
+
+pub proof fn is_on_a_counter<K: Key + Copy + Owned>(counters: Counters<K>, watch: Watch) {
+  require counters.is_valid()
+  claim if counters.wakeup(watch) is some(wakeup) {
+    watch.counter < counters.size() and wakeup.point >= 0
+  }
+
+  unfold counters.is_valid()
+  unfold counters.wakeup(watch)
+  if watch.counter < counters.size() { look_at(counters, watch.counter) }
+}
+
+proof fn room_is_exact<K: Key + Copy + Owned>(counters: Counters<K>, at: Position, amount: Int) {
+  require counters.is_valid(), at < counters.size()
+
+  spec counter = counters.counter_at(at)
+  claim counters.has_room(at, amount) == (amount <= counter.room)
+  claim is_sound(counter, counters.queues, counters.value_at(at))
+
+  look_at(counters, at)
+  prove counters.wakeup(Watch { counter: at, ticket: 0 }) == wakeup_of(counter, counters.queues, 0)
+  prove counters.wakeup(Watch { counter: at, ticket: 1 }) == wakeup_of(counter, counters.queues, 1)
+  if counter.queue != 0 {
+    queue = counters.queues[counter.queue - 1]
+    nearest_is_least(queue)
+    if queue.nearest < out_of_reach {
+      prove counters.wakeup(Watch {
+        counter: at,
+        ticket: u32(places + queue.first_ticket()),
+      })?.point == queue.nearest
+    }
+  }
+}
+
+// A change to one counter and its queue leaves the other counters as they were.
+proof fn one_changed<K: Key + Copy + Owned>(before: Counters<K>, after: Counters<K>, at: Position) {
+  spec was = before.counter_at(at)
+  spec counter = after.counter_at(at)
+
+  require before.is_valid(), at < before.size()
+  require after.size() == before.size(), after.by_key.size == before.by_key.size
+  require identical(after.totals.positions, before.totals.positions)
+  require every key: K { after.by_key.position(key) == before.by_key.position(key) }
+  require every other in 0..before.size() {
+    other == at
+      or (after.counter_at(other) == before.counter_at(other)
+        and after.totals.values[other] == before.totals.values[other])
+  }
+
+  require after.queues.size >= before.queues.size
+  require counter.queue == was.queue or counter.queue > before.queues.size
+  require every i, queue in before.queues {
+    i == Int(was.queue) - 1 or identical(after.queues[i], queue)
+  }
+
+  require is_sound(counter, after.queues, after.value_at(at))
+
+  claim after.is_valid()
+  claim after.line_at(at) == Line { first: counter.line, point: counter.line_point }
+  claim every other: Position { other == at or after.line_at(other) == before.line_at(other) }
+  claim every watch: Watch {
+    after.wakeup(watch)
+      == if watch.counter == at {
+        wakeup_of(counter, after.queues, watch.ticket)
+      } else {
+        before.wakeup(watch)
+      }
+  }
+
+  unfold before.is_valid()
+  prove every other in 0..before.size() {
+    other == at
+      or before.counter_at(other).queue == 0
+      or before.counter_at(other).queue != was.queue
+  }
+
+  unfold after.is_valid()
+}
