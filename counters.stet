@@ -172,12 +172,7 @@ pub fn Counters.due(self, at: Position) -> Due? {
   proved require @is_valid() and at < @size() and @value_at(at) <= @line_at(at).point
   claim never panics
   claim (result is none) == @has_room(at, 0)
-  claim if result is some(due) {
-    @wakeup(Watch { counter: at, ticket: due.ticket }) is some(wakeup)
-      and wakeup.pool == due.pool
-      and wakeup.point + due.excess == @value_at(at)
-      and due.excess > 0
-  }
+  claim if result is some(due) { @is_past(at, due) }
 
   proof look_at(self, at)
   proof room_is_exact(self, at, 0)
@@ -337,6 +332,13 @@ pub spec fn Counters.only_moves(self, before: Counters<K>, moved: Watch) -> Bool
   identical(@totals, before.totals)
     and @has_lines_of(before)
     and every watch: Watch { watch == moved or @wakeup(watch) == before.wakeup(watch) }
+}
+
+pub spec fn Counters.is_past(self, at: Position, due: Due) -> Bool {
+  @wakeup(Watch { counter: at, ticket: due.ticket }) is some(wakeup)
+    and wakeup.pool == due.pool
+    and wakeup.point + due.excess == @value_at(at)
+    and due.excess > 0
 }
 
 pub spec fn Counters.key(self, at: Position) -> K { @by_key.key_at(at) }

@@ -3,19 +3,26 @@
 // Only the first in line shares out its slack. The others have the same sum and no lower a
 // threshold, so they can't fire before it does, and each takes over when its turn comes.
 
-import ./counters { Counters, Due, Position, Watch }
+part proofs/pools
+
+import ./counters { Counters, Due, Position, Watch, is_on_a_counter, values_are_counts }
+import ./limits { narrow }
 import ./roster { Link, nobody }
 import ./round { Round, Slack }
+import ./totals { is_increasing, sum_at, value_at }
 
 pub type Pool {
   // These are in increasing order of position.
   pub readonly watches: List<Watch>,
-  round: Round,
+  pub readonly round: Round,
   // The first trigger's, copied here so that a new round needn't look it up.
   pub readonly threshold: Int,
-  pub line: Link = nobody,
+  pub readonly line: Link = nobody,
   // Whether this round has had a wake.
-  is_woken: Bool = false,
+  pub readonly is_woken: Bool = false,
+  // What the sum lacked when this round began.
+  pub readonly opening_slack: ProofOnly<Int>,
+  is_open: ProofOnly<Bool> = proof_only(true),
 }
 
 pub type Pools {
@@ -26,9 +33,29 @@ pub type Pools {
   by_hash: Map<u64, u32> = Map(),
 }
 
-pub fn Pools.new() -> Pools { Pools {} }
+pub fn Pools.new() -> Pools {
+  claim result.is_indexed() and every id: u32 { result.get(id) is none }
 
-pub fn Pools.at(self, id: u32) -> edit Pool { @list[id] }
+  Pools {}
+}
+
+pub fn Pools.at(self, id: u32) -> read Pool {
+  proved require @get(id) is not none
+  claim never panics
+  claim identical(@get(id), some(result))
+
+  @list[id]
+}
+
+pub fn Pools.set_line(edit self, id: u32, line: Link) {
+  proved require @is_indexed() and @get(id) is not none
+  claim never panics
+  claim @is_indexed() and @has_others_of(old self, id)
+  claim (old self).get(id) is some(was) and identical(@get(id), some(was.with_line(line)))
+
+  @list[id].line = line
+  proof stays_indexed(old self, self, id)
+}
 
 // Returns the pool whose line a new trigger is to join, or none if the sum has already reached its
 // threshold. The watches have to be in order, and needn't have tickets.
@@ -38,39 +65,137 @@ pub fn Pools.admit<K: Key + Copy + Owned>(
   take watches: List<Watch>,
   threshold: Int,
 ) -> u32? {
+  spec positions = positions_of(old watches)
+  spec slack = threshold - sum_at((old counters).totals.values, positions)
+  proved require @are_valid(counters) and nothing_is_due(counters)
+  proved require is_increasing(positions) and every at in positions { at < counters.size() }
+  claim terminates
+  claim never panics except [narrow]
+  claim @are_valid(counters) and (result is none) == (slack <= 0)
+  claim if result is some(id) {
+    only_changes(old counters, counters, id) and @has_others_of(old self, id)
+  } else {
+    identical(self, old self) and identical(counters, old counters)
+  }
+
+  // A pool only begins again if it hasn't been woken in its round.
+  claim if result is some(id) {
+    @get(id) is some(pool) and pool.positions() == positions and match (old self).get(id) {
+      none => pool.line == nobody and pool.has_begun(threshold, slack)
+      some(was) if threshold >= was.threshold => identical(pool, was)
+      some(was) => not was.is_woken
+        and pool.line == was.line
+        and pool.watches == was.watches
+        and pool.has_begun(threshold, slack)
+    }
+  }
+
   hash = hash_of(watches)
   found = @find(hash, watches)
+  proof if found is some(id) { is_short(self, counters, id) }
   if found is some(id) and threshold >= @list[id].threshold { return id }
-  sum = sum_at(counters, watches)
+  sum = sum_of(counters, watches)
   if sum >= threshold { return none }
 
   // A trigger that has been woken keeps its round, since starting again could cost it more wakes.
   if found is some(id) and not @list[id].is_woken {
-    @list[id].begin_round(edit counters, threshold, sum)
+    @begin_round(edit counters, id, threshold, sum)
     return id
   }
 
-  id = @closed.pop() else u32(@list.size)
-  round = Round.start(Slack(threshold - sum), watches.size)
-  for edit watch in watches { watch.ticket = counters.arm(watch.counter, id, round.share) }
+  @open(edit counters, watches, hash, threshold, sum)
+}
+
+inline fn Pools.open<K: Key + Copy + Owned>(
+  edit self,
+  edit counters: Counters<K>,
+  take watches: List<Watch>,
+  hash: u64,
+  threshold: Int,
+  sum: i128,
+) -> u32 {
+  spec positions = positions_of(old watches)
+  proved require @are_valid(counters) and hash == hash_at(positions)
+  proved require is_increasing(positions) and every at in positions { at < counters.size() }
+  proved require sum == sum_at(counters.totals.values, positions) and 0 <= sum < threshold
+  claim terminates
+  claim never panics except [narrow]
+  claim @are_valid(counters) and only_changes(old counters, counters, result)
+  claim (old self).get(result) is none and @has_others_of(old self, result)
+  claim @get(result) is some(pool)
+    and pool.positions() == positions
+    and pool.line == nobody
+    and pool.has_begun(threshold, threshold - sum)
+
+  proof unfold @is_indexed()
+  id = @closed.pop() else narrow(@list.size)
+  prove (old self).get(id) is none
+  proof closed_has_no_wakeups(old self, counters, id)
+  slack = Slack(threshold - sum)
+  round = Round.start(slack, watches.size)
+  proof shares_fit(counters, positions, round.share)
+  for done, edit watch in watches {
+    invariant watches.size == positions.size
+      and every i, each in watches { each.counter == positions[i] }
+    invariant counters.is_valid() and only_changes(old counters, counters, id)
+    invariant every each in watches[..done] { counters.has_fresh_share(each, id, round.share) }
+    invariant every other: Watch {
+      if belongs_to(counters, other, id) { watches[..done].has(other) }
+    }
+
+    watch.ticket = counters.arm(watch.counter, id, round.share)
+  }
+
   watches.shrink_to_fit()  // The caller may have repeated its keys.
-  pool = Pool { watches, round, threshold }
+  prove positions_of(watches) == positions
+  pool = Pool { watches, round, threshold, opening_slack: proof_only(slack) }
+  proof begins_armed(pool, counters, id)
   if id < @list.size { @list[id] = pool } else { @list.push(pool) }
   @by_hash[hash] = id
+  prove @has_others_of(old self, id)
+  prove @is_indexed() by { unfold @is_indexed() }
+  proof others_stay_armed(old self, self, old counters, counters, id)
   id
 }
 
 // Takes the wake-ups of a pool whose line is empty off its counters.
 pub fn Pools.close<K: Key + Copy + Owned>(edit self, edit counters: Counters<K>, id: u32) {
+  proved require @are_valid(counters) and @get(id) is not none
+  claim terminates
+  claim never panics
+  claim @are_valid(counters) and only_changes(old counters, counters, id)
+  claim @get(id) is none and @has_others_of(old self, id)
+
+  proof look_at(self, counters, id)
+  proof unfold @is_indexed()
   watches = @list[id].watches.take()
-  for watch in watches { counters.disarm(watch) }
+  @list[id].is_open = proof_only(false)
+  for done, watch in watches {
+    invariant counters.is_valid() and only_changes(old counters, counters, id)
+    invariant every other: Watch {
+      belongs_to(counters, other, id) == watches[done..].has(other)
+    }
+
+    counters.disarm(watch)
+  }
 
   hash = hash_of(watches)
   if @by_hash.get(hash) == id { @by_hash.swap_remove(hash) }
   @closed.push(id)
+  prove @has_others_of(old self, id)
+  prove @is_indexed() by { unfold @is_indexed() }
+  proof others_stay_armed(old self, self, old counters, counters, id)
 }
 
 fn Pools.find(self, hash: u64, watches: [Watch]) -> u32? {
+  proved require @is_indexed()
+  claim terminates
+  claim never panics
+  claim if result is some(id) {
+    @get(id) is some(pool) and pool.positions() == positions_of(watches)
+  }
+
+  proof unfold @is_indexed()
   id = try @by_hash.get(hash)
   known = @list[id].watches
   if known.size != watches.size { return none }
@@ -82,60 +207,176 @@ fn Pools.find(self, hash: u64, watches: [Watch]) -> u32? {
 }
 
 fn hash_of(watches: [Watch]) -> u64 {
+  claim result == hash_at(positions_of(watches))
+
   var hash = u64(watches.size)
-  for watch in watches {
-    hash = (hash.rotate_left(32) ^ u64(watch.counter)) *% 0x9e37_79b9_7f4a_7c15
+  for done, watch in watches {
+    invariant hash == hash_after(positions_of(watches), done)
+
+    hash = mix(hash, watch.counter)
   }
 
   hash
 }
 
-// Hears from a counter that has passed its wake-up, and gives it a fresh share.
+inline fn mix(hash: u64, at: Position) -> u64 {
+  (hash.rotate_left(32) ^ u64(at)) *% 0x9e37_79b9_7f4a_7c15
+}
+
+// Hears from a counter that has passed a pool's wake-up, and gives it a fresh share.
 // Returns false if the reserve can't pay for that, which ends the round.
-pub fn Pool.renew<K: Key + Copy + Owned>(
+pub fn Pools.renew<K: Key + Copy + Owned>(
   edit self,
   edit counters: Counters<K>,
   at: Position,
   due: Due,
 ) -> Bool {
-  if not @round.renew(due.excess) { return false }
-  counters.grant(Watch { counter: at, ticket: due.ticket }, @round.share)
-  @is_woken = true
+  spec woken = Watch { counter: at, ticket: due.ticket }
+  proved require @are_valid(counters) and counters.is_past(at, due)
+  claim terminates
+  claim never panics
+  claim @are_valid(counters) and only_changes(old counters, counters, due.pool)
+  claim @has_others_of(old self, due.pool)
+  claim if result {
+    not is_due(counters, woken)
+  } else {
+    identical(self, old self) and identical(counters, old counters)
+  }
+
+  // Renewals run out, and by then over half of the round's slack is gone.
+  claim (old self).get(due.pool) is some(was)
+    and @get(due.pool) is some(pool)
+    and if result {
+      identical(pool, Pool { ..was, round: pool.round, is_woken: true })
+        and 0 <= pool.round.renewals_left() < was.round.renewals_left()
+    } else {
+      2 * (was.threshold - sum_at(counters.totals.values, was.positions())) < was.opening_slack
+    }
+
+  proof wakes_a_pool(self, counters, woken)
+  proof look_at(self, counters, due.pool)
+  spec was = @list[due.pool]
+  spec index = was.watches.find(woken) else 0
+  edit pool = @list[due.pool]
+  if not pool.round.renew(due.excess) {
+    proof half_is_gone(was, counters, due.pool, index)
+    return false
+  }
+
+  proof point_is_below_threshold(was, counters, due.pool, index)
+  counters.grant(Watch { counter: at, ticket: due.ticket }, pool.round.share)
+  pool.is_woken = true
+  proof renewal_keeps_armed(was, @list[due.pool], old counters, counters, due.pool, index)
+  proof stays_indexed(old self, self, due.pool)
+  proof others_stay_armed(old self, self, old counters, counters, due.pool)
   true
 }
 
-// Shares out what the counters' sum lacks of this threshold.
-pub fn Pool.begin_round<K: Key + Copy + Owned>(
+// Shares out what a pool's sum lacks of this threshold.
+pub fn Pools.begin_round<K: Key + Copy + Owned>(
   edit self,
   edit counters: Counters<K>,
+  id: u32,
   threshold: Int,
   sum: i128,
 ) {
-  @threshold = threshold
-  @round = Round.start(Slack(threshold - sum), @watches.size)
-  @is_woken = false
-  for watch in @watches { counters.grant(watch, @round.share) }
+  proved require @are_valid(counters) and 0 <= sum < threshold
+  proved require @get(id) is some(pool) and sum == sum_at(counters.totals.values, pool.positions())
+  claim terminates
+  claim never panics
+  claim @are_valid(counters) and only_changes(old counters, counters, id)
+  claim @has_others_of(old self, id) and is_settled(counters, id)
+  claim (old self).get(id) is some(was)
+    and @get(id) is some(pool)
+    and pool.line == was.line
+    and pool.watches == was.watches
+    and pool.has_begun(threshold, threshold - sum)
+
+  proof look_at(self, counters, id)
+  edit pool = @list[id]
+  slack = Slack(threshold - sum)
+  round = Round.start(slack, pool.watches.size)
+  (pool.threshold, pool.round, pool.is_woken) = (threshold, round, false)
+  pool.opening_slack = proof_only(slack)
+  proof shares_fit(counters, pool.positions(), round.share)
+  for done, watch in pool.watches {
+    invariant counters.is_valid() and only_changes(old counters, counters, id)
+    invariant every other: Watch {
+      belongs_to(counters, other, id) == belongs_to(old counters, other, id)
+    }
+
+    invariant every each in pool.watches[..done] { counters.has_fresh_share(each, id, round.share) }
+
+    counters.grant(watch, round.share)
+  }
+
+  proof begins_armed(@list[id], counters, id)
+  proof stays_indexed(old self, self, id)
+  proof others_stay_armed(old self, self, old counters, counters, id)
 }
 
 // The sum may not fit in an Int.
-pub fn Pool.sum<K: Key + Copy + Owned>(self, counters: Counters<K>) -> i128 {
-  sum_at(counters, @watches)
+pub fn Pools.sum<K: Key + Copy + Owned>(self, counters: Counters<K>, id: u32) -> i128 {
+  proved require @are_valid(counters) and @get(id) is not none
+  claim never panics
+  claim @get(id) is some(pool) and result == sum_at(counters.totals.values, pool.positions())
+  claim result >= 0
+
+  proof look_at(self, counters, id)
+  sum_of(counters, @list[id].watches)
 }
 
-fn sum_at<K: Key + Copy + Owned>(counters: Counters<K>, watches: [Watch]) -> i128 {
+fn sum_of<K: Key + Copy + Owned>(counters: Counters<K>, watches: [Watch]) -> i128 {
+  proved require counters.is_valid() and every watch in watches { watch.counter < counters.size() }
+  claim never panics
+  claim result == sum_at(counters.totals.values, positions_of(watches)) and result >= 0
+
   var sum: i128 = 0
-  for watch in watches { sum += counters.value(watch.counter) }
+  for done, watch in watches {
+    invariant sum == watches[..done].sum(each => counters.value_at(each.counter))
+    invariant 0 <= sum <= done * Int.max_value()
+
+    sum += counters.value(watch.counter)
+  }
+
   sum
 }
 
-// The monitor's claims are written in terms of these definitions.
+// The claims above are written in terms of these definitions, and those in proofs/pools.stet.
+
+// The pool that has this id, if it's open.
+pub spec fn Pools.get(self, id: u32) -> Pool? {
+  if @list.get(id) is some(pool) and pool.is_open { pool } else { none }
+}
+
+pub spec fn Pools.has_others_of(self, before: Pools, changed: u32) -> Bool {
+  every id: u32 { id == changed or identical(@get(id), before.get(id)) }
+}
+
+pub spec fn positions_of(watches: [Watch]) -> [Position] { watches.map(watch => watch.counter) }
+
+pub spec fn Pool.positions(self) -> [Position] { positions_of(@watches) }
+
+// The pool is at the start of a round, whose reserve pays for few renewals.
+pub spec fn Pool.has_begun(self, threshold: Int, slack: Int) -> Bool {
+  @threshold == threshold
+    and @opening_slack == slack
+    and not @is_woken
+    and (@watches.is_empty() or @round.renewals_left() < 2 * @watches.size)
+}
+
+pub spec fn Pools.are_valid<K: Key + Copy + Owned>(self, counters: Counters<K>) -> Bool {
+  counters.is_valid() and @is_indexed() and @are_armed(counters)
+}
+
+// The monitor's tested claims use these, since tests can't read proof-only values.
 
 pub spec fn Pools.all(self) -> [Pool] { @list }
 
 // Each pool is either armed or closed, and there's no wake-up for any other.
-pub spec fn Pools.are_armed<K: Key + Copy + Owned>(self, counters: Counters<K>) -> Bool {
+pub spec fn Pools.look_armed<K: Key + Copy + Owned>(self, counters: Counters<K>) -> Bool {
   (every id, pool in @list {
-    if pool.line == nobody { pool.watches.is_empty() } else { pool.is_armed(counters, id) }
+    if pool.line == nobody { pool.watches.is_empty() } else { pool.looks_armed(counters, id) }
   })
     and (every id in @closed { id < @list.size and @list[id].line == nobody })
     and Set.of(@closed).size == @closed.size
@@ -147,7 +388,7 @@ pub spec fn Pools.are_armed<K: Key + Copy + Owned>(self, counters: Counters<K>) 
 
 // The pool has a wake-up on each of its counters, and can't reach its threshold until one is
 // passed.
-spec fn Pool.is_armed<K: Key + Copy + Owned>(self, counters: Counters<K>, id: Int) -> Bool {
+spec fn Pool.looks_armed<K: Key + Copy + Owned>(self, counters: Counters<K>, id: Int) -> Bool {
   (every i in 1..@watches.size { @watches[i - 1].counter < @watches[i].counter })
     and (every watch in @watches {
       counters.wakeup(watch) is some(wakeup)

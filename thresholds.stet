@@ -40,7 +40,7 @@ pub type Monitor<K: Key + Copy + Owned, Payload: Owned> {
   pub readonly rounds: Int,
 }
   tested claim @counters.are_at_rest() and @roster.is_sound()
-  tested claim @pools.are_armed(@counters) and are_in_line(@counters, @pools, @roster)
+  tested claim @pools.look_armed(@counters) and are_in_line(@counters, @pools, @roster)
 
   // So no id is issued twice.
   claim every pub method { @roster.next_number >= old @roster.next_number }
@@ -101,7 +101,9 @@ pub fn Monitor.watch(
   } else {
     watches = watches_of(edit @counters, keys)
     pool = @pools.admit(edit @counters, watches, threshold) else return :fired(payload)
-    number = @roster.add(edit @pools.at(pool).line, :pool(pool), threshold, payload)
+    var line = @pools.at(pool).line
+    number = @roster.add(edit line, :pool(pool), threshold, payload)
+    @pools.set_line(pool, line)
   }
 
   tally(edit @rounds)
@@ -158,15 +160,17 @@ fn Monitor.add_and_wake(edit self, key: K, amount: Int) -> List<Fired<Payload>> 
 
   while @counters.due(at) is some(due) {
     tally(edit @wakes)
-    edit pool = @pools.at(due.pool)
-    if pool.renew(edit @counters, at, due) { continue }
+    if @pools.renew(edit @counters, at, due) { continue }
 
-    sum = pool.sum(@counters)
-    if sum < pool.threshold {
+    sum = @pools.sum(@counters, due.pool)
+    threshold = @pools.at(due.pool).threshold
+    if sum < threshold {
       tally(edit @rounds)
-      pool.begin_round(edit @counters, pool.threshold, sum)
+      @pools.begin_round(edit @counters, due.pool, threshold, sum)
     } else {
-      fire(edit @roster, edit pool.line, sum, edit fired)
+      var line = @pools.at(due.pool).line
+      fire(edit @roster, edit line, sum, edit fired)
+      @pools.set_line(due.pool, line)
       hand_over(edit @pools, edit @counters, @roster, due.pool, sum)
     }
   }
@@ -194,10 +198,12 @@ pub fn Monitor.cancel(edit self, id: TriggerId) -> Payload? {
       payload
     }
     :pool(pool) => {
-      was_first = @pools.at(pool).line == link
-      payload = @roster.remove(edit @pools.at(pool).line, link)
+      var line = @pools.at(pool).line
+      was_first = line == link
+      payload = @roster.remove(edit line, link)
+      @pools.set_line(pool, line)
       if was_first {
-        sum = @pools.at(pool).sum(@counters)
+        sum = @pools.sum(@counters, pool)
         hand_over(edit @pools, edit @counters, @roster, pool, sum)
       }
 
@@ -219,7 +225,7 @@ pub fn Monitor.remaining(self, id: TriggerId) -> Int? {
   link = try @roster.find(id.number)
   sum: i128 = match @roster.owner(link) {
     :counter(at) => @counters.value(at)
-    :pool(pool) => @pools.at(pool).sum(@counters)
+    :pool(pool) => @pools.sum(@counters, pool)
   }
 
   Int(@roster.threshold(link) - sum)
@@ -262,7 +268,7 @@ fn hand_over<K: Key + Copy + Owned, Payload: Owned>(
   sum: i128,
 ) {
   match roster.lowest(pools.at(id).line) {
-    some(threshold) => pools.at(id).begin_round(edit counters, threshold, sum)
+    some(threshold) => pools.begin_round(edit counters, id, threshold, sum)
     none => pools.close(edit counters, id)
   }
 }

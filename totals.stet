@@ -26,3 +26,13 @@ pub spec fn Totals.with_more(self, at: u32, amount: Int) -> Totals<K> {
 }
 
 pub spec fn value_at(values: [Int], at: u32) -> Int { values.get(at) else 0 }
+
+pub spec fn sum_at(values: [Int], positions: [u32]) -> Int {
+  positions.sum(at => value_at(values, at))
+}
+
+pub spec fn is_increasing(positions: [u32]) -> Bool {
+  every j in 0..positions.size {
+    every i in 0..j { positions[i] < positions[j] }
+  }
+}

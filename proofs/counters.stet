@@ -147,3 +147,10 @@ proof fn one_changed<K: Key + Copy + Owned>(before: Counters<K>, after: Counters
 
   unfold after.is_valid()
 }
+
+pub proof fn values_are_counts<K: Key + Copy + Owned>(counters: Counters<K>) {
+  require counters.is_valid()
+  claim every at: Position { 0 <= counters.value_at(at) <= Int.max_value() } by {
+    if at < counters.size() { look_at(counters, at) }
+  }
+}
