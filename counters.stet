@@ -340,19 +340,3 @@ pub spec fn Counters.is_past(self, at: Position, due: Due) -> Bool {
     and wakeup.point + due.excess == @value_at(at)
     and due.excess > 0
 }
-
-pub spec fn Counters.key(self, at: Position) -> K { @by_key.key_at(at) }
-
-pub spec fn Counters.count(self) -> Int { @by_key.size }
-
-pub spec fn Counters.wakeup_count(self) -> Int {
-  @by_key.values().sum(counter => counter.points.count(point => point != out_of_reach))
-    + @queues.sum(queue => queue.size)
-}
-
-// Each queue is one counter's, no value is negative, and nothing is due.
-pub spec fn Counters.are_at_rest(self) -> Bool {
-  queues = @by_key.values().map(counter => Int(counter.queue)).filter(queue => queue != 0)
-  queues.sorted() == List.filled_by(@queues.size, i => i + 1)
-    and every _, counter in @by_key { 0 <= counter.room <= counter.nearest(@queues) }
-}

@@ -368,33 +368,3 @@ pub spec fn Pool.has_begun(self, threshold: Int, slack: Int) -> Bool {
 pub spec fn Pools.are_valid<K: Key + Copy + Owned>(self, counters: Counters<K>) -> Bool {
   counters.is_valid() and @is_indexed() and @are_armed(counters)
 }
-
-// The monitor's tested claims use these, since tests can't read proof-only values.
-
-pub spec fn Pools.all(self) -> [Pool] { @list }
-
-// Each pool is either armed or closed, and there's no wake-up for any other.
-pub spec fn Pools.look_armed<K: Key + Copy + Owned>(self, counters: Counters<K>) -> Bool {
-  (every id, pool in @list {
-    if pool.line == nobody { pool.watches.is_empty() } else { pool.looks_armed(counters, id) }
-  })
-    and (every id in @closed { id < @list.size and @list[id].line == nobody })
-    and Set.of(@closed).size == @closed.size
-    and (every hash, id in @by_hash {
-      id < @list.size and @list[id].line != nobody and hash_of(@list[id].watches) == hash
-    })
-    and counters.wakeup_count() == @list.sum(pool => pool.watches.size)
-}
-
-// The pool has a wake-up on each of its counters, and can't reach its threshold until one is
-// passed.
-spec fn Pool.looks_armed<K: Key + Copy + Owned>(self, counters: Counters<K>, id: Int) -> Bool {
-  (every i in 1..@watches.size { @watches[i - 1].counter < @watches[i].counter })
-    and (every watch in @watches {
-      counters.wakeup(watch) is some(wakeup)
-        and wakeup.pool == id
-        and wakeup.point - counters.value(watch.counter) <= @round.share
-    })
-    and @watches.sum(watch => counters.wakeup(watch)?.point else 0) + @round.reserve
-      == @threshold - 1
-}

@@ -1,4 +1,4 @@
-// A law about any series of calls. This file is only here for its claim, and users can't import it.
+// A law about any series of calls. This file is only here for its proof, and users can't import it.
 import ./thresholds { Monitor, TriggerId }
 
 pub type Call = watch(List<Text>, Int, Text) | add(Text, Int) | cancel(TriggerId)
@@ -8,10 +8,14 @@ pub type Call = watch(List<Text>, Int, Text) | add(Text, Int) | cancel(TriggerId
 pub fn count_returns(edit monitor: Monitor<Text, Text>, id: TriggerId, calls: [Call]) -> Size {
   // A waiting trigger is either still waiting or has come back once. So none is lost, none fires
   // twice, and none fires after it's canceled.
-  tested claim if (old monitor).terms(id) is not none { result == Int(monitor.terms(id) is none) }
+  claim if (old monitor).terms(id) is not none { result == Int(monitor.terms(id) is none) }
 
   var times = 0
   for call in calls {
+    invariant if (old monitor).terms(id) is not none {
+      monitor.has_issued(id) and times == Int(monitor.terms(id) is none)
+    }
+
     match call {
       :watch(keys, threshold, payload) => _ = monitor.watch(keys, threshold, payload)
       :add(key, amount) => {

@@ -506,44 +506,3 @@ pub spec fn Roster.has_other_lines_of(self, before: Roster<Payload>, changed: Ow
 
 // The link of an owner's line.
 pub spec fn Roster.first(self, owner: Owner) -> Link { @plan.link(owner, 1) }
-
-pub spec fn Roster.payload(self, link: Link) -> Payload? {
-  match @entries[link & @mask].contents {
-    :of_counter(payload) | :of_pool(payload) => payload
-    :vacant => none
-  }
-}
-
-// Each trigger is in its place, and has a number that was issued.
-pub fn Roster.is_sound(self) -> Bool {
-  lap = Int(@mask) + 1
-  taken = List
-    .filled_by(@entries.size, place => place)
-    .filter(place => @entries[place].contents is not :vacant)
-  lap.is_power_of_two()
-    and @entries.size <= lap
-    and @next_number >= 0
-    and @size == taken.size
-    and taken.all(place => {
-      number = @entries[place].number
-      0 < number < @next_number and 0 < place and place == number % lap
-    })
-}
-
-// How many triggers are in this line, or none if it isn't a heap of this owner's triggers.
-pub fn Roster.line_size(self, line: Link, owner: Owner) -> Int? {
-  // Each link has to be on its own way down, and have a threshold that's at least its parent's.
-  var size = 0, to_visit: List<(Link, Int, Int, Int)> = [(line, 0, 0, 1)]
-  while to_visit.pop() is some((link, depth, way, least)) {
-    if link == nobody { continue }
-    entry = try @entries.get(link & @mask)
-    if depth > 32 or Int(link) % (1 << depth) != way or entry.threshold < least { return none }
-    if @find(entry.number) != link or @owner(link) != owner { return none }
-    size += 1
-    for side, child in entry.children {
-      to_visit.push((child, depth + 1, way + (side << depth), entry.threshold))
-    }
-  }
-
-  size
-}

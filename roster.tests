@@ -75,3 +75,37 @@ test "an old number doesn't find the trigger that has its place now" {
     expect pair.roster.find(gone) is none
   }
 }
+
+// Each trigger is in its place, and has a number that was issued.
+fn Roster.is_sound(self) -> Bool {
+  lap = Int(@mask) + 1
+  taken = List
+    .filled_by(@entries.size, place => place)
+    .filter(place => @entries[place].contents is not :vacant)
+  lap.is_power_of_two()
+    and @entries.size <= lap
+    and @next_number >= 0
+    and @size == taken.size
+    and taken.all(place => {
+      number = @entries[place].number
+      0 < number < @next_number and 0 < place and place == number % lap
+    })
+}
+
+// How many triggers are in this line, or none if it isn't a heap of this owner's triggers.
+fn Roster.line_size(self, line: Link, owner: Owner) -> Int? {
+  // Each link has to be on its own way down, and have a threshold that's at least its parent's.
+  var size = 0, to_visit: List<(Link, Int, Int, Int)> = [(line, 0, 0, 1)]
+  while to_visit.pop() is some((link, depth, way, least)) {
+    if link == nobody { continue }
+    entry = try @entries.get(link & @mask)
+    if depth > 32 or Int(link) % (1 << depth) != way or entry.threshold < least { return none }
+    if @find(entry.number) != link or @owner(link) != owner { return none }
+    size += 1
+    for side, child in entry.children {
+      to_visit.push((child, depth + 1, way + (side << depth), entry.threshold))
+    }
+  }
+
+  size
+}

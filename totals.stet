@@ -36,3 +36,58 @@ pub spec fn is_increasing(positions: [u32]) -> Bool {
     every i in 0..j { positions[i] < positions[j] }
   }
 }
+
+// The exact sum of these counters, with each counted once.
+pub spec fn Totals.sum(self, keys: [K]) -> Int {
+  last = keys.last() else return 0
+  others = keys[..keys.size - 1]
+  @sum(others) + if others.has(last) { 0 } else { @value(last) }
+}
+
+// No two keys have the same position.
+pub spec fn Totals.is_one_to_one(self) -> Bool {
+  every a: K {
+    every b: K {
+      @position(a) is none or @position(a) != @position(b) or a == b
+    }
+  }
+}
+
+// These are the keys' positions, in increasing order.
+pub spec fn Totals.has_positions(self, keys: [K], positions: [u32]) -> Bool {
+  is_increasing(positions)
+    and (every at in positions {
+      at < @values.size and any key in keys { @position(key) == at }
+    })
+    and every key in keys { @position(key) is some(at) and positions.has(at) }
+}
+
+// Counters may have grown or been added, but each has kept its position.
+pub spec fn Totals.grew_from(self, before: Totals<K>) -> Bool {
+  @values.size >= before.values.size
+    and (every key: K {
+      before.position(key) is none or @position(key) == before.position(key)
+    })
+    and every at: u32 { value_at(before.values, at) <= value_at(@values, at) }
+}
+
+// Adding up counters by position gives the same as adding them up by key.
+pub proof fn sum_by_position<K: Key>(totals: Totals<K>, keys: [K], positions: [u32]) {
+  require totals.is_one_to_one(), totals.has_positions(keys, positions)
+  claim totals.sum(keys) == sum_at(totals.values, positions)
+  decreases keys.size
+
+  if keys.last() is some(last) {
+    others = keys[..keys.size - 1]
+    if others.has(last) {
+      sum_by_position(totals, others, positions)
+    } else if totals.position(last) is some(at) and positions.find(at) is some(index) {
+      sum_by_position(totals, others, positions.without(index))
+    }
+  }
+}
+
+pub proof fn same_sum<K: Key>(before: Totals<K>, after: Totals<K>, keys: [K]) {
+  require every key in keys { after.value(key) == before.value(key) }
+  claim after.sum(keys) == before.sum(keys)
+}

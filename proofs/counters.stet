@@ -154,3 +154,13 @@ pub proof fn values_are_counts<K: Key + Copy + Owned>(counters: Counters<K>) {
     if at < counters.size() { look_at(counters, at) }
   }
 }
+
+pub proof fn have_own_positions<K: Key + Copy + Owned>(counters: Counters<K>) {
+  require counters.is_valid()
+  claim counters.totals.is_one_to_one() and counters.size() < 1 << 32
+  claim every key: K {
+    if counters.totals.position(key) is some(at) { at < counters.size() }
+  }
+
+  unfold counters.is_valid()
+}

@@ -1,0 +1,467 @@
+// What always holds between a monitor's counters, pools and roster, and why that's enough.
+
+part of thresholds
+
+spec fn Engine.totals(self) -> Totals<K> { @counters.totals }
+
+spec fn Engine.watched_by(self, number: Int) -> Watched<K> {
+  @watched.get(number) else Watched { keys: [], positions: [] }
+}
+
+spec fn Engine.terms(self, number: Int) -> Terms<K, Payload>? {
+  trigger = @roster.numbered(number) else return none
+  Terms { keys: @watched_by(number).keys, threshold: trigger.threshold, payload: trigger.payload }
+}
+
+spec fn Engine.sum_for(self, trigger: Trigger<Payload>) -> Int {
+  sum_at(@totals().values, @watched_by(trigger.number).positions)
+}
+
+// This holds even partway through an `add`.
+spec fn Engine.is_sound(self) -> Bool {
+  @pools.are_valid(@counters) and @roster.is_valid() and @is_in_line()
+}
+
+// No counter has passed any of its points.
+spec fn Engine.is_at_rest(self) -> Bool { nothing_is_due(@counters) and @lines_are_at_rest() }
+
+spec fn Engine.lines_are_at_rest(self) -> Bool {
+  every at: Position { @counters.value_at(at) <= @counters.line_at(at).point }
+}
+
+spec fn Engine.is_in_line(self) -> Bool {
+  opaque
+  (every owner: Owner { @waits_for_first(owner) })
+    and (every link: Link {
+      if @roster.get(link) is some(trigger) { @has_its_counters(trigger) }
+    })
+    and every number: Int { knows_positions(@totals(), @watched_by(number)) }
+}
+
+// The owner holds its line, and is waiting for the threshold of the first in it.
+spec fn Engine.waits_for_first(self, owner: Owner) -> Bool {
+  line = @roster.first(owner)
+  match owner {
+    :counter(at) => @counters.line_at(at).first == line
+      and @counters.line_at(at).point
+        == if @roster.get(line) is some(first) { first.threshold - 1 } else { Int.max_value() }
+    :pool(id) => match @pools.get(id) {
+      some(pool) => pool.line == line and @roster.get(line)?.threshold == pool.threshold
+      none => line == nobody
+    }
+  }
+}
+
+// The trigger's owner watches just the counters that the trigger was given.
+spec fn Engine.has_its_counters(self, trigger: Trigger<Payload>) -> Bool {
+  positions = @watched_by(trigger.number).positions
+  match trigger.owner {
+    :counter(at) => at < @counters.size() and positions.size == 1 and positions[0] == at
+    :pool(id) => @pools.get(id) is some(pool) and pool.positions() == positions
+  }
+}
+
+spec fn knows_positions<K: Key + Owned>(totals: Totals<K>, watched: Watched<K>) -> Bool {
+  opaque
+  totals.has_positions(watched.keys, watched.positions)
+}
+
+// There may be new counters, at 0. Nothing else has changed.
+spec fn Engine.only_adds_keys(self, before: Engine<K, Payload>) -> Bool {
+  identical(self, Engine { ..before, counters: @counters })
+    and @totals().grew_from(before.totals())
+    and (every key: K { @totals().value(key) == before.totals().value(key) })
+    and every at: Position { @counters.value_at(at) == before.counters.value_at(at) }
+}
+
+// What `watch` promises.
+spec fn Engine.has_registered(
+  self,
+  before: Engine<K, Payload>,
+  keys: [K],
+  threshold: Int,
+  payload: Payload,
+  result: Registration<Payload>,
+) -> Bool {
+  (every key: K { @totals().value(key) == before.totals().value(key) }) and match result {
+    :fired(returned) => before.totals().sum(keys) >= threshold
+      and identical(returned, payload)
+      and identical(@roster, before.roster)
+      and identical(@watched, before.watched)
+    :waiting(id) => before.totals().sum(keys) < threshold
+      and before.roster.next_number <= id.number < @roster.next_number
+      and @roster.size == before.roster.size + 1
+      and identical(@terms(id.number), some(Terms { keys, threshold, payload }))
+      and every other: Int {
+        other == id.number or identical(@terms(other), before.terms(other))
+      }
+  }
+}
+
+// What an `add` that succeeds promises.
+spec fn Engine.has_added(
+  self,
+  before: Engine<K, Payload>,
+  key: K,
+  amount: Int,
+  fired: [Fired<Payload>],
+) -> Bool {
+  amount >= 0
+    and @totals().value(key) == before.totals().value(key) + amount <= Int.max_value()
+    and (every other: K {
+      other == key or @totals().value(other) == before.totals().value(other)
+    })
+    and @has_fired(before, fired)
+    and every i in 1..fired.size { fired[i - 1].id.number < fired[i].id.number }
+}
+
+// These are the triggers that were waiting and whose sums are now reached. The rest still wait.
+spec fn Engine.has_fired(self, before: Engine<K, Payload>, fired: [Fired<Payload>]) -> Bool {
+  @roster.next_number == before.roster.next_number
+    and @roster.size + fired.size == before.roster.size
+    and (every number: Int {
+      if before.terms(number) is some(terms) and @totals().sum(terms.keys) >= terms.threshold {
+        fired.any(each => each.id.number == number) and @terms(number) is none
+      } else {
+        identical(@terms(number), before.terms(number))
+      }
+    })
+    and every each in fired {
+      before.terms(each.id.number) is some(terms)
+        and @totals().sum(terms.keys) >= terms.threshold
+        and identical(each.payload, terms.payload)
+    }
+}
+
+// The triggers that have gone since `origin` are listed, and each had reached its threshold.
+spec fn Engine.only_fires(self, origin: Engine<K, Payload>, fired: [Fired<Payload>]) -> Bool {
+  identical(@watched, origin.watched)
+    and @roster.next_number == origin.roster.next_number
+    and lists_the_gone(origin.roster, @roster, fired)
+    and every link: Link {
+      identical(@roster.get(link), origin.roster.get(link))
+        or (@roster.get(link) is none
+          and origin.roster.get(link) is some(trigger)
+          and @sum_for(trigger) >= trigger.threshold)
+    }
+}
+
+spec fn lists_the_gone<Payload: Owned>(
+  origin: Roster<Payload>,
+  roster: Roster<Payload>,
+  fired: [Fired<Payload>],
+) -> Bool {
+  opaque
+  roster.size + fired.size == origin.size
+    and fired.all_distinct(each => each.id.number)
+    and (every each in fired {
+      origin.numbered(each.id.number) is some(trigger)
+        and identical(each.payload, trigger.payload)
+        and roster.get(u32.wrap(each.id.number)) is none
+    })
+    and every link: Link {
+      identical(roster.get(link), origin.get(link))
+        or (roster.get(link) is none
+          and origin.get(link) is some(trigger)
+          and fired.any(each => each.id.number == trigger.number))
+    }
+}
+
+proof fn nothing_is_listed<Payload: Owned>(roster: Roster<Payload>) {
+  claim lists_the_gone(roster, roster, [])
+}
+
+proof fn one_more_is_listed<Payload: Owned>(
+  origin: Roster<Payload>,
+  before: Roster<Payload>,
+  after: Roster<Payload>,
+  listed: [Fired<Payload>],
+  fired: [Fired<Payload>],
+  gone: Link,
+) {
+  require lists_the_gone(origin, before, listed),
+    after.size == before.size - 1,
+    after.get(gone) is none
+  require every link: Link { link == gone or identical(after.get(link), before.get(link)) }
+  require fired.size == listed.size + 1, identical(fired[..listed.size], listed)
+  require before.get(gone) is some(trigger)
+    and fired[listed.size].id.number == trigger.number
+    and identical(fired[listed.size].payload, trigger.payload)
+  claim lists_the_gone(origin, after, fired)
+
+  unfold lists_the_gone(origin, before, listed)
+  unfold lists_the_gone(origin, after, fired)
+}
+
+proof fn order_is_ignored<Payload: Owned>(
+  origin: Roster<Payload>,
+  roster: Roster<Payload>,
+  listed: [Fired<Payload>],
+  fired: [Fired<Payload>],
+) {
+  require lists_the_gone(origin, roster, listed), is_permutation(fired, listed)
+  claim lists_the_gone(origin, roster, fired) and fired.all_distinct(each => each.id.number)
+
+  unfold lists_the_gone(origin, roster, listed)
+  unfold lists_the_gone(origin, roster, fired)
+}
+
+proof fn dedup_keeps_members(watches: [Watch]) {
+  require every watch in watches { watch.ticket == 0 }
+  require every j in 0..watches.size {
+    every i in 0..j { watches[i].counter <= watches[j].counter }
+  }
+
+  spec kept = watches.deduped()
+  claim (every watch in kept { watches.has(watch) }) and every watch in watches { kept.has(watch) }
+  claim is_increasing(positions_of(kept))
+}
+
+proof fn lists_the_positions<K: Key>(
+  totals: Totals<K>,
+  keys: [K],
+  given: [Watch],
+  watches: [Watch],
+) {
+  require given.size == keys.size,
+    every i, watch in given {
+      watch.counter < totals.values.size and totals.position(keys[i]) == watch.counter
+    }
+
+  require every watch in watches { given.has(watch) }
+  require every watch in given { watches.has(watch) }
+  require is_increasing(positions_of(watches))
+  claim totals.has_positions(keys, positions_of(watches))
+
+  prove every i, key in keys {
+    totals.position(key) == given[i].counter and watches.has(given[i])
+  }
+}
+
+proof fn look_at<K: Key + Copy + Owned, Payload: Owned>(engine: Engine<K, Payload>, owner: Owner) {
+  require engine.is_sound()
+
+  spec first = engine.roster.get(engine.roster.first(owner))
+  claim engine.waits_for_first(owner)
+  claim (first is none) == (engine.roster.first(owner) == nobody)
+  claim if first is some(trigger) { trigger.owner == owner }
+  claim every link: Link {
+    if engine.roster.get(link) is some(other) and other.owner == owner {
+      first is some(trigger) and trigger.threshold <= other.threshold
+    }
+  }
+
+  unfold engine.is_in_line()
+  first_is_lowest(engine.roster, owner)
+}
+
+// All of an owner's triggers have its sum.
+proof fn have_its_sum<K: Key + Copy + Owned, Payload: Owned>(
+  engine: Engine<K, Payload>,
+  owner: Owner,
+) {
+  require engine.is_sound()
+  claim every link: Link {
+    if engine.roster.get(link) is some(trigger) and trigger.owner == owner {
+      match owner {
+        :counter(at) =>
+          at < engine.counters.size() and engine.sum_for(trigger) == engine.counters.value_at(at)
+        :pool(id) => engine.pools.get(id) is some(pool)
+          and engine.sum_for(trigger) == sum_at(engine.totals().values, pool.positions())
+      }
+    }
+  }
+
+  unfold engine.is_in_line()
+}
+
+proof fn sums_agree<K: Key + Copy + Owned, Payload: Owned>(
+  engine: Engine<K, Payload>,
+  number: Int,
+) {
+  require engine.is_sound(), Int.min_value() <= number <= Int.max_value()
+
+  spec watched = engine.watched_by(number)
+  claim engine.totals().sum(watched.keys) == sum_at(engine.totals().values, watched.positions)
+
+  prove knows_positions(engine.totals(), watched) by { unfold engine.is_in_line() }
+  unfold knows_positions(engine.totals(), watched)
+  have_own_positions(engine.counters)
+  sum_by_position(engine.totals(), watched.keys, watched.positions)
+}
+
+// While no point is passed, every waiting trigger's sum is below its threshold.
+proof fn all_are_short<K: Key + Copy + Owned, Payload: Owned>(engine: Engine<K, Payload>) {
+  require engine.is_sound(), engine.is_at_rest()
+  claim every link: Link {
+    if engine.roster.get(link) is some(trigger) {
+      engine.totals().sum(engine.watched_by(trigger.number).keys)
+        == engine.sum_for(trigger)
+        < trigger.threshold
+    }
+  } by {
+    if engine.roster.get(link) is some(trigger) {
+      sums_agree(engine, trigger.number)
+      look_at(engine, trigger.owner)
+      have_its_sum(engine, trigger.owner)
+      if trigger.owner is :pool(id) { is_short(engine.pools, engine.counters, id) }
+    }
+  }
+}
+
+// If only triggers that were reached have fired, and all is at rest again, then all of them have.
+proof fn fires_on_time<K: Key + Copy + Owned, Payload: Owned>(
+  before: Engine<K, Payload>,
+  after: Engine<K, Payload>,
+  fired: [Fired<Payload>],
+) {
+  require after.is_sound(), after.is_at_rest()
+  require after.only_fires(before, fired)
+    or (fired.is_empty()
+      and identical(after.roster, before.roster)
+      and identical(after.watched, before.watched))
+  claim after.has_fired(before, fired)
+
+  all_are_short(after)
+  nothing_is_listed(before.roster)
+  prove lists_the_gone(before.roster, after.roster, fired)
+  unfold lists_the_gone(before.roster, after.roster, fired)
+  prove every number: Int {
+    after.totals().sum(after.watched_by(number).keys)
+      == sum_at(after.totals().values, after.watched_by(number).positions)
+  } by {
+    sums_agree(after, number)
+  }
+}
+
+proof fn keeps_positions<K: Key + Owned>(before: Totals<K>, after: Totals<K>, watched: Watched<K>) {
+  require knows_positions(before, watched), after.grew_from(before)
+  claim knows_positions(after, watched)
+
+  unfold knows_positions(before, watched)
+  unfold knows_positions(after, watched)
+}
+
+proof fn growth_keeps_sound<K: Key + Copy + Owned, Payload: Owned>(
+  before: Engine<K, Payload>,
+  after: Engine<K, Payload>,
+) {
+  require before.is_sound(), identical(after, Engine { ..before, counters: after.counters })
+  require after.counters.is_valid(), after.totals().grew_from(before.totals())
+  require after.counters.has_lines_of(before.counters),
+    after.counters.has_wakeups_of(before.counters)
+  claim after.is_sound()
+
+  growth_keeps_armed(after.pools, before.counters, after.counters)
+  unfold before.is_in_line()
+  prove every number: Int { knows_positions(after.totals(), after.watched_by(number)) } by {
+    keeps_positions(before.totals(), after.totals(), after.watched_by(number))
+  }
+
+  unfold after.is_in_line()
+}
+
+// Only this owner and its line have changed, and it's waiting for the first in that line again.
+spec fn Engine.only_changes_owner(self, before: Engine<K, Payload>, owner: Owner) -> Bool {
+  @pools.are_valid(@counters)
+    and @roster.is_valid()
+    and identical(@totals(), before.totals())
+    and @waits_for_first(owner)
+    and @roster.has_other_lines_of(before.roster, owner)
+    and (every at: Position {
+      owner == :counter(at) or @counters.line_at(at) == before.counters.line_at(at)
+    })
+    and (every id: u32 {
+      owner == :pool(id) or identical(@pools.get(id), before.pools.get(id))
+    })
+    and if owner is :pool(id)
+        and before.pools.get(id) is some(was)
+        and @pools.get(id) is some(pool) {
+          pool.watches == was.watches
+        }
+}
+
+proof fn change_keeps_sound<K: Key + Copy + Owned, Payload: Owned>(
+  before: Engine<K, Payload>,
+  after: Engine<K, Payload>,
+  owner: Owner,
+) {
+  require before.is_sound(),
+    after.only_changes_owner(before, owner),
+    identical(after.watched, before.watched)
+  require every link: Link {
+    identical(after.roster.get(link), before.roster.get(link))
+      or (after.roster.get(link) is none and before.roster.get(link)?.owner == owner)
+  }
+
+  claim after.is_sound()
+
+  unfold before.is_in_line()
+  prove every other: Owner { after.waits_for_first(other) } by { look_at(before, other) }
+  first_is_lowest(after.roster, owner)
+  unfold after.is_in_line()
+}
+
+proof fn newcomer_keeps_sound<K: Key + Copy + Owned, Payload: Owned>(
+  before: Engine<K, Payload>,
+  after: Engine<K, Payload>,
+  owner: Owner,
+  number: Int,
+) {
+  require Int.min_value() <= number <= Int.max_value()
+
+  spec newcomer = u32.wrap(number)
+  spec watched = after.watched_by(number)
+
+  require before.is_sound(),
+    after.only_changes_owner(before, owner),
+    before.roster.get(newcomer) is none
+  require every other: Int {
+    other == number or identical(after.watched_by(other), before.watched_by(other))
+  }
+
+  require every link: Link {
+    link == newcomer or identical(after.roster.get(link), before.roster.get(link))
+  }
+
+  require after.roster.numbered(number) is some(trigger)
+    and trigger.owner == owner
+    and after.has_its_counters(trigger)
+  require after.totals().has_positions(watched.keys, watched.positions)
+
+  claim after.is_sound()
+
+  unfold before.is_in_line()
+  unfold knows_positions(after.totals(), watched)
+  numbers_were_issued(after.roster)
+  prove every other: Owner { after.waits_for_first(other) } by { look_at(before, other) }
+  unfold after.is_in_line()
+}
+
+// How many of a counter's wake-ups are due.
+spec fn due_count<K: Key + Copy + Owned>(counters: Counters<K>, at: Position) -> Int {
+  claim result >= 0
+
+  range_list(0, 1 << 32).count(ticket => is_due_at(counters, at, ticket))
+}
+
+spec fn is_due_at<K: Key + Copy + Owned>(counters: Counters<K>, at: Position, ticket: Int) -> Bool {
+  0 <= ticket < 1 << 32 and is_due(counters, Watch { counter: at, ticket: u32(ticket) })
+}
+
+proof fn fewer_are_due<K: Key + Copy + Owned>(
+  before: Counters<K>,
+  after: Counters<K>,
+  woken: Watch,
+  pool: u32,
+) {
+  require only_changes(before, after, pool), is_due(before, woken), not is_due(after, woken)
+  claim due_count(after, woken.counter) < due_count(before, woken.counter)
+
+  count_differs_at(
+    range_list(0, 1 << 32),
+    woken.ticket,
+    ticket => is_due_at(before, woken.counter, ticket),
+    ticket => ticket != woken.ticket and is_due_at(before, woken.counter, ticket),
+  )
+}
