@@ -11,6 +11,7 @@ type Engine<K: Key + Copy + Owned, Payload: Owned> {
   roster: Roster<Payload>,
   // The keys that each trigger was given, by its number.
   watched: ProofOnly<SpecMap<Int, Watched<K>>>,
+  ledger: ProofOnly<Ledger>,
 }
 
 type Watched<K: Owned> { keys: List<K>, positions: List<Position> }
@@ -19,12 +20,14 @@ fn Engine.new() -> Engine<K, Payload> {
   claim result.is_sound() and result.is_at_rest() and result.roster.size == 0
   claim every key: K { result.totals().value(key) == 0 }
   claim every link: Link { result.roster.get(link) is none }
+  claim result.ledger.wakes() == 0 and result.ledger.rounds() == 0
 
   Engine {
     counters: Counters.new(),
     pools: Pools.new(),
     roster: Roster.new(),
     watched: proof_only(SpecMap<Int, Watched<K>>()),
+    ledger: proof_only(Ledger {}),
   }
 }
 
@@ -96,11 +99,14 @@ inline fn Engine.watch_one(
 
   spec before = self
   proof look_at(self, :counter(at))
+  proof look_at_histories(self, :counter(at))
   var line = @counters.line(at)
   number = @roster.add(edit line, :counter(at), threshold, payload)
   proof first_is_lowest(@roster, :counter(at))
   @counters.set_line(at, line, @roster.lowest(line))
   @watched = proof_only(@watched.with_entry(number, Watched { keys, positions: [at] }))
+  @ledger =
+    proof_only(@ledger.with_trigger(number, 1, threshold, threshold - @counters.value_at(at)))
   proof growth_keeps_armed(@pools, before.counters, @counters)
   proof newcomer_keeps_sound(before, self, :counter(at), number)
   :waiting(TriggerId { number })
@@ -128,11 +134,16 @@ inline fn Engine.watch_several(
   pool = @pools.admit(edit @counters, watches, threshold) else return :fired(payload)
 
   spec admitted = @pools
+  spec slack = threshold - sum_at(@totals().values, positions)
+  proof values_are_counts(@counters)
+  prove slack <= threshold
   proof look_at(before, :pool(pool))
+  proof look_at_histories(before, :pool(pool))
   var line = @pools.at(pool).line
   number = @roster.add(edit line, :pool(pool), threshold, payload)
   @pools.set_line(pool, line)
   @watched = proof_only(@watched.with_entry(number, Watched { keys, positions }))
+  @ledger = proof_only(@ledger.with_trigger(number, positions.size, threshold, slack))
   proof lines_keep_armed(admitted, @pools, @counters, pool)
   proof newcomer_keeps_sound(before, self, :pool(pool), number)
   :waiting(TriggerId { number })
@@ -143,6 +154,7 @@ inline fn Engine.add_quietly(edit self, key: K, amount: Int) -> Bool {
   proved require @is_sound() and @is_at_rest()
   claim never panics
   claim @is_sound() and @is_at_rest()
+  claim identical(@ledger, old @ledger)
   claim if result { @has_added(old self, key, amount, []) } else { identical(self, old self) }
 
   proof have_own_positions(@counters)
@@ -164,6 +176,8 @@ fn Engine.add_and_wake(
   claim terminates
   claim never panics except [tally]
   claim @is_sound() and @is_at_rest()
+  claim wakes - old wakes == @ledger.wakes() - (old @ledger).wakes()
+  claim rounds - old rounds == @ledger.rounds() - (old @ledger).rounds()
   claim if succeeds {
     @has_added(old self, key, amount, result)
   } else {
@@ -193,6 +207,8 @@ fn Engine.add_and_wake(
     invariant @is_sound() and identical(@totals(), grown.totals())
     invariant @only_fires(grown, fired) and @lines_are_at_rest()
     invariant every watch: Watch { watch.counter == at or not is_due(@counters, watch) }
+    invariant wakes - old wakes == @ledger.wakes() - grown.ledger.wakes()
+    invariant rounds - old rounds == @ledger.rounds() - grown.ledger.rounds()
     decreases due_count(@counters, at)
 
     spec unwoken = @counters
@@ -220,6 +236,7 @@ inline fn Engine.fire_own_line(
   claim terminates
   claim never panics
   claim @is_sound() and identical(@totals(), (old self).totals()) and @only_fires(old self, fired)
+  claim @has_charged(old self, fired.size, 0)
   claim @counters.has_wakeups_of(old @counters) and value <= @counters.line_at(at).point
   claim every other: Position {
     other == at or @counters.line_at(other) == (old @counters).line_at(other)
@@ -228,11 +245,19 @@ inline fn Engine.fire_own_line(
   proof look_at(self, :counter(at))
   proof have_its_sum(self, :counter(at))
   proof values_are_counts(@counters)
+  proof look_at_histories(self, :counter(at))
   proof nothing_is_listed(@roster)
   var line = @counters.line(at)
   fire(edit @roster, edit line, value, edit fired, proof_only(:counter(at)), proof_only(@roster))
   proof first_is_lowest(@roster, :counter(at))
   @counters.set_line(at, line, @roster.lowest(line))
+  spec numbers = fired.map(each => each.id.number)
+  proof unfold lists_the_gone(old @roster, @roster, fired)
+  prove every number in numbers {
+    (old @roster).numbered(number)?.owner == Owner.counter(at) and @roster.numbered(number) is none
+  }
+
+  @ledger = proof_only(@ledger.with_wakes(numbers))
   proof growth_keeps_armed(@pools, old @counters, @counters)
   proof change_keeps_sound(old self, self, :counter(at))
 }
@@ -254,9 +279,14 @@ inline fn Engine.wake(
     and @only_fires(origin, fired)
     and only_changes(old @counters, @counters, due.pool)
   claim not is_due(@counters, Watch { counter: at, ticket: due.ticket })
+  claim @has_charged(old self, 1, Int(result is :new_round))
 
   pool = due.pool
+  proof wakes_a_pool(@pools, @counters, Watch { counter: at, ticket: due.ticket })
   proof look_at(self, :pool(pool))
+  proof look_at_histories(self, :pool(pool))
+  spec first = @roster.get(@roster.first(:pool(pool)))?.number else 0
+  @ledger = proof_only(@ledger.with_wake(first))
   if @pools.renew(edit @counters, at, due) {
     proof change_keeps_sound(old self, self, :pool(pool))
     return :renewed
@@ -266,6 +296,7 @@ inline fn Engine.wake(
   threshold = @pools.at(pool).threshold
   if sum < threshold {
     @pools.begin_round(edit @counters, pool, threshold, sum)
+    @ledger = proof_only(@ledger.with_round(first, threshold - sum))
     proof change_keeps_sound(old self, self, :pool(pool))
     return :new_round
   }
@@ -285,6 +316,7 @@ inline fn Engine.cancel(edit self, link: Link) -> Payload {
   claim terminates
   claim never panics
   claim @is_sound() and @is_at_rest() and identical(@totals(), (old self).totals())
+  claim identical(@ledger, old @ledger)
   claim identical(@watched, old @watched) and @roster.next_number == old @roster.next_number
   claim (old @roster).get(link) is some(trigger) and identical(result, trigger.payload)
   claim @roster.get(link) is none and @roster.size == old @roster.size - 1
@@ -294,6 +326,7 @@ inline fn Engine.cancel(edit self, link: Link) -> Payload {
 
   owner = @roster.owner(link)
   proof look_at(self, owner)
+  proof look_at_histories(self, owner)
   proof have_its_sum(self, owner)
   match owner {
     :counter(at) => {

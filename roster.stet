@@ -43,7 +43,7 @@ pub type Roster<Payload: Owned> {
 }
 
 pub fn Roster.new() -> Roster<Payload> {
-  claim result.is_valid() and result.size == 0
+  claim result.is_valid() and result.size == 0 and result.next_number == 0
   claim every link: Link { result.get(link) is none }
   claim every owner: Owner { result.first(owner) == nobody }
 

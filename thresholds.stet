@@ -6,9 +6,10 @@
 
 pub module
 
-part engine, proofs/engine
+part engine, proofs/engine, proofs/work
 
 import ./counters { Counters, Due, Line, Position, Watch, have_own_positions, values_are_counts }
+import ./ledger { Ledger }
 import ./limits { narrow, tally }
 import ./pools {
   Pools, closed_has_no_wakeups, growth_keeps_armed, is_due, is_settled, is_short, lines_keep_armed,
@@ -45,6 +46,10 @@ pub type Monitor<K: Key + Copy + Owned, Payload: Owned> {
   pub readonly rounds: Int,
 }
   claim @engine.is_sound() and @engine.is_at_rest()
+
+  // Each wake and round that's counted is one trigger's, and no trigger goes over its own bounds.
+  claim @wakes == @engine.ledger.wakes() and @rounds == @engine.ledger.rounds()
+  claim @engine.ledger.is_within_bounds()
 
   // So no id is issued twice.
   claim every pub method { @engine.roster.next_number >= old @engine.roster.next_number }

@@ -19,7 +19,11 @@ spec fn Engine.sum_for(self, trigger: Trigger<Payload>) -> Int {
 
 // This holds even partway through an `add`.
 spec fn Engine.is_sound(self) -> Bool {
-  @pools.are_valid(@counters) and @roster.is_valid() and @is_in_line()
+  @pools.are_valid(@counters)
+    and @roster.is_valid()
+    and @is_in_line()
+    and @is_accounted_for()
+    and @ledger.is_within_bounds()
 }
 
 // No counter has passed any of its points.
@@ -88,9 +92,11 @@ spec fn Engine.has_registered(
       and identical(returned, payload)
       and identical(@roster, before.roster)
       and identical(@watched, before.watched)
+      and identical(@ledger, before.ledger)
     :waiting(id) => before.totals().sum(keys) < threshold
       and before.roster.next_number <= id.number < @roster.next_number
       and @roster.size == before.roster.size + 1
+      and @has_charged(before, 0, 1)
       and identical(@terms(id.number), some(Terms { keys, threshold, payload }))
       and every other: Int {
         other == id.number or identical(@terms(other), before.terms(other))
@@ -352,6 +358,7 @@ proof fn growth_keeps_sound<K: Key + Copy + Owned, Payload: Owned>(
     after.counters.has_wakeups_of(before.counters)
   claim after.is_sound()
 
+  growth_keeps_accounts(before, after)
   growth_keeps_armed(after.pools, before.counters, after.counters)
   unfold before.is_in_line()
   prove every number: Int { knows_positions(after.totals(), after.watched_by(number)) } by {
@@ -367,6 +374,7 @@ spec fn Engine.only_changes_owner(self, before: Engine<K, Payload>, owner: Owner
     and @roster.is_valid()
     and identical(@totals(), before.totals())
     and @waits_for_first(owner)
+    and @only_charges(before, owner)
     and @roster.has_other_lines_of(before.roster, owner)
     and (every at: Position {
       owner == :counter(at) or @counters.line_at(at) == before.counters.line_at(at)
@@ -398,6 +406,7 @@ proof fn change_keeps_sound<K: Key + Copy + Owned, Payload: Owned>(
 
   unfold before.is_in_line()
   prove every other: Owner { after.waits_for_first(other) } by { look_at(before, other) }
+  change_keeps_accounts(before, after, owner)
   first_is_lowest(after.roster, owner)
   unfold after.is_in_line()
 }
@@ -433,7 +442,7 @@ proof fn newcomer_keeps_sound<K: Key + Copy + Owned, Payload: Owned>(
 
   unfold before.is_in_line()
   unfold knows_positions(after.totals(), watched)
-  numbers_were_issued(after.roster)
+  change_keeps_accounts(before, after, owner)
   prove every other: Owner { after.waits_for_first(other) } by { look_at(before, other) }
   unfold after.is_in_line()
 }

@@ -57,7 +57,9 @@ proof fn place_in_double_lap(number: Int, mask: u32) {
 pub proof fn numbers_were_issued<Payload: Owned>(roster: Roster<Payload>) {
   require roster.is_valid()
   claim every link: Link {
-    if roster.get(link) is some(trigger) { link != nobody and trigger.number < roster.next_number }
+    if roster.get(link) is some(trigger) {
+      link != nobody and 0 < trigger.number < roster.next_number
+    }
   }
 
   unfold roster.is_valid()
