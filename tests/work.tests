@@ -5,6 +5,14 @@ import thresholds { Monitor, TriggerId }
 // Ways to spread a sum over a trigger's counters.
 type Spread = one_counter | in_turn | at_random
 
+fn Spread.key(self, counters: Int, turn: Int, edit rng: random.Rng) -> Int {
+  match self {
+    :one_counter => 0
+    :in_turn => turn % counters
+    :at_random => rng.below(counters)
+  }
+}
+
 fn binary_digits(n: Int) -> Int { n.to_radix(2, 1).size }
 
 test "rounds are logarithmic in the threshold, and each has few wakes" {
@@ -18,12 +26,7 @@ test "rounds are logarithmic in the threshold, and each has few wakes" {
   var monitor = Monitor<Int, Int>.new(), rng = random.new(1), left = threshold, turn = 0
   _ = monitor.watch(List.filled_by(counters, key => key), threshold, 0)
   while left > 0 {
-    key = match spread {
-      :one_counter => 0
-      :in_turn => turn % counters
-      :at_random => rng.below(counters)
-    }
-
+    key = spread.key(counters, turn, edit rng)
     amount = max(left / fraction, 1)
     left -= amount
     turn += 1
@@ -103,4 +106,42 @@ test "the bounds hold for triggers that come and go on the same counters" (seed:
   }
 
   expect monitor.rounds <= most_rounds and monitor.wakes <= 2 * counters * monitor.rounds
+}
+
+// Triggers that are canceled before the next increment are never woken, and nor are those that wait
+// behind from the start. So all of the work here is one trigger's, and no other's allowance hides
+// it.
+test "one trigger keeps its own bounds while others share its counters" {
+  counters = each(2, 3, 10)
+  threshold = each(1000, 1 << 40)
+  spread = each(Spread.all)
+  fraction = each(2, 40)
+
+  // A visitor that lacks less goes to the front of the line, and one that lacks the same ties.
+  visitors_lack = each(1, 50, 100, 200)  // This is a percentage of the trigger's own slack.
+  keys = List.filled_by(counters, key => key)
+  var monitor = Monitor<Int, Int>.new(), rng = random.new(1)
+  _ = monitor.watch(keys, 3 * threshold, 1)
+  _ = monitor.watch(keys, threshold, 0)
+  _ = monitor.watch(keys, 2 * threshold, 2)
+
+  var left = threshold, opening_slack = threshold, wakes_in_round = 0, turn = 0
+  while left > 0 {
+    visitor = monitor.watch(keys, threshold - left + max(left * visitors_lack / 100, 1), 3)
+    :waiting(id) = visitor else panic("it fired at once")
+    _ = monitor.cancel(id)
+
+    (wakes, rounds) = (monitor.wakes, monitor.rounds)
+    amount = max(left / fraction, 1)
+    left -= amount
+    expect monitor.add(spread.key(counters, turn, edit rng), amount).size == Int(left == 0)
+    turn += 1
+
+    wakes_in_round += monitor.wakes - wakes
+    expect wakes_in_round <= 2 * counters
+    if monitor.rounds > rounds {
+      expect 2 * left < opening_slack
+      (opening_slack, wakes_in_round) = (left, 0)
+    }
+  }
 }
