@@ -154,7 +154,7 @@ inline fn Engine.add_quietly(edit self, key: K, amount: Int) -> Bool {
   proved require @is_sound() and @is_at_rest()
   claim never panics
   claim @is_sound() and @is_at_rest()
-  claim identical(@ledger, old @ledger)
+  claim identical(@ledger, old @ledger) and result == (old self).is_quiet(key, amount)
   claim if result { @has_added(old self, key, amount, []) } else { identical(self, old self) }
 
   proof have_own_positions(@counters)
@@ -178,6 +178,10 @@ fn Engine.add_and_wake(
   claim @is_sound() and @is_at_rest()
   claim wakes - old wakes == @ledger.wakes() - (old @ledger).wakes()
   claim rounds - old rounds == @ledger.rounds() - (old @ledger).rounds()
+  claim if succeeds and wakes == old wakes and (old self).totals().position(key) is not none {
+    (old self).is_quiet(key, amount)
+  }
+
   claim if succeeds {
     @has_added(old self, key, amount, result)
   } else {
@@ -209,6 +213,7 @@ fn Engine.add_and_wake(
     invariant every watch: Watch { watch.counter == at or not is_due(@counters, watch) }
     invariant wakes - old wakes == @ledger.wakes() - grown.ledger.wakes()
     invariant rounds - old rounds == @ledger.rounds() - grown.ledger.rounds()
+    invariant wakes > old wakes or (wakes == old wakes and identical(@counters, grown.counters))
     decreases due_count(@counters, at)
 
     spec unwoken = @counters
@@ -231,12 +236,12 @@ inline fn Engine.fire_own_line(
   value: Int,
   edit fired: List<Fired<Payload>>,
 ) {
-  proved require @is_sound() and at < @counters.size() and value == @counters.value_at(at) >= 0
-  proved require fired.is_empty()
+  proved require @is_sound() and at < @counters.size() and value == @counters.value_at(at)
+  proved require fired.is_empty() and value > @counters.line_at(at).point
   claim terminates
   claim never panics
   claim @is_sound() and identical(@totals(), (old self).totals()) and @only_fires(old self, fired)
-  claim @has_charged(old self, fired.size, 0)
+  claim @has_charged(old self, fired.size, 0) and fired.size > 0
   claim @counters.has_wakeups_of(old @counters) and value <= @counters.line_at(at).point
   claim every other: Position {
     other == at or @counters.line_at(other) == (old @counters).line_at(other)

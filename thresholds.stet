@@ -141,6 +141,11 @@ pub inline fn Monitor.add(edit self, key: K, amount: Int) -> List<Fired<Payload>
 
   claim @waiting_count() == (old self).waiting_count() - if succeeds { result.size } else { 0 }
 
+  // Only an increment that wakes somebody leaves the short path, unless its counter is new.
+  claim if succeeds and @wakes == old @wakes and (old self).has_counter(key) {
+    (old self).is_quiet(key, amount)
+  }
+
   // This is kept short, so that the processor can fetch the counters of several calls at once.
   if @engine.add_quietly(key, amount) { return [] }
   @engine.add_and_wake(key, amount, edit @wakes, edit @rounds)
@@ -196,3 +201,9 @@ pub spec fn Monitor.sum(self, keys: [K]) -> Int { @engine.totals().sum(keys) }
 pub spec fn Monitor.has_issued(self, id: TriggerId) -> Bool {
   id.number < @engine.roster.next_number
 }
+
+// The key has been counted or watched before.
+pub spec fn Monitor.has_counter(self, key: K) -> Bool { @engine.totals().position(key) is not none }
+
+// Adding this amount wouldn't take the key's counter past any of its wake-up points.
+pub spec fn Monitor.is_quiet(self, key: K, amount: Int) -> Bool { @engine.is_quiet(key, amount) }

@@ -33,6 +33,10 @@ spec fn Engine.lines_are_at_rest(self) -> Bool {
   every at: Position { @counters.value_at(at) <= @counters.line_at(at).point }
 }
 
+spec fn Engine.is_quiet(self, key: K, amount: Int) -> Bool {
+  @totals().position(key) is some(at) and amount >= 0 and @counters.has_room(at, amount)
+}
+
 spec fn Engine.is_in_line(self) -> Bool {
   opaque
   (every owner: Owner { @waits_for_first(owner) })

@@ -1,0 +1,33 @@
+// Increments that wake nobody, beside a crowd of waiting triggers. test/quiet.sh counts their work.
+import thresholds { Monitor }
+
+// The crowd waits on counter 0, in its own line, in one pool, or in a pool for each trigger. In the
+// last case the increments go to counters that are new.
+pub type Crowd = own_line | one_pool | many_pools | elsewhere
+
+const most_triggers = 3000
+
+// Returns how many triggers were woken, which should be none.
+pub fn add_quietly(crowd: Crowd, triggers: Int, increments: Int) -> Int {
+  var monitor = Monitor<Int, Int>.new()
+
+  // A Map with few keys is quicker to search, so there are as many counters whatever the crowd's
+  // size.
+  for key in 0..=most_triggers { _ = monitor.add(key, 0) }
+
+  for n in 1..=triggers {
+    keys: List<Int> = match crowd {
+      :own_line | :elsewhere => [0]
+      :one_pool => [0, 1]
+      :many_pools => [0, n]
+    }
+
+    _ = monitor.watch(keys, 1_000_000 + n, n)
+  }
+
+  for n in 1..=increments {
+    _ = monitor.add(if crowd is :elsewhere { -n } else { 0 }, 1)
+  }
+
+  monitor.wakes
+}
