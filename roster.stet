@@ -195,23 +195,37 @@ fn Roster.take_number(edit self) -> Int {
   claim 0 < u32.wrap(result) & @mask < @entries.size
   claim not @in_place_of(u32.wrap(result)).is_taken()
 
+  // The search is short, so it doesn't use up the numbers, and a lap only grows when it's crowded.
+  claim result - old @next_number <= 3 * (Int(old @mask) + 1)
+  claim @mask == old @mask or (@mask == 2 * old @mask + 1 and (old self).is_crowded())
+
+  proof search_is_short(self)
   loop {
     invariant @is_in_place() and @has_entries_of(old self) and old @next_number <= @next_number
-    decreases Int.max_value() - @next_number
+    invariant @mask == old @mask
+      or (@mask == 2 * old @mask + 1 and (old self).is_crowded() and not @is_crowded())
+    invariant @next_number + @numbers_to_skip() <= old @next_number + (old self).numbers_to_skip()
+    decreases @numbers_to_skip()
 
+    proof search_is_short(self)
     number = @next_number
     tally(edit @next_number)
+    proof next_place(number, @mask)
     place = u32.wrap(number) & @mask
     if place == 0 {
-      if 4 * @size > 3 * Int(@mask) { @double_lap() }
+      if @is_crowded() { @double_lap() }
     } else if place >= @entries.size {
       @reach(place)
       return number
     } else if @entries[place].contents is :vacant {
       return number
     }
+
+    proof search_is_short(self)
   }
 }
+
+inline fn Roster.is_crowded(self) -> Bool { 4 * @size > 3 * Int(@mask) }
 
 fn Roster.double_lap(edit self) {
   proved require @is_in_place()

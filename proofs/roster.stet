@@ -40,6 +40,49 @@ spec fn Roster.has_entries_of(self, before: Roster<Payload>) -> Bool {
   }
 }
 
+// A limit on how many numbers `take_number` will pass over. If the lap is crowded, the search may
+// go on to its end and then round one that's twice as long. Otherwise it stops by the first
+// vacancy.
+spec fn Roster.numbers_to_skip(self) -> Int {
+  lap = Int(@mask) + 1
+  place = Int(u32.wrap(@next_number) & @mask)
+  goal = if @is_crowded() { 0 } else { vacancy_from(@entries, 1) }
+  (if place <= goal { goal - place } else { goal + lap - place })
+    + if @is_crowded() { 2 * lap } else { 0 }
+}
+
+spec fn vacancy_from<Payload: Owned>(entries: [Entry<Payload>], start: Int) -> Int {
+  opaque
+
+  require start >= 0
+  claim result >= start and (result >= entries.size or not entries[result].is_taken())
+  claim result - start <= entries[min(start, entries.size)..].count(entry => entry.is_taken())
+  decreases max(entries.size - start, 0)
+
+  if start < entries.size and entries[start].is_taken() {
+    vacancy_from(entries, start + 1)
+  } else {
+    start
+  }
+}
+
+proof fn search_is_short<Payload: Owned>(roster: Roster<Payload>) {
+  require roster.is_in_place()
+  claim 7 <= roster.mask and roster.size <= roster.mask
+  claim vacancy_from(roster.entries, 1) <= roster.size + 1
+
+  unfold is_mask(roster.mask)
+}
+
+proof fn next_place(number: Int, mask: u32) {
+  require is_mask(mask), 0 <= number < Int.max_value()
+
+  spec place = u32.wrap(number) & mask
+  claim u32.wrap(number + 1) & mask == if place == mask { 0 } else { place + 1 }
+
+  unfold is_mask(mask)
+}
+
 // When the lap doubles, a number's next bit says whether its place moves up by a lap.
 proof fn place_in_double_lap(number: Int, mask: u32) {
   require is_mask(mask), mask < 1 << 31, 0 <= number <= Int.max_value()
