@@ -11,10 +11,18 @@ pub fn count_returns(edit monitor: Monitor<Text, Text>, id: TriggerId, calls: [C
   // twice, and none fires after it's canceled.
   claim if (old monitor).terms(id) is not none { result == Int(monitor.terms(id) is none) }
 
+  // One that has fired or been canceled already never comes back.
+  spec was_gone = (old monitor).has_issued(id) and (old monitor).terms(id) is none
+  claim if was_gone { result == 0 }
+
   var times = 0
   for call in calls {
     invariant if (old monitor).terms(id) is not none {
       monitor.has_issued(id) and times == Int(monitor.terms(id) is none)
+    }
+
+    invariant if was_gone {
+      monitor.has_issued(id) and monitor.terms(id) is none and times == 0
     }
 
     match call {
