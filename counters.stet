@@ -49,7 +49,7 @@ pub type Counters<K: Key + Copy + Owned> {
   pub readonly totals: ProofOnly<Totals<K>>,
 }
 
-pub fn Counters.new() -> Counters<K> {
+internal fn Counters.new() -> Counters<K> {
   claim result.is_valid() and result.size() == 0
   claim every key: K { result.totals.position(key) is none }
   claim every at: Position { result.line_at(at) == no_line }
@@ -58,7 +58,7 @@ pub fn Counters.new() -> Counters<K> {
   Counters { by_key: Map(), queues: [], totals: proof_only(Totals<K>.empty()) }
 }
 
-pub fn Counters.find(self, key: K) -> Position? {
+internal fn Counters.find(self, key: K) -> Position? {
   proved require @is_valid()
   claim never panics
   claim result == @totals.position(key)
@@ -68,7 +68,7 @@ pub fn Counters.find(self, key: K) -> Position? {
   Position(try @by_key.position(key))
 }
 
-pub fn Counters.find_or_add(edit self, key: K) -> Position {
+internal fn Counters.find_or_add(edit self, key: K) -> Position {
   proved require @is_valid()
   claim never panics
   claim @is_valid() and @has_lines_of(old self) and @has_wakeups_of(old self)
@@ -82,7 +82,7 @@ pub fn Counters.find_or_add(edit self, key: K) -> Position {
   at
 }
 
-pub fn Counters.value(self, at: Position) -> Int {
+internal fn Counters.value(self, at: Position) -> Int {
   proved require @is_valid() and at < @size()
   claim never panics
   claim result == @value_at(at) and result >= 0
@@ -92,7 +92,7 @@ pub fn Counters.value(self, at: Position) -> Int {
 }
 
 // Adds to a counter, unless it's new or the amount would wake somebody or has to be refused.
-pub inline fn Counters.add_quietly(edit self, key: K, amount: Int) -> Bool {
+internal inline fn Counters.add_quietly(edit self, key: K, amount: Int) -> Bool {
   proved require @is_valid()
   claim never panics
   claim @is_valid() and @has_lines_of(old self) and @has_wakeups_of(old self)
@@ -118,7 +118,7 @@ pub inline fn Counters.add_quietly(edit self, key: K, amount: Int) -> Bool {
 }
 
 // Adds to a counter that can hold this much more. The caller has to deal with all that's then due.
-pub fn Counters.add(edit self, at: Position, amount: Count) {
+internal fn Counters.add(edit self, at: Position, amount: Count) {
   proved require @is_valid() and at < @size() and @value_at(at) + amount <= Int.max_value()
   claim never panics
   claim @is_valid() and @has_lines_of(old self) and @has_wakeups_of(old self)
@@ -130,7 +130,7 @@ pub fn Counters.add(edit self, at: Position, amount: Count) {
   proof one_changed(old self, self, at)
 }
 
-pub fn Counters.line(self, at: Position) -> Link {
+internal fn Counters.line(self, at: Position) -> Link {
   proved require @is_valid() and at < @size()
   claim never panics
   claim result == @line_at(at).first
@@ -139,7 +139,7 @@ pub fn Counters.line(self, at: Position) -> Link {
   @by_key.value_at(at).line
 }
 
-pub fn Counters.line_point(self, at: Position) -> Int {
+internal fn Counters.line_point(self, at: Position) -> Int {
   proved require @is_valid() and at < @size()
   claim never panics
   claim result == @line_at(at).point
@@ -149,7 +149,7 @@ pub fn Counters.line_point(self, at: Position) -> Int {
 }
 
 // Stores a counter's line, along with the threshold of its first trigger, if it has one.
-pub fn Counters.set_line(edit self, at: Position, line: Link, threshold: Int?) {
+internal fn Counters.set_line(edit self, at: Position, line: Link, threshold: Int?) {
   proved require @is_valid() and at < @size() and (threshold else 1) >= 1
   claim never panics
   claim @is_valid() and identical(@totals, old @totals) and @has_wakeups_of(old self)
@@ -168,7 +168,7 @@ pub fn Counters.set_line(edit self, at: Position, line: Link, threshold: Int?) {
 
 // Returns the nearest of the pools' wake-ups, if the counter has passed it. What was due in the
 // counter's own line has to have been fired.
-pub fn Counters.due(self, at: Position) -> Due? {
+internal fn Counters.due(self, at: Position) -> Due? {
   proved require @is_valid() and at < @size() and @value_at(at) <= @line_at(at).point
   claim never panics
   claim (result is none) == @has_room(at, 0)
@@ -190,7 +190,7 @@ pub fn Counters.due(self, at: Position) -> Due? {
 }
 
 // Has a counter wake this pool once it has grown by more than `share`, and returns the ticket.
-pub fn Counters.arm(edit self, at: Position, pool: u32, share: Count) -> u32 {
+internal fn Counters.arm(edit self, at: Position, pool: u32, share: Count) -> u32 {
   proved require @is_valid() and at < @size() and @value_at(at) + share < Int.max_value()
   claim terminates
   claim never panics except [narrow]
@@ -224,7 +224,7 @@ pub fn Counters.arm(edit self, at: Position, pool: u32, share: Count) -> u32 {
 }
 
 // Moves a wake-up, so that the counter can grow by `share` before it passes it.
-pub fn Counters.grant(edit self, watch: Watch, share: Count) {
+internal fn Counters.grant(edit self, watch: Watch, share: Count) {
   proved require @is_valid() and @wakeup(watch) is not none
   proved require @value_at(watch.counter) + share < Int.max_value()
   claim terminates
@@ -247,7 +247,7 @@ pub fn Counters.grant(edit self, watch: Watch, share: Count) {
   proof one_changed(old self, self, watch.counter)
 }
 
-pub fn Counters.disarm(edit self, watch: Watch) {
+internal fn Counters.disarm(edit self, watch: Watch) {
   proved require @is_valid() and @wakeup(watch) is not none
   claim terminates
   claim never panics

@@ -33,13 +33,13 @@ pub type Pools {
   by_hash: Map<u64, u32> = Map(),
 }
 
-pub fn Pools.new() -> Pools {
+internal fn Pools.new() -> Pools {
   claim result.is_indexed() and every id: u32 { result.get(id) is none }
 
   Pools {}
 }
 
-pub fn Pools.at(self, id: u32) -> read Pool {
+internal fn Pools.at(self, id: u32) -> read Pool {
   proved require @get(id) is not none
   claim never panics
   claim identical(@get(id), some(result))
@@ -47,7 +47,7 @@ pub fn Pools.at(self, id: u32) -> read Pool {
   @list[id]
 }
 
-pub fn Pools.set_line(edit self, id: u32, line: Link) {
+internal fn Pools.set_line(edit self, id: u32, line: Link) {
   proved require @is_indexed() and @get(id) is not none
   claim never panics
   claim @is_indexed() and @has_others_of(old self, id)
@@ -59,7 +59,7 @@ pub fn Pools.set_line(edit self, id: u32, line: Link) {
 
 // Returns the pool whose line a new trigger is to join, or none if the sum has already reached its
 // threshold. The watches have to be in order, and needn't have tickets.
-pub fn Pools.admit<K: Key + Copy + Owned>(
+internal fn Pools.admit<K: Key + Copy + Owned>(
   edit self,
   edit counters: Counters<K>,
   take watches: List<Watch>,
@@ -159,7 +159,7 @@ inline fn Pools.open<K: Key + Copy + Owned>(
 }
 
 // Takes the wake-ups of a pool whose line is empty off its counters.
-pub fn Pools.close<K: Key + Copy + Owned>(edit self, edit counters: Counters<K>, id: u32) {
+internal fn Pools.close<K: Key + Copy + Owned>(edit self, edit counters: Counters<K>, id: u32) {
   proved require @are_valid(counters) and @get(id) is not none
   claim terminates
   claim never panics
@@ -225,7 +225,7 @@ inline fn mix(hash: u64, at: Position) -> u64 {
 
 // Hears from a counter that has passed a pool's wake-up, and gives it a fresh share.
 // Returns false if the reserve can't pay for that, which ends the round.
-pub fn Pools.renew<K: Key + Copy + Owned>(
+internal fn Pools.renew<K: Key + Copy + Owned>(
   edit self,
   edit counters: Counters<K>,
   at: Position,
@@ -273,7 +273,7 @@ pub fn Pools.renew<K: Key + Copy + Owned>(
 }
 
 // Shares out what a pool's sum lacks of this threshold.
-pub fn Pools.begin_round<K: Key + Copy + Owned>(
+internal fn Pools.begin_round<K: Key + Copy + Owned>(
   edit self,
   edit counters: Counters<K>,
   id: u32,
@@ -316,7 +316,7 @@ pub fn Pools.begin_round<K: Key + Copy + Owned>(
 }
 
 // The sum may not fit in an Int.
-pub fn Pools.sum<K: Key + Copy + Owned>(self, counters: Counters<K>, id: u32) -> i128 {
+internal fn Pools.sum<K: Key + Copy + Owned>(self, counters: Counters<K>, id: u32) -> i128 {
   proved require @are_valid(counters) and @get(id) is not none
   claim never panics
   claim @get(id) is some(pool) and result == sum_at(counters.totals.values, pool.positions())

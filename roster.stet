@@ -42,7 +42,7 @@ pub type Roster<Payload: Owned> {
   plan: ProofOnly<Plan> = proof_only(Plan.empty()),
 }
 
-pub fn Roster.new() -> Roster<Payload> {
+internal fn Roster.new() -> Roster<Payload> {
   claim result.is_valid() and result.size == 0 and result.next_number == 0
   claim every link: Link { result.get(link) is none }
   claim every owner: Owner { result.first(owner) == nobody }
@@ -51,7 +51,7 @@ pub fn Roster.new() -> Roster<Payload> {
 }
 
 // Returns the link of the trigger with this number, if it's waiting.
-pub fn Roster.find(self, number: Int) -> Link? {
+internal fn Roster.find(self, number: Int) -> Link? {
   claim (result is none) == (@numbered(number) is none)
   claim result is none or result == u32.wrap(number)
 
@@ -60,7 +60,7 @@ pub fn Roster.find(self, number: Int) -> Link? {
   if entry.number == number and entry.contents is not :vacant { link } else { none }
 }
 
-pub fn Roster.number(self, link: Link) -> Int {
+internal fn Roster.number(self, link: Link) -> Int {
   proved require @get(link) is not none
   claim never panics
   claim @get(link) is some(trigger) and result == trigger.number
@@ -68,7 +68,7 @@ pub fn Roster.number(self, link: Link) -> Int {
   @entry(link).number
 }
 
-pub fn Roster.threshold(self, link: Link) -> Int {
+internal fn Roster.threshold(self, link: Link) -> Int {
   proved require @get(link) is not none
   claim never panics
   claim @get(link) is some(trigger) and result == trigger.threshold
@@ -77,7 +77,7 @@ pub fn Roster.threshold(self, link: Link) -> Int {
 }
 
 // Returns the lowest threshold in a line, or none if it's empty.
-pub fn Roster.lowest(self, line: Link) -> Int? {
+internal fn Roster.lowest(self, line: Link) -> Int? {
   proved require line == nobody or @get(line) is not none
   claim never panics
   claim result == if line == nobody { none } else { @get(line)?.threshold }
@@ -85,7 +85,7 @@ pub fn Roster.lowest(self, line: Link) -> Int? {
   if line == nobody { none } else { @threshold(line) }
 }
 
-pub fn Roster.owner(self, link: Link) -> Owner {
+internal fn Roster.owner(self, link: Link) -> Owner {
   proved require @get(link) is not none
   claim never panics
   claim @get(link) is some(trigger) and result == trigger.owner
@@ -95,7 +95,7 @@ pub fn Roster.owner(self, link: Link) -> Owner {
 }
 
 // Adds a trigger to its owner's line, and returns its number.
-pub fn Roster.add(
+internal fn Roster.add(
   edit self,
   edit line: Link,
   owner: Owner,
@@ -148,7 +148,7 @@ pub fn Roster.add(
 }
 
 // Takes a trigger out of its line, and returns its payload.
-pub fn Roster.remove(edit self, edit line: Link, link: Link) -> Payload {
+internal fn Roster.remove(edit self, edit line: Link, link: Link) -> Payload {
   proved require @is_valid() and @get(link) is some(trigger) and line == @first(trigger.owner)
   claim terminates
   claim never panics
