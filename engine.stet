@@ -176,6 +176,7 @@ fn Engine.add_and_wake(
   claim terminates
   claim never panics except [tally]
   claim @is_sound() and @is_at_rest()
+  claim (fails :negative_amount) == (amount < 0)
   claim wakes - old wakes == @ledger.wakes() - (old @ledger).wakes()
   claim rounds - old rounds == @ledger.rounds() - (old @ledger).rounds()
   claim if succeeds and wakes == old wakes and (old self).totals().position(key) is not none {

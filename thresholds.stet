@@ -113,6 +113,7 @@ pub inline fn Monitor.add(edit self, key: K, amount: Int) -> List<Fired<Payload>
   claim terminates
   claim never panics except [tally]
   claim fails == (amount < 0 or (old self).value(key) + amount > Int.max_value())
+  claim (fails :negative_amount) == (amount < 0)
   claim @value(key) == (old self).value(key) + if succeeds { amount } else { 0 }
   claim every other: K { other == key or @value(other) == (old self).value(other) }
 
