@@ -11,6 +11,7 @@ type Engine<K: Key + Copy + Owned, Payload: Owned> {
   roster: Roster<Payload>,
   // The keys that each trigger was given, by its number.
   watched: ProofOnly<SpecMap<Int, Watched<K>>>,
+  // Whose rounds and wakes the monitor has counted.
   ledger: ProofOnly<Ledger>,
 }
 
@@ -112,6 +113,7 @@ inline fn Engine.watch_one(
   :waiting(TriggerId { number })
 }
 
+// Registers a trigger in a pool.
 inline fn Engine.watch_several(
   edit self,
   keys: [K],
@@ -165,6 +167,7 @@ inline fn Engine.add_quietly(edit self, key: K, amount: Int) -> Bool {
   true
 }
 
+// Adds to a counter, and wakes all that it passes. The counts are the monitor's.
 fn Engine.add_and_wake(
   edit self,
   key: K,
@@ -291,6 +294,8 @@ inline fn Engine.wake(
   proof wakes_a_pool(@pools, @counters, Watch { counter: at, ticket: due.ticket })
   proof look_at(self, :pool(pool))
   proof look_at_histories(self, :pool(pool))
+
+  // The wake is charged to the first in line.
   spec first = @roster.get(@roster.first(:pool(pool)))?.number else 0
   @ledger = proof_only(@ledger.with_wake(first))
   if @pools.renew(edit @counters, at, due) {

@@ -106,6 +106,7 @@ internal fn Pools.admit<K: Key + Copy + Owned>(
   @open(edit counters, watches, hash, threshold, sum)
 }
 
+// Opens a pool with an empty line, and begins its first round.
 inline fn Pools.open<K: Key + Copy + Owned>(
   edit self,
   edit counters: Counters<K>,

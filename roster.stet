@@ -39,6 +39,7 @@ pub type Roster<Payload: Owned> {
   mask: u32 = 7,
   pub readonly size: Size = 0,
   pub readonly next_number: Int = 0,
+  // Where each trigger sits in its line.
   plan: ProofOnly<Plan> = proof_only(Plan.empty()),
 }
 
@@ -482,7 +483,7 @@ fn Roster.leave(edit self, line: Link, link: Link) -> Link {
   }
 }
 
-// Only claims and tests use the rest.
+// The claims above are written in terms of these definitions, and those in proofs/.
 
 pub data Trigger<Payload: Owned> { number: Int, owner: Owner, threshold: Int, payload: Payload }
 

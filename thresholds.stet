@@ -3,6 +3,7 @@
 // Each trigger shares out its slack among its counters, and only hears from one that goes past its
 // share, so most increments wake no trigger at all. pools.stet does that, with the arithmetic in
 // round.stet. counters.stet keeps the wake-up points, and roster.stet the triggers themselves.
+// engine.stet joins them up.
 
 pub module
 
@@ -45,6 +46,7 @@ pub type Monitor<K: Key + Copy + Owned, Payload: Owned> {
   // How many rounds have begun, including each waiting trigger's first.
   pub readonly rounds: Int,
 }
+  // Every waiting trigger is in a line that will be woken in time, and no wake is overdue.
   claim @engine.is_sound() and @engine.is_at_rest()
 
   // Each wake and round that's counted is one trigger's, and no trigger goes over its own bounds.

@@ -2,6 +2,7 @@
 
 part of counters
 
+// The totals are those of the map, each counter is sound, and no two have the same queue.
 pub spec fn Counters.is_valid(self) -> Bool {
   opaque
   @totals.values.size == @by_key.size
@@ -18,6 +19,7 @@ spec fn Counters.counter_at(self, at: Int) -> Counter {
   if 0 <= at < @by_key.size { @by_key.entry_list()[at].value } else { Counter {} }
 }
 
+// A counter's room is the distance from its value to its nearest point.
 spec fn is_sound(counter: Counter, queues: [Queue], value: Int) -> Bool {
   counter.queue <= queues.size
     and 0 <= value <= Int.max_value()
@@ -28,6 +30,7 @@ spec fn is_sound(counter: Counter, queues: [Queue], value: Int) -> Bool {
     and (counter.queue == 0 or fits(queues[counter.queue - 1]))
 }
 
+// Each point is in reach, and each pool and ticket fits in 32 bits.
 spec fn fits(queue: Queue) -> Bool {
   queue.nearest >= 0 and every ticket: Ticket {
     if queue.get(ticket) is some(wakeup) {
@@ -54,6 +57,7 @@ spec fn wakeup_of(counter: Counter, queues: [Queue], ticket: u32) -> Wakeup? {
   Wakeup { point: wakeup.point, pool: u32.of(wakeup.trigger) else 0 }
 }
 
+// What `is_valid` says of one counter.
 proof fn look_at<K: Key + Copy + Owned>(counters: Counters<K>, at: Position) {
   require counters.is_valid(), at < counters.size()
 
@@ -81,6 +85,7 @@ pub proof fn is_on_a_counter<K: Key + Copy + Owned>(counters: Counters<K>, watch
   if watch.counter < counters.size() { look_at(counters, watch.counter) }
 }
 
+// One comparison with the room stands for a comparison with every point.
 proof fn room_is_exact<K: Key + Copy + Owned>(counters: Counters<K>, at: Position, amount: Int) {
   require counters.is_valid(), at < counters.size()
 

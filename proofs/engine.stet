@@ -37,6 +37,8 @@ spec fn Engine.is_quiet(self, key: K, amount: Int) -> Bool {
   @totals().position(key) is some(at) and amount >= 0 and @counters.has_room(at, amount)
 }
 
+// Each trigger is in the line of an owner that watches its keys, and that waits for the first
+// there.
 spec fn Engine.is_in_line(self) -> Bool {
   opaque
   (every owner: Owner { @waits_for_first(owner) })
@@ -156,6 +158,7 @@ spec fn Engine.only_fires(self, origin: Engine<K, Payload>, fired: [Fired<Payloa
     }
 }
 
+// `fired` has each trigger that has gone since `origin`, once and with its payload, and no other.
 spec fn lists_the_gone<Payload: Owned>(
   origin: Roster<Payload>,
   roster: Roster<Payload>,
@@ -248,6 +251,7 @@ proof fn lists_the_positions<K: Key>(
   }
 }
 
+// What `is_sound` says of one owner and its line.
 proof fn look_at<K: Key + Copy + Owned, Payload: Owned>(engine: Engine<K, Payload>, owner: Owner) {
   require engine.is_sound()
 
@@ -352,6 +356,7 @@ proof fn keeps_positions<K: Key + Owned>(before: Totals<K>, after: Totals<K>, wa
   unfold knows_positions(after, watched)
 }
 
+// Counters can grow or be added without disturbing any trigger, though some may then be due.
 proof fn growth_keeps_sound<K: Key + Copy + Owned, Payload: Owned>(
   before: Engine<K, Payload>,
   after: Engine<K, Payload>,
@@ -393,6 +398,7 @@ spec fn Engine.only_changes_owner(self, before: Engine<K, Payload>, owner: Owner
         }
 }
 
+// One owner can begin a round, or lose triggers, without disturbing any other.
 proof fn change_keeps_sound<K: Key + Copy + Owned, Payload: Owned>(
   before: Engine<K, Payload>,
   after: Engine<K, Payload>,
@@ -415,6 +421,7 @@ proof fn change_keeps_sound<K: Key + Copy + Owned, Payload: Owned>(
   unfold after.is_in_line()
 }
 
+// One owner can gain a trigger without disturbing any other.
 proof fn newcomer_keeps_sound<K: Key + Copy + Owned, Payload: Owned>(
   before: Engine<K, Payload>,
   after: Engine<K, Payload>,
@@ -462,6 +469,7 @@ spec fn is_due_at<K: Key + Copy + Owned>(counters: Counters<K>, at: Position, ti
   0 <= ticket < 1 << 32 and is_due(counters, Watch { counter: at, ticket: u32(ticket) })
 }
 
+// Each wake deals with one that was due and makes no other due, which is why `add` ends.
 proof fn fewer_are_due<K: Key + Copy + Owned>(
   before: Counters<K>,
   after: Counters<K>,

@@ -98,6 +98,7 @@ proof fn next_seat(link: Link, depth: Int) {
   unfold seat_on_way(link, depth + 1)
 }
 
+// Two links that lead to the same seat have the same bits on the way there.
 proof fn same_way(a: Link, depth: Int, b: Link, other_depth: Int) {
   require depth >= 0, other_depth >= 0, seat_on_way(a, depth) == seat_on_way(b, other_depth)
   claim depth == other_depth and every i in 0..depth { bit_of(a, i) == bit_of(b, i) }
@@ -158,6 +159,7 @@ proof fn in_order_around(plan: Plan, owner: Owner, seat: Int) {
   unfold plan.is_in_order()
 }
 
+// A change to one seat only has to be checked against the seats next to it.
 proof fn stays_in_order(plan: Plan, owner: Owner, seat: Int, depth: Int, sitter: Sitter) {
   require plan.is_in_order(), 1 <= seat < 1 << 40, 0 <= depth <= 33
   require plan.with_sitter(owner, seat, depth, sitter).is_in_order_at(owner, seat)
@@ -203,6 +205,8 @@ spec fn Roster.is_own_seat(self, owner: Owner, seat: Int, loose: Link, gap: (Own
     and @plan.seat(link) == seat
 }
 
+// `follows_plan` leads from each seat to the next, so a search that looks inside it is slow. This
+// lemma and the next say what it means for just one trigger or seat.
 proof fn where_it_sits<Payload: Owned>(
   roster: Roster<Payload>,
   loose: Link,
@@ -255,6 +259,7 @@ proof fn who_sits<Payload: Owned>(
   where_it_sits(roster, loose, gap, link)
 }
 
+// It makes no difference where the entries are in the list.
 proof fn still_follows<Payload: Owned>(
   before: Roster<Payload>,
   after: Roster<Payload>,
@@ -280,6 +285,7 @@ proof fn still_follows<Payload: Owned>(
   unfold after.follows_plan(loose, none)
 }
 
+// A trigger that's loose might as well not be in the list.
 proof fn still_follows_without<Payload: Owned>(
   lacking: Roster<Payload>,
   holding: Roster<Payload>,
@@ -316,6 +322,7 @@ proof fn still_follows_without<Payload: Owned>(
   unfold holding.follows_plan(loose, none)
 }
 
+// A trigger that leaves its line is loose, and its seat is a gap.
 proof fn leaves_a_gap<Payload: Owned>(roster: Roster<Payload>, leaver: Link) {
   spec gap = (roster.in_place_of(leaver).full_owner(), roster.plan.seat(leaver))
 
@@ -372,6 +379,7 @@ spec fn Roster.has_linked_in(
   }
 }
 
+// A step of `join`. The loose trigger takes a seat, and whoever had it is loose instead.
 proof fn sinking_sits<Payload: Owned>(
   before: Roster<Payload>,
   after: Roster<Payload>,
@@ -410,6 +418,7 @@ proof fn sinking_sits<Payload: Owned>(
   unfold after.follows_plan(upper, none)
 }
 
+// A step of `leave`. One of the gap's children fills it, and its own seat is the next gap.
 proof fn heir_moves_up<Payload: Owned>(
   before: Roster<Payload>,
   after: Roster<Payload>,

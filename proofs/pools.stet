@@ -103,6 +103,7 @@ pub spec fn only_changes<K: Key + Copy + Owned>(
   }
 }
 
+// A pool's hash doesn't depend on its tickets, so it's the same when the pool is closed.
 spec fn hash_at(positions: [Position]) -> u64 { hash_after(positions, positions.size) }
 
 spec fn hash_after(positions: [Position], done: Int) -> u64 {
@@ -123,6 +124,7 @@ proof fn stays_indexed(before: Pools, after: Pools, id: u32) {
   unfold after.is_indexed()
 }
 
+// What `are_armed` says of one pool.
 proof fn look_at<K: Key + Copy + Owned>(pools: Pools, counters: Counters<K>, id: u32) {
   require pools.are_valid(counters), pools.get(id) is not none
 
@@ -179,6 +181,7 @@ proof fn shares_fit<K: Key + Copy + Owned>(
   }
 }
 
+// A pool is armed once it has given each of its counters a fresh share.
 proof fn begins_armed<K: Key + Copy + Owned>(pool: Pool, counters: Counters<K>, id: u32) {
   spec count = pool.watches.size
   spec share = pool.round.share
@@ -259,6 +262,7 @@ proof fn point_is_below_threshold<K: Key + Copy + Owned>(
   }
 }
 
+// A renewal moves one point by just what it takes from the reserve.
 proof fn renewal_keeps_armed<K: Key + Copy + Owned>(
   was: Pool,
   pool: Pool,
