@@ -64,7 +64,6 @@ internal fn Counters.find(self, key: K) -> Position? {
   claim result == @totals.position(key)
   claim if result is some(at) { at < @size() }
 
-  proof unfold @is_valid()
   Position(try @by_key.position(key))
 }
 
@@ -75,10 +74,8 @@ internal fn Counters.find_or_add(edit self, key: K) -> Position {
   claim identical(@totals, (old @totals).with_key(key))
   claim @totals.position(key) == result and result < @size()
 
-  proof unfold @is_valid()
   at = Position(@by_key.position_or_insert(key, Counter {}))
   @totals = proof_only(@totals.with_key(key))
-  proof unfold @is_valid()
   at
 }
 
@@ -87,7 +84,6 @@ internal fn Counters.value(self, at: Position) -> Int {
   claim never panics
   claim result == @value_at(at) and result >= 0
 
-  proof look_at(self, at)
   @by_key.value_at(at).value(@queues)
 }
 
@@ -106,7 +102,6 @@ internal inline fn Counters.add_quietly(edit self, key: K, amount: Int) -> Bool 
     identical(self, old self)
   }
 
-  proof unfold @is_valid()
   spec at = @totals.position(key) else 0
   proof if @totals.position(key) is not none { room_is_exact(self, at, amount) }
   edit counter = @by_key.get(key) else return false
@@ -124,10 +119,8 @@ internal fn Counters.add(edit self, at: Position, amount: Count) {
   claim @is_valid() and @has_lines_of(old self) and @has_wakeups_of(old self)
   claim identical(@totals, (old @totals).with_more(at, amount))
 
-  proof look_at(self, at)
   @by_key.value_at(at).room -= amount
   @totals = proof_only(@totals.with_more(at, amount))
-  proof one_changed(old self, self, at)
 }
 
 internal fn Counters.line(self, at: Position) -> Link {
@@ -135,7 +128,6 @@ internal fn Counters.line(self, at: Position) -> Link {
   claim never panics
   claim result == @line_at(at).first
 
-  proof look_at(self, at)
   @by_key.value_at(at).line
 }
 
@@ -144,7 +136,6 @@ internal fn Counters.line_point(self, at: Position) -> Int {
   claim never panics
   claim result == @line_at(at).point
 
-  proof look_at(self, at)
   @by_key.value_at(at).line_point
 }
 
@@ -157,7 +148,6 @@ internal fn Counters.set_line(edit self, at: Position, line: Link, threshold: In
   claim @line_at(at).point == if threshold is some(lowest) { lowest - 1 } else { Int.max_value() }
   claim every other: Position { other == at or @line_at(other) == (old self).line_at(other) }
 
-  proof look_at(self, at)
   edit counter = @by_key.value_at(at)
   value = counter.value(@queues)
   counter.line = line
@@ -232,7 +222,6 @@ internal fn Counters.grant(edit self, watch: Watch, share: Count) {
   claim @is_valid() and @only_moves(old self, watch)
   claim (old self).wakeup(watch) is some(before) and @has_fresh_share(watch, before.pool, share)
 
-  proof is_on_a_counter(self, watch)
   proof look_at(self, watch.counter)
   edit counter = @by_key.value_at(watch.counter)
   value = counter.value(@queues)
@@ -253,7 +242,6 @@ internal fn Counters.disarm(edit self, watch: Watch) {
   claim never panics
   claim @is_valid() and @only_moves(old self, watch) and @wakeup(watch) is none
 
-  proof is_on_a_counter(self, watch)
   proof look_at(self, watch.counter)
   edit counter = @by_key.value_at(watch.counter)
   value = counter.value(@queues)

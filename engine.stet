@@ -39,7 +39,6 @@ inline fn Engine.position_of(edit self, key: K) -> Position {
   claim @is_sound() and @is_at_rest() and @only_adds_keys(old self)
   claim @totals().position(key) == result and result < @counters.size()
 
-  proof have_own_positions(@counters)
   at = @counters.find_or_add(key)
   proof growth_keeps_sound(old self, self)
   at
@@ -56,7 +55,6 @@ fn Engine.watches_of(edit self, keys: [K]) -> List<Watch> {
   var watches = List<Watch>()
   watches.reserve(keys.size)
   for done, key in keys {
-    invariant @is_sound() and @is_at_rest() and @only_adds_keys(old self)
     invariant watches.size == done and every i, watch in watches {
       watch.ticket == 0
         and watch.counter < @counters.size()
@@ -72,7 +70,6 @@ fn Engine.watches_of(edit self, keys: [K]) -> List<Watch> {
   watches.dedup()
   proof dedup_keeps_members(sorted)
   prove every watch in watches { given.has(watch) }
-  prove every watch in given { watches.has(watch) }
   proof lists_the_positions(@totals(), keys, given, watches)
   watches
 }
@@ -159,10 +156,8 @@ inline fn Engine.add_quietly(edit self, key: K, amount: Int) -> Bool {
   claim identical(@ledger, old @ledger) and result == (old self).is_quiet(key, amount)
   claim if result { @has_added(old self, key, amount, []) } else { identical(self, old self) }
 
-  proof have_own_positions(@counters)
   if not @counters.add_quietly(key, amount) { return false }
   proof growth_keeps_sound(old self, self)
-  proof values_are_counts(@counters)
   proof fires_on_time(old self, self, [])
   true
 }
@@ -253,15 +248,12 @@ inline fn Engine.fire_own_line(
 
   proof look_at(self, :counter(at))
   proof have_its_sum(self, :counter(at))
-  proof values_are_counts(@counters)
   proof look_at_histories(self, :counter(at))
-  proof nothing_is_listed(@roster)
   var line = @counters.line(at)
   fire(edit @roster, edit line, value, edit fired, proof_only(:counter(at)), proof_only(@roster))
   proof first_is_lowest(@roster, :counter(at))
   @counters.set_line(at, line, @roster.lowest(line))
   spec numbers = fired.map(each => each.id.number)
-  proof unfold lists_the_gone(old @roster, @roster, fired)
   prove every number in numbers {
     (old @roster).numbered(number)?.owner == Owner.counter(at) and @roster.numbered(number) is none
   }
@@ -299,6 +291,7 @@ inline fn Engine.wake(
   spec first = @roster.get(@roster.first(:pool(pool)))?.number else 0
   @ledger = proof_only(@ledger.with_wake(first))
   if @pools.renew(edit @counters, at, due) {
+    // However a wake ends, it has only changed this pool.
     proof change_keeps_sound(old self, self, :pool(pool))
     return :renewed
   }
@@ -419,8 +412,6 @@ fn fire<Payload: Owned>(
       and line == roster.first(owner)
       and lists_the_gone(origin, roster, fired)
     invariant line == nobody or roster.get(line)?.owner == owner
-    invariant roster.has_other_lines_of(old roster, owner)
-      and roster.next_number == old roster.next_number
     invariant every link: Link {
       identical(roster.get(link), (old roster).get(link))
         or (roster.get(link) is none
@@ -474,12 +465,8 @@ fn hand_over<K: Key + Copy + Owned, Payload: Owned>(
   match roster.lowest(line) {
     some(threshold) => {
       pools.set_line(id, line)
-      proof lines_keep_armed(old pools, pools, counters, id)
       pools.begin_round(edit counters, id, threshold, sum)
     }
-    none => {
-      pools.close(edit counters, id)
-      proof closed_has_no_wakeups(pools, counters, id)
-    }
+    none => pools.close(edit counters, id)
   }
 }

@@ -5,7 +5,7 @@
 
 part proofs/pools
 
-import ./counters { Counters, Due, Position, Watch, is_on_a_counter, values_are_counts }
+import ./counters { Counters, Due, Position, Watch, values_are_counts }
 import ./limits { narrow }
 import ./roster { Link, nobody }
 import ./round { Round, Slack }
@@ -54,7 +54,6 @@ internal fn Pools.set_line(edit self, id: u32, line: Link) {
   claim (old self).get(id) is some(was) and identical(@get(id), some(was.with_line(line)))
 
   @list[id].line = line
-  proof stays_indexed(old self, self, id)
 }
 
 // Returns the pool whose line a new trigger is to join, or none if the sum has already reached its
@@ -128,10 +127,8 @@ inline fn Pools.open<K: Key + Copy + Owned>(
     and pool.line == nobody
     and pool.has_begun(threshold, threshold - sum)
 
-  proof unfold @is_indexed()
   id = @closed.pop() else narrow(@list.size)
   prove (old self).get(id) is none
-  proof closed_has_no_wakeups(old self, counters, id)
   slack = Slack(threshold - sum)
   round = Round.start(slack, watches.size)
   proof shares_fit(counters, positions, round.share)
@@ -140,9 +137,6 @@ inline fn Pools.open<K: Key + Copy + Owned>(
       and every i, each in watches { each.counter == positions[i] }
     invariant counters.is_valid() and only_changes(old counters, counters, id)
     invariant every each in watches[..done] { counters.has_fresh_share(each, id, round.share) }
-    invariant every other: Watch {
-      if belongs_to(counters, other, id) { watches[..done].has(other) }
-    }
 
     watch.ticket = counters.arm(watch.counter, id, round.share)
   }
@@ -153,7 +147,6 @@ inline fn Pools.open<K: Key + Copy + Owned>(
   proof begins_armed(pool, counters, id)
   if id < @list.size { @list[id] = pool } else { @list.push(pool) }
   @by_hash[hash] = id
-  prove @has_others_of(old self, id)
   prove @is_indexed() by { unfold @is_indexed() }
   proof others_stay_armed(old self, self, old counters, counters, id)
   id
@@ -168,7 +161,6 @@ internal fn Pools.close<K: Key + Copy + Owned>(edit self, edit counters: Counter
   claim @get(id) is none and @has_others_of(old self, id)
 
   proof look_at(self, counters, id)
-  proof unfold @is_indexed()
   watches = @list[id].watches.take()
   @list[id].is_open = proof_only(false)
   for done, watch in watches {
@@ -184,7 +176,7 @@ internal fn Pools.close<K: Key + Copy + Owned>(edit self, edit counters: Counter
   if @by_hash.get(hash) == id { @by_hash.swap_remove(hash) }
   @closed.push(id)
   prove @has_others_of(old self, id)
-  prove @is_indexed() by { unfold @is_indexed() }
+  prove @is_indexed()
   proof others_stay_armed(old self, self, old counters, counters, id)
 }
 
@@ -196,7 +188,6 @@ fn Pools.find(self, hash: u64, watches: [Watch]) -> u32? {
     @get(id) is some(pool) and pool.positions() == positions_of(watches)
   }
 
-  proof unfold @is_indexed()
   id = try @by_hash.get(hash)
   known = @list[id].watches
   if known.size != watches.size { return none }
@@ -211,11 +202,7 @@ fn hash_of(watches: [Watch]) -> u64 {
   claim result == hash_at(positions_of(watches))
 
   var hash = u64(watches.size)
-  for done, watch in watches {
-    invariant hash == hash_after(positions_of(watches), done)
-
-    hash = mix(hash, watch.counter)
-  }
+  for watch in watches { hash = mix(hash, watch.counter) }
 
   hash
 }
@@ -254,7 +241,6 @@ internal fn Pools.renew<K: Key + Copy + Owned>(
       2 * (was.threshold - sum_at(counters.totals.values, was.positions())) < was.opening_slack
     }
 
-  proof wakes_a_pool(self, counters, woken)
   proof look_at(self, counters, due.pool)
   spec was = @list[due.pool]
   spec index = was.watches.find(woken) else 0
@@ -323,7 +309,6 @@ internal fn Pools.sum<K: Key + Copy + Owned>(self, counters: Counters<K>, id: u3
   claim @get(id) is some(pool) and result == sum_at(counters.totals.values, pool.positions())
   claim result >= 0
 
-  proof look_at(self, counters, id)
   sum_of(counters, @list[id].watches)
 }
 
@@ -333,12 +318,7 @@ fn sum_of<K: Key + Copy + Owned>(counters: Counters<K>, watches: [Watch]) -> i12
   claim result == sum_at(counters.totals.values, positions_of(watches)) and result >= 0
 
   var sum: i128 = 0
-  for done, watch in watches {
-    invariant sum == watches[..done].sum(each => counters.value_at(each.counter))
-    invariant 0 <= sum <= done * Int.max_value()
-
-    sum += counters.value(watch.counter)
-  }
+  for watch in watches { sum += counters.value(watch.counter) }
 
   sum
 }

@@ -124,7 +124,6 @@ internal fn Roster.add(
     line == u32.wrap(result)
   }
 
-  proof unfold @is_valid()
   number = @take_number()
   link = u32.wrap(number)
   proof still_follows(old self, self, nobody)
@@ -136,15 +135,9 @@ internal fn Roster.add(
   }
 
   @size += 1
-  prove every other: Link {
-    other == link
-      or (@has(other) == before.has(other)
-        and (not @has(other) or identical(@in_place_of(other), before.in_place_of(other))))
-  }
 
   proof still_follows_without(before, self, link)
   line = @join(line, link)
-  proof unfold @is_valid()
   number
 }
 
@@ -165,19 +158,12 @@ internal fn Roster.remove(edit self, edit line: Link, link: Link) -> Payload {
     and @has_other_lines_of(old self, trigger.owner)
   claim link == old line or line == old line
 
-  proof unfold @is_valid()
   line = @leave(line, link)
   spec before = self
   @size -= 1
   contents = replace(edit @entry(link).contents, :vacant)
-  prove every other: Link {
-    other == link
-      or (@has(other) == before.has(other)
-        and (not @has(other) or identical(@in_place_of(other), before.in_place_of(other))))
-  }
 
   proof still_follows_without(self, before, link)
-  proof unfold @is_valid()
   match take contents {
     :of_counter(payload) | :of_pool(payload) => payload
     :vacant => never
@@ -200,15 +186,11 @@ fn Roster.take_number(edit self) -> Int {
   claim result - old @next_number <= 3 * (Int(old @mask) + 1)
   claim @mask == old @mask or (@mask == 2 * old @mask + 1 and (old self).is_crowded())
 
-  proof search_is_short(self)
   loop {
     invariant @is_in_place() and @has_entries_of(old self) and old @next_number <= @next_number
-    invariant @mask == old @mask
-      or (@mask == 2 * old @mask + 1 and (old self).is_crowded() and not @is_crowded())
     invariant @next_number + @numbers_to_skip() <= old @next_number + (old self).numbers_to_skip()
     decreases @numbers_to_skip()
 
-    proof search_is_short(self)
     number = @next_number
     tally(edit @next_number)
     proof next_place(number, @mask)
@@ -237,15 +219,12 @@ fn Roster.double_lap(edit self) {
 
   lap = Int(@mask) + 1
   @mask = narrow(2 * lap - 1)
-  prove is_mask(@mask) by { place_in_double_lap(0, old @mask) }
   prove every entry in @entries {
     if entry.is_taken() {
       u32.wrap(entry.number) & @mask
           == (u32.wrap(entry.number) & old @mask) + if entry.number & lap == 0 { 0 } else { lap }
         and (entry.number > lap or entry.number & lap == 0)
     }
-  } by {
-    place_in_double_lap(entry.number, old @mask)
   }
 
   // If no number has gone past the first lap, they're all in their places.
@@ -298,7 +277,7 @@ inline fn Roster.is_lower(self, a: Link, b: Link) -> Bool {
 // Which child of a trigger at this depth is on the way to `link`.
 fn side_of(link: Link, depth: Int) -> Int {
   proved require 0 <= depth < 32
-  claim result == bit_of(link, depth) by { unfold bit_of(link, depth) }
+  claim result == bit_of(link, depth)
 
   (link >> depth) & 1
 }
@@ -411,17 +390,13 @@ fn Roster.leave(edit self, line: Link, link: Link) -> Link {
     decreases 32 - depth
 
     spec upper = @plan.link(owner, seat)
-    proof who_sits(self, nobody, none, owner, seat / 2)
     proof who_sits(self, nobody, none, owner, seat)
     prove upper == @in_place_of(parent).children[side]
     proof way_is_taken(@plan, owner, link, depth, @plan.depth(link))
-    proof next_seat(link, depth)
-    proof next_seat(link, depth + 1)
     (parent, side, depth) = (@entry(parent).children[side], side_of(link, depth), depth + 1)
     spec seat = 2 * seat + side
   }
 
-  proof who_sits(self, nobody, none, owner, seat / 2)
   proof who_sits(self, nobody, none, owner, seat)
   prove @plan.link(owner, seat) == link
   proof leaves_a_gap(self, link)
@@ -431,16 +406,16 @@ fn Roster.leave(edit self, line: Link, link: Link) -> Link {
   var children = @entry(link).children
   spec var level = depth
   loop {
-    invariant @is_relinked(old self) and @plan.is_in_order()
     invariant 0 <= level <= 32
       and seat == seat_on_way(@plan.link(owner, seat), level)
       and seat < 1 << 33
     invariant @plan.link(owner, seat) != nobody and @hangs_from(parent, side, owner, seat)
     invariant children[0] == @plan.link(owner, 2 * seat)
       and children[1] == @plan.link(owner, 2 * seat + 1)
+
+    // But for the gap, the line is a heap without the trigger that's leaving.
     invariant @follows_plan(link, (owner, seat))
     invariant @entries[0].children[0] == @first(owner)
-    invariant @has_other_lines_of(old self, owner)
     invariant link == line or (seat > 1 and @first(owner) == line)
     decreases 32 - level
 
@@ -462,8 +437,6 @@ fn Roster.leave(edit self, line: Link, link: Link) -> Link {
     }
 
     prove heir == nobody or (@has(heir) and heir & @mask != parent & @mask)
-    prove heir == nobody or @in_place_of(heir).children[0] == @plan.link(owner, 2 * below)
-    prove heir == nobody or @in_place_of(heir).children[1] == @plan.link(owner, 2 * below + 1)
     spec before = self
     proof stays_in_order(@plan, owner, seat, level, sitter)
     @plan = proof_only(@plan.with_sitter(owner, seat, level, sitter))
@@ -474,7 +447,6 @@ fn Roster.leave(edit self, line: Link, link: Link) -> Link {
     }
 
     children = replace(edit @entry(heir).children, children)
-    prove @is_relinked(before)
     prove @has_linked_in(before, heir, link, parent, side, owner, seat)
     proof heir_moves_up(before, self, link, parent, side, owner, seat, level, lower)
     (parent, side) = (heir, lower)

@@ -13,10 +13,10 @@ import ./counters { Counters, Due, Line, Position, Watch, have_own_positions, va
 import ./ledger { Ledger }
 import ./limits { narrow, tally }
 import ./pools {
-  Pools, closed_has_no_wakeups, growth_keeps_armed, is_due, is_settled, is_short, lines_keep_armed,
-  nothing_is_due, only_changes, positions_of, wakes_a_pool,
+  Pools, growth_keeps_armed, is_due, is_settled, is_short, lines_keep_armed, nothing_is_due,
+  only_changes, positions_of, wakes_a_pool,
 }
-import ./roster { Link, Owner, Roster, Trigger, first_is_lowest, nobody, numbers_were_issued }
+import ./roster { Link, Owner, Roster, Trigger, first_is_lowest, nobody }
 import ./totals { Totals, is_increasing, same_sum, sum_at, sum_by_position, value_at }
 
 // Names a trigger in the monitor that it came from. A monitor never uses an id twice.
@@ -105,7 +105,6 @@ pub fn Monitor.watch(
   }
 
   if registration is :waiting(_) { tally(edit @rounds) }
-  proof numbers_were_issued((old @engine).roster)
   registration
 }
 

@@ -106,6 +106,7 @@ fn settle(edit entries: [Wakeup], edit positions: [Size], size: Size, start: Siz
 
   var at = start
   while at > 0 and entries[at].point < entries[parent(at)].point {
+    // Only the entry that's moving up can be out of order.
     invariant is_ordered_around(entries, size, at)
 
     exchange(edit entries, edit positions, at, parent(at))

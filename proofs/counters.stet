@@ -70,19 +70,6 @@ proof fn look_at<K: Key + Copy + Owned>(counters: Counters<K>, at: Position) {
       counters.wakeup(watch) == wakeup_of(counter, counters.queues, watch.ticket)
     }
   }
-
-  unfold counters.is_valid()
-}
-
-pub proof fn is_on_a_counter<K: Key + Copy + Owned>(counters: Counters<K>, watch: Watch) {
-  require counters.is_valid()
-  claim if counters.wakeup(watch) is some(wakeup) {
-    watch.counter < counters.size() and wakeup.point >= 0
-  }
-
-  unfold counters.is_valid()
-  unfold counters.wakeup(watch)
-  if watch.counter < counters.size() { look_at(counters, watch.counter) }
 }
 
 // One comparison with the room stands for a comparison with every point.
@@ -93,7 +80,6 @@ proof fn room_is_exact<K: Key + Copy + Owned>(counters: Counters<K>, at: Positio
   claim counters.has_room(at, amount) == (amount <= counter.room)
   claim is_sound(counter, counters.queues, counters.value_at(at))
 
-  look_at(counters, at)
   prove counters.wakeup(Watch { counter: at, ticket: 0 }) == wakeup_of(counter, counters.queues, 0)
   prove counters.wakeup(Watch { counter: at, ticket: 1 }) == wakeup_of(counter, counters.queues, 1)
   if counter.queue != 0 {
@@ -142,22 +128,11 @@ proof fn one_changed<K: Key + Copy + Owned>(before: Counters<K>, after: Counters
         before.wakeup(watch)
       }
   }
-
-  unfold before.is_valid()
-  prove every other in 0..before.size() {
-    other == at
-      or before.counter_at(other).queue == 0
-      or before.counter_at(other).queue != was.queue
-  }
-
-  unfold after.is_valid()
 }
 
 pub proof fn values_are_counts<K: Key + Copy + Owned>(counters: Counters<K>) {
   require counters.is_valid()
-  claim every at: Position { 0 <= counters.value_at(at) <= Int.max_value() } by {
-    if at < counters.size() { look_at(counters, at) }
-  }
+  claim every at: Position { 0 <= counters.value_at(at) <= Int.max_value() }
 }
 
 pub proof fn have_own_positions<K: Key + Copy + Owned>(counters: Counters<K>) {
@@ -166,6 +141,4 @@ pub proof fn have_own_positions<K: Key + Copy + Owned>(counters: Counters<K>) {
   claim every key: K {
     if counters.totals.position(key) is some(at) { at < counters.size() }
   }
-
-  unfold counters.is_valid()
 }

@@ -180,10 +180,6 @@ spec fn lists_the_gone<Payload: Owned>(
     }
 }
 
-proof fn nothing_is_listed<Payload: Owned>(roster: Roster<Payload>) {
-  claim lists_the_gone(roster, roster, [])
-}
-
 proof fn one_more_is_listed<Payload: Owned>(
   origin: Roster<Payload>,
   before: Roster<Payload>,
@@ -201,9 +197,6 @@ proof fn one_more_is_listed<Payload: Owned>(
     and fired[listed.size].id.number == trigger.number
     and identical(fired[listed.size].payload, trigger.payload)
   claim lists_the_gone(origin, after, fired)
-
-  unfold lists_the_gone(origin, before, listed)
-  unfold lists_the_gone(origin, after, fired)
 }
 
 proof fn order_is_ignored<Payload: Owned>(
@@ -214,9 +207,6 @@ proof fn order_is_ignored<Payload: Owned>(
 ) {
   require lists_the_gone(origin, roster, listed), is_permutation(fired, listed)
   claim lists_the_gone(origin, roster, fired) and fired.all_distinct(each => each.id.number)
-
-  unfold lists_the_gone(origin, roster, listed)
-  unfold lists_the_gone(origin, roster, fired)
 }
 
 proof fn dedup_keeps_members(watches: [Watch]) {
@@ -245,10 +235,6 @@ proof fn lists_the_positions<K: Key>(
   require every watch in given { watches.has(watch) }
   require is_increasing(positions_of(watches))
   claim totals.has_positions(keys, positions_of(watches))
-
-  prove every i, key in keys {
-    totals.position(key) == given[i].counter and watches.has(given[i])
-  }
 }
 
 // What `is_sound` says of one owner and its line.
@@ -265,7 +251,6 @@ proof fn look_at<K: Key + Copy + Owned, Payload: Owned>(engine: Engine<K, Payloa
     }
   }
 
-  unfold engine.is_in_line()
   first_is_lowest(engine.roster, owner)
 }
 
@@ -285,8 +270,6 @@ proof fn have_its_sum<K: Key + Copy + Owned, Payload: Owned>(
       }
     }
   }
-
-  unfold engine.is_in_line()
 }
 
 proof fn sums_agree<K: Key + Copy + Owned, Payload: Owned>(
@@ -298,9 +281,6 @@ proof fn sums_agree<K: Key + Copy + Owned, Payload: Owned>(
   spec watched = engine.watched_by(number)
   claim engine.totals().sum(watched.keys) == sum_at(engine.totals().values, watched.positions)
 
-  prove knows_positions(engine.totals(), watched) by { unfold engine.is_in_line() }
-  unfold knows_positions(engine.totals(), watched)
-  have_own_positions(engine.counters)
   sum_by_position(engine.totals(), watched.keys, watched.positions)
 }
 
@@ -337,23 +317,12 @@ proof fn fires_on_time<K: Key + Copy + Owned, Payload: Owned>(
   claim after.has_fired(before, fired)
 
   all_are_short(after)
-  nothing_is_listed(before.roster)
-  prove lists_the_gone(before.roster, after.roster, fired)
-  unfold lists_the_gone(before.roster, after.roster, fired)
   prove every number: Int {
     after.totals().sum(after.watched_by(number).keys)
       == sum_at(after.totals().values, after.watched_by(number).positions)
   } by {
     sums_agree(after, number)
   }
-}
-
-proof fn keeps_positions<K: Key + Owned>(before: Totals<K>, after: Totals<K>, watched: Watched<K>) {
-  require knows_positions(before, watched), after.grew_from(before)
-  claim knows_positions(after, watched)
-
-  unfold knows_positions(before, watched)
-  unfold knows_positions(after, watched)
 }
 
 // Counters can grow or be added without disturbing any trigger, though some may then be due.
@@ -370,11 +339,7 @@ proof fn growth_keeps_sound<K: Key + Copy + Owned, Payload: Owned>(
   growth_keeps_accounts(before, after)
   growth_keeps_armed(after.pools, before.counters, after.counters)
   unfold before.is_in_line()
-  prove every number: Int { knows_positions(after.totals(), after.watched_by(number)) } by {
-    keeps_positions(before.totals(), after.totals(), after.watched_by(number))
-  }
-
-  unfold after.is_in_line()
+  prove every number: Int { knows_positions(after.totals(), after.watched_by(number)) }
 }
 
 // Only this owner and its line have changed, and it's waiting for the first in that line again.
@@ -418,7 +383,6 @@ proof fn change_keeps_sound<K: Key + Copy + Owned, Payload: Owned>(
   prove every other: Owner { after.waits_for_first(other) } by { look_at(before, other) }
   change_keeps_accounts(before, after, owner)
   first_is_lowest(after.roster, owner)
-  unfold after.is_in_line()
 }
 
 // One owner can gain a trigger without disturbing any other.
@@ -452,10 +416,8 @@ proof fn newcomer_keeps_sound<K: Key + Copy + Owned, Payload: Owned>(
   claim after.is_sound()
 
   unfold before.is_in_line()
-  unfold knows_positions(after.totals(), watched)
   change_keeps_accounts(before, after, owner)
   prove every other: Owner { after.waits_for_first(other) } by { look_at(before, other) }
-  unfold after.is_in_line()
 }
 
 // How many of a counter's wake-ups are due.

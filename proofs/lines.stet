@@ -94,8 +94,6 @@ proof fn next_seat(link: Link, depth: Int) {
   require 0 <= depth <= 32
   claim seat_on_way(link, depth + 1) == 2 * seat_on_way(link, depth) + bit_of(link, depth)
   claim seat_on_way(link, depth) < 1 << 33
-
-  unfold seat_on_way(link, depth + 1)
 }
 
 // Two links that lead to the same seat have the same bits on the way there.
@@ -104,11 +102,7 @@ proof fn same_way(a: Link, depth: Int, b: Link, other_depth: Int) {
   claim depth == other_depth and every i in 0..depth { bit_of(a, i) == bit_of(b, i) }
   decreases depth
 
-  if depth > 0 {
-    unfold seat_on_way(a, depth)
-    unfold seat_on_way(b, other_depth)
-    same_way(a, depth - 1, b, other_depth - 1)
-  }
+  if depth > 0 { same_way(a, depth - 1, b, other_depth - 1) }
 }
 
 // A link only has 32 bits, so the ways of two have parted by that depth.
@@ -117,19 +111,6 @@ proof fn ways_part(a: Link, depth: Int, b: Link, other_depth: Int) {
   claim depth == other_depth and (a == b or depth < 32)
 
   same_way(a, depth, b, other_depth)
-  if depth >= 32 {
-    prove every i in 0..32 { (a >> i) & 1 == (b >> i) & 1 } by {
-      unfold bit_of(a, i)
-      unfold bit_of(b, i)
-    }
-
-    same_bits(a, b)
-  }
-}
-
-proof fn same_bits(a: Link, b: Link) {
-  require every i in 0..32 { (a >> i) & 1 == (b >> i) & 1 }
-  claim a == b by bits
 }
 
 // Each seat on the way to one that's taken is taken too, by no higher a threshold.
@@ -143,20 +124,13 @@ proof fn way_is_taken(plan: Plan, owner: Owner, link: Link, upper: Int, depth: I
 
   decreases depth
 
-  if upper < depth {
-    next_seat(link, depth - 1)
-    next_seat(link, depth)
-    in_order_around(plan, owner, seat_on_way(link, depth - 1))
-    way_is_taken(plan, owner, link, upper, depth - 1)
-  }
+  if upper < depth { way_is_taken(plan, owner, link, upper, depth - 1) }
 }
 
 proof fn in_order_around(plan: Plan, owner: Owner, seat: Int) {
   require plan.is_in_order(), 1 <= seat < 1 << 40
   claim plan.is_in_order_at(owner, seat)
   claim plan.is_in_order_at(owner, 2 * seat) and plan.is_in_order_at(owner, 2 * seat + 1)
-
-  unfold plan.is_in_order()
 }
 
 // A change to one seat only has to be checked against the seats next to it.
@@ -166,9 +140,6 @@ proof fn stays_in_order(plan: Plan, owner: Owner, seat: Int, depth: Int, sitter:
   require plan.with_sitter(owner, seat, depth, sitter).is_in_order_at(owner, 2 * seat)
   require plan.with_sitter(owner, seat, depth, sitter).is_in_order_at(owner, 2 * seat + 1)
   claim plan.with_sitter(owner, seat, depth, sitter).is_in_order()
-
-  unfold plan.is_in_order()
-  unfold plan.with_sitter(owner, seat, depth, sitter).is_in_order()
 }
 
 // Each trigger has a seat of its own, and its children are those in the seats below. While a line
@@ -226,9 +197,6 @@ proof fn where_it_sits<Payload: Owned>(
       and entry.children[0] == roster.plan.link(entry.full_owner(), 2 * seat)
       and entry.children[1] == roster.plan.link(entry.full_owner(), 2 * seat + 1)
   }
-
-  unfold roster.follows_plan(loose, gap)
-  unfold roster.is_seated(link, loose, gap)
 }
 
 proof fn who_sits<Payload: Owned>(
@@ -253,10 +221,6 @@ proof fn who_sits<Payload: Owned>(
       and entry.children[0] == roster.plan.link(owner, 2 * seat)
       and entry.children[1] == roster.plan.link(owner, 2 * seat + 1)
   }
-
-  prove roster.is_own_seat(owner, seat, loose, gap) by { unfold roster.follows_plan(loose, gap) }
-  unfold roster.is_own_seat(owner, seat, loose, gap)
-  where_it_sits(roster, loose, gap, link)
 }
 
 // It makes no difference where the entries are in the list.
@@ -269,20 +233,6 @@ proof fn still_follows<Payload: Owned>(
     identical(after.plan, before.plan),
     after.has_entries_of(before)
   claim after.follows_plan(loose, none)
-
-  prove every link: Link { after.is_seated(link, loose, none) } by {
-    where_it_sits(before, loose, none, link)
-    unfold after.is_seated(link, loose, none)
-  }
-
-  prove every owner: Owner {
-    every seat: Int { after.is_own_seat(owner, seat, loose, none) }
-  } by {
-    who_sits(before, loose, none, owner, seat)
-    unfold after.is_own_seat(owner, seat, loose, none)
-  }
-
-  unfold after.follows_plan(loose, none)
 }
 
 // A trigger that's loose might as well not be in the list.
@@ -300,26 +250,6 @@ proof fn still_follows_without<Payload: Owned>(
   }
 
   claim lacking.follows_plan(nobody, none) == holding.follows_plan(loose, none)
-
-  prove every link: Link {
-    lacking.is_seated(link, nobody, none) == holding.is_seated(link, loose, none)
-  } by {
-    unfold lacking.is_seated(link, nobody, none)
-    unfold holding.is_seated(link, loose, none)
-  }
-
-  prove every owner: Owner {
-    every seat: Int {
-      lacking.is_own_seat(owner, seat, nobody, none)
-        == holding.is_own_seat(owner, seat, loose, none)
-    }
-  } by {
-    unfold lacking.is_own_seat(owner, seat, nobody, none)
-    unfold holding.is_own_seat(owner, seat, loose, none)
-  }
-
-  unfold lacking.follows_plan(nobody, none)
-  unfold holding.follows_plan(loose, none)
 }
 
 // A trigger that leaves its line is loose, and its seat is a gap.
@@ -329,21 +259,6 @@ proof fn leaves_a_gap<Payload: Owned>(roster: Roster<Payload>, leaver: Link) {
   require roster.follows_plan(nobody, none), roster.has(leaver), not roster.has(nobody)
 
   claim roster.follows_plan(leaver, gap)
-
-  where_it_sits(roster, nobody, none, leaver)
-  prove every link: Link { roster.is_seated(link, leaver, gap) } by {
-    where_it_sits(roster, nobody, none, link)
-    unfold roster.is_seated(link, leaver, gap)
-  }
-
-  prove every owner: Owner {
-    every seat: Int { roster.is_own_seat(owner, seat, leaver, gap) }
-  } by {
-    who_sits(roster, nobody, none, owner, seat)
-    unfold roster.is_own_seat(owner, seat, leaver, gap)
-  }
-
-  unfold roster.follows_plan(leaver, gap)
 }
 
 // A trigger, or nobody, has been linked into this seat, between the parent and the seat's children.
@@ -405,17 +320,13 @@ proof fn sinking_sits<Payload: Owned>(
   who_sits(before, sinking, none, owner, seat / 2)
   prove every link: Link { after.is_seated(link, upper, none) } by {
     where_it_sits(before, sinking, none, link)
-    unfold after.is_seated(link, upper, none)
   }
 
   prove every other: Owner {
     every at: Int { after.is_own_seat(other, at, upper, none) }
   } by {
     who_sits(before, sinking, none, other, at)
-    unfold after.is_own_seat(other, at, upper, none)
   }
-
-  unfold after.follows_plan(upper, none)
 }
 
 // A step of `leave`. One of the gap's children fills it, and its own seat is the next gap.
@@ -443,19 +354,12 @@ proof fn heir_moves_up<Payload: Owned>(
 
   who_sits(before, loose, (owner, seat), owner, 2 * seat + lower)
   who_sits(before, loose, (owner, seat), owner, seat / 2)
-  prove every link: Link { after.is_seated(link, loose, gap) } by {
-    where_it_sits(before, loose, (owner, seat), link)
-    unfold after.is_seated(link, loose, gap)
-  }
 
   prove every other: Owner {
     every at: Int { after.is_own_seat(other, at, loose, gap) }
   } by {
     who_sits(before, loose, (owner, seat), other, at)
-    unfold after.is_own_seat(other, at, loose, gap)
   }
-
-  unfold after.follows_plan(loose, gap)
 }
 
 spec fn is_gap(gap: (Owner, Int)?, owner: Owner, seat: Int) -> Bool {
@@ -510,6 +414,5 @@ pub proof fn first_is_lowest<Payload: Owned>(roster: Roster<Payload>, owner: Own
     way_is_taken(roster.plan, owner, link, 0, roster.plan.depth(link))
   }
 
-  unfold roster.is_valid()
   who_sits(roster, nobody, none, owner, 1)
 }

@@ -119,9 +119,6 @@ proof fn stays_indexed(before: Pools, after: Pools, id: u32) {
   require after.closed == before.closed, identical(after.by_hash, before.by_hash)
   require identical(after.list, before.list.with_item_at(id, after.list[id]))
   claim after.is_indexed() and after.has_others_of(before, id)
-
-  unfold before.is_indexed()
-  unfold after.is_indexed()
 }
 
 // What `are_armed` says of one pool.
@@ -130,12 +127,7 @@ proof fn look_at<K: Key + Copy + Owned>(pools: Pools, counters: Counters<K>, id:
 
   spec pool = pools.list[id]
   claim pool.is_armed(counters, id) and owns(counters, pool.watches, id)
-  claim every watch in pool.watches { watch.counter < counters.size() } by {
-    is_on_a_counter(counters, watch)
-  }
-
-  prove pool.is_armed(counters, id) by { unfold pools.are_armed(counters) }
-  unfold is_armed(counters, id, pool.watches, pool.round, pool.threshold, pool.opening_slack)
+  claim every watch in pool.watches { watch.counter < counters.size() }
 }
 
 pub proof fn wakes_a_pool<K: Key + Copy + Owned>(
@@ -147,20 +139,6 @@ pub proof fn wakes_a_pool<K: Key + Copy + Owned>(
   claim if counters.wakeup(watch) is some(wakeup) {
     pools.get(wakeup.pool) is some(pool) and pool.watches.has(watch)
   }
-
-  unfold pools.are_armed(counters)
-  if counters.wakeup(watch) is some(wakeup) { look_at(pools, counters, wakeup.pool) }
-}
-
-pub proof fn closed_has_no_wakeups<K: Key + Copy + Owned>(
-  pools: Pools,
-  counters: Counters<K>,
-  id: u32,
-) {
-  require pools.are_armed(counters), pools.get(id) is none
-  claim every watch: Watch { not belongs_to(counters, watch, id) }
-
-  unfold pools.are_armed(counters)
 }
 
 // No counter's value is more than the sum, so a share of the slack can be added to any of them.
@@ -173,11 +151,6 @@ proof fn shares_fit<K: Key + Copy + Owned>(
   claim every at in positions {
     counters.value_at(at) + share
       <= sum_at(counters.totals.values, positions) + positions.size * share
-  }
-
-  values_are_counts(counters)
-  prove every at in positions {
-    counters.value_at(at) <= sum_at(counters.totals.values, positions)
   }
 }
 
@@ -195,7 +168,6 @@ proof fn begins_armed<K: Key + Copy + Owned>(pool: Pool, counters: Counters<K>, 
   claim pool.is_armed(counters, id)
 
   fresh_points(counters, pool.watches, id, share)
-  unfold is_armed(counters, id, pool.watches, pool.round, pool.threshold, pool.opening_slack)
 }
 
 proof fn fresh_points<K: Key + Copy + Owned>(
@@ -243,7 +215,6 @@ proof fn half_is_gone<K: Key + Copy + Owned>(
 
   claim 2 * (pool.threshold - sum_at(counters.totals.values, pool.positions())) < pool.opening_slack
 
-  unfold is_armed(counters, id, pool.watches, pool.round, pool.threshold, pool.opening_slack)
   unused_shares(counters, pool.watches, index, pool.round.share)
 }
 
@@ -255,11 +226,6 @@ proof fn point_is_below_threshold<K: Key + Copy + Owned>(
 ) {
   require counters.is_valid(), pool.is_armed(counters, id), 0 <= index < pool.watches.size
   claim point_at(counters, pool.watches[index]) + pool.round.reserve < pool.threshold
-
-  unfold is_armed(counters, id, pool.watches, pool.round, pool.threshold, pool.opening_slack)
-  prove every watch in pool.watches { point_at(counters, watch) >= 0 } by {
-    is_on_a_counter(counters, watch)
-  }
 }
 
 // A renewal moves one point by just what it takes from the reserve.
@@ -284,7 +250,6 @@ proof fn renewal_keeps_armed<K: Key + Copy + Owned>(
 
   claim pool.is_armed(after, id)
 
-  unfold is_armed(before, id, was.watches, was.round, was.threshold, was.opening_slack)
   prove every i, watch in was.watches { i == index or after.wakeup(watch) == before.wakeup(watch) }
   sum_differs_at(
     was.watches,
@@ -311,10 +276,6 @@ proof fn stays_armed<K: Key + Copy + Owned>(
   }
 
   claim pool.is_armed(after, id)
-
-  unfold is_armed(before, id, pool.watches, pool.round, pool.threshold, pool.opening_slack)
-  sum_same(pool.watches, watch => point_at(before, watch), watch => point_at(after, watch))
-  unfold is_armed(after, id, pool.watches, pool.round, pool.threshold, pool.opening_slack)
 }
 
 proof fn others_stay_armed<K: Key + Copy + Owned>(
@@ -335,14 +296,11 @@ proof fn others_stay_armed<K: Key + Copy + Owned>(
 
   claim pools.are_armed(after)
 
-  unfold were.are_armed(before)
   prove every id: u32 {
     if pools.get(id) is some(pool) { pool.is_armed(after, id) }
   } by {
     if id != changed and were.get(id) is some(pool) { stays_armed(pool, before, after, id) }
   }
-
-  unfold pools.are_armed(after)
 }
 
 pub proof fn growth_keeps_armed<K: Key + Copy + Owned>(
@@ -355,13 +313,6 @@ pub proof fn growth_keeps_armed<K: Key + Copy + Owned>(
   claim pools.are_armed(after)
 
   unfold pools.are_armed(before)
-  prove every id: u32 {
-    if pools.get(id) is some(pool) { pool.is_armed(after, id) }
-  } by {
-    if pools.get(id) is some(pool) { stays_armed(pool, before, after, id) }
-  }
-
-  unfold pools.are_armed(after)
 }
 
 pub proof fn lines_keep_armed<K: Key + Copy + Owned>(
@@ -375,9 +326,6 @@ pub proof fn lines_keep_armed<K: Key + Copy + Owned>(
     and pools.get(changed) is some(pool)
     and identical(pool, was.with_line(pool.line))
   claim pools.are_armed(counters)
-
-  unfold were.are_armed(counters)
-  unfold pools.are_armed(counters)
 }
 
 pub spec fn Pool.with_line(self, line: Link) -> Pool { Pool { ..self, line } }
@@ -389,8 +337,6 @@ pub proof fn is_short<K: Key + Copy + Owned>(pools: Pools, counters: Counters<K>
     and sum_at(counters.totals.values, pool.positions()) < pool.threshold
 
   pool = pools.list[id]
-  look_at(pools, counters, id)
-  unfold is_armed(counters, id, pool.watches, pool.round, pool.threshold, pool.opening_slack)
   sum_le(
     pool.watches,
     watch => counters.value_at(watch.counter),

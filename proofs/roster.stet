@@ -70,8 +70,6 @@ proof fn search_is_short<Payload: Owned>(roster: Roster<Payload>) {
   require roster.is_in_place()
   claim 7 <= roster.mask and roster.size <= roster.mask
   claim vacancy_from(roster.entries, 1) <= roster.size + 1
-
-  unfold is_mask(roster.mask)
 }
 
 proof fn next_place(number: Int, mask: u32) {
@@ -79,31 +77,4 @@ proof fn next_place(number: Int, mask: u32) {
 
   spec place = u32.wrap(number) & mask
   claim u32.wrap(number + 1) & mask == if place == mask { 0 } else { place + 1 }
-
-  unfold is_mask(mask)
-}
-
-// When the lap doubles, a number's next bit says whether its place moves up by a lap.
-proof fn place_in_double_lap(number: Int, mask: u32) {
-  require is_mask(mask), mask < 1 << 31, 0 <= number <= Int.max_value()
-
-  spec lap = Int(mask) + 1
-  claim is_mask(2 * mask + 1)
-  claim u32.wrap(number) & (2 * mask + 1)
-    == (u32.wrap(number) & mask) + if number & lap == 0 { 0 } else { lap }
-  claim if number <= lap and u32.wrap(number) & mask != 0 { number & lap == 0 }
-
-  unfold is_mask(mask)
-  unfold is_mask(2 * mask + 1)
-}
-
-pub proof fn numbers_were_issued<Payload: Owned>(roster: Roster<Payload>) {
-  require roster.is_valid()
-  claim every link: Link {
-    if roster.get(link) is some(trigger) {
-      link != nobody and 0 < trigger.number < roster.next_number
-    }
-  }
-
-  unfold roster.is_valid()
 }

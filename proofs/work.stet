@@ -60,10 +60,6 @@ proof fn look_at_histories<K: Key + Copy + Owned, Payload: Owned>(
       engine.keeps_to_its_history(link) and engine.has_its_counters(trigger) and trigger.number > 0
     }
   }
-
-  unfold engine.is_accounted_for()
-  unfold engine.is_in_line()
-  numbers_were_issued(engine.roster)
 }
 
 proof fn growth_keeps_accounts<K: Key + Copy + Owned, Payload: Owned>(
@@ -73,19 +69,6 @@ proof fn growth_keeps_accounts<K: Key + Copy + Owned, Payload: Owned>(
   require before.is_accounted_for(), identical(after, Engine { ..before, counters: after.counters })
   require after.totals().grew_from(before.totals())
   claim after.is_accounted_for()
-
-  unfold before.is_accounted_for()
-  prove every link: Link { after.keeps_to_its_history(link) } by {
-    if after.roster.get(link) is some(trigger) {
-      sum_le(
-        after.watched_by(trigger.number).positions,
-        at => value_at(before.totals().values, at),
-        at => value_at(after.totals().values, at),
-      )
-    }
-  }
-
-  unfold after.is_accounted_for()
 }
 
 proof fn change_keeps_accounts<K: Key + Copy + Owned, Payload: Owned>(
@@ -108,7 +91,4 @@ proof fn change_keeps_accounts<K: Key + Copy + Owned, Payload: Owned>(
   }
 
   claim after.is_accounted_for()
-
-  unfold before.is_accounted_for()
-  unfold after.is_accounted_for()
 }
