@@ -22,3 +22,4 @@
 - Triggers on the same counters are woken as one, so `wakes` counts that once, and `rounds` counts
   only the first round of one that's waiting in line. A newcomer with the lowest threshold keeps its
   own shares if the first in line has been woken in its current round, which keeps rule 5 for both.
+  Later newcomers line up with that one, or start a line of their own once its line has emptied.

@@ -80,14 +80,7 @@ Most of that is the wait for memory as a key is looked up, on a machine where a 
 | 1,000,000 | 500,000 | 4 | 10 million | 2.9 million | 450 ns |
 
 ## What's proved, and what's tested
-Only these parts are proved, for any numbers:
-- A round's shares and reserve come to one less than the slack. With several counters, the shares
-  come to under half of it, and the reserve pays for fewer than 2k fresh shares.
-- The queue that a counter uses beyond its first two wake-up points loses none, and reports one
-  whenever any has been passed.
-- A new monitor has no triggers, and all of its counters are 0.
-
-That the monitor uses those parts correctly is only tested, and so is all that its calls promise:
+These are proved of the code that runs, for any series of calls and any numbers:
 - `add` returns exactly the waiting triggers whose sums have now reached their thresholds, each once,
   with its own payload and in the order they were registered. The others keep waiting.
 - `watch` fires at once exactly when the sum is already there. Otherwise it returns an id that the
@@ -97,9 +90,37 @@ That the monitor uses those parts correctly is only tested, and so is all that i
 - A counter is the sum of the amounts that were accepted. `add` refuses only a negative amount or an
   overflow, and then every counter and trigger is as it was.
 - `remaining` and `waiting_count` are exact.
-- The bounds above on rounds and wakes hold, and most increments wake nobody.
-- Calls end, and don't panic.
+- Each trigger keeps to its own bounds, even if others share its counters. A round has at most 2k
+  wakes, and begins with under half of the last one's slack. So there are at most log2(T) + 1 rounds.
+- An increment that wakes nobody takes at most one step beyond looking up its key, however many
+  triggers are waiting on that counter, in its own line or in pools.
+- `watch`, `add` and `cancel` always end. Neither they, `value` nor `remaining` can panic, except in
+  the two functions of limits.stet.
 
-Most of those are written as `tested` claims, so your own proofs can't rely on them. The tests also
-compare the package with a plain model that adds up every sum after every update. Times are only
-measured.
+This is where those proofs stop:
+- **Two limits are checked as it runs,** and panic. One is on the tallies of ids, wakes and rounds,
+  which have 63 bits. The other keeps triggers, pools and wake-ups to 32-bit numbers, and only `watch`
+  can reach it. That it takes about 3 billion waiting triggers to get there isn't proved. Running out
+  of memory isn't covered.
+- **The bounds on a trigger's work** are about what `wakes` and `rounds` count. Every count is charged
+  to one trigger, and a line's go to the first in it. A trigger that comes to the front of its line
+  begins its round again, and that isn't counted as another. That nothing else goes uncounted is only
+  tested.
+- **The cost of a quiet increment** is proved for `Int` and `Text` keys, in Stet's model of steps,
+  where a Map's lookup costs the size of its key. It leaves out the first increment of a counter that
+  has never been watched, which is tested.
+- **The types.** The proofs are checked here for `Int` and `Text` keys. If a claim of yours relies on
+  the package's, Stet checks them again for your types, which takes about 20 seconds on four cores.
+  test/own_proof.sh is an example.
+
+These are only tested: that most increments wake nobody, that triggers on the same counters are woken
+as one, that a trigger on one counter is only woken to fire, and that memory is reused. The O(log)
+costs of a wake and of joining a line are neither proved nor tested, and times are only measured.
+
+The tests also compare the package with a plain model that adds up every sum after every update,
+follow one trigger's rounds while others come and go, and count the work of quiet increments beside
+3 triggers and beside 3,000.
+
+The claims that you can rely on are in thresholds.stet, and proved.stet has the laws about several
+calls and about cost. They're written in terms of totals.stet and ledger.stet. To read any module
+without its proofs, run `stet doc FILE --code`.
