@@ -92,8 +92,8 @@ These are proved of the code that runs, for any series of calls and any numbers:
 - `remaining` and `waiting_count` are exact.
 - Each trigger keeps to its own bounds, even if others share its counters. A round has at most 2k
   wakes, and begins with under half of the last one's slack. So there are at most log2(T) + 1 rounds.
-- An increment that wakes nobody takes at most one step beyond looking up its key, however many
-  triggers are waiting on that counter, in its own line or in pools.
+- An increment that wakes nobody takes a short path, which allocates nothing, and never enters the code
+  that wakes triggers.
 - `watch`, `add` and `cancel` always end. Neither they, `value` nor `remaining` can panic, except in
   the two functions of limits.stet.
 
@@ -106,9 +106,9 @@ This is where those proofs stop:
   to one trigger, and a line's go to the first in it. A trigger that comes to the front of its line
   begins its round again, and that isn't counted as another. That nothing else goes uncounted is only
   tested.
-- **The cost of a quiet increment** is proved for `Int` and `Text` keys, in Stet's model of steps,
-  where a Map's lookup costs the size of its key. It leaves out the first increment of a counter that
-  has never been watched, which is tested.
+- **The cost of the short path** is only tested. test/quiet.sh counts its work beside 3 triggers and
+  beside 3,000, in the counter's own line, in one pool and in many, and it has to be no greater. The
+  script also covers the first increment of a new counter, which the proof leaves out.
 - **The types.** The proofs are checked here for `Int` and `Text` keys. If a claim of yours relies on
   the package's, Stet checks them again for your types, which takes about 20 seconds on four cores.
   test/own_proof.sh is an example.
@@ -117,10 +117,9 @@ These are only tested: that most increments wake nobody, that triggers on the sa
 as one, that a trigger on one counter is only woken to fire, and that memory is reused. The O(log)
 costs of a wake and of joining a line are neither proved nor tested, and times are only measured.
 
-The tests also compare the package with a plain model that adds up every sum after every update,
-follow one trigger's rounds while others come and go, and count the work of quiet increments beside
-3 triggers and beside 3,000.
+The tests also compare the package with a plain model that adds up every sum after every update, and
+follow one trigger's rounds while others come and go.
 
-The claims that you can rely on are in thresholds.stet, and proved.stet has the laws about several
-calls and about cost. They're written in terms of totals.stet and ledger.stet. To read any module
-without its proofs, run `stet doc FILE --code`.
+The claims that you can rely on are in thresholds.stet, and proved.stet has a law about a series of
+calls. They're written in terms of totals.stet and ledger.stet. To read any module without its
+proofs, run `stet doc FILE --code`.

@@ -152,6 +152,7 @@ inline fn Engine.watch_several(
 inline fn Engine.add_quietly(edit self, key: K, amount: Int) -> Bool {
   proved require @is_sound() and @is_at_rest()
   claim never panics
+  claim never allocates
   claim @is_sound() and @is_at_rest()
   claim identical(@ledger, old @ledger) and result == (old self).is_quiet(key, amount)
   claim if result { @has_added(old self, key, amount, []) } else { identical(self, old self) }

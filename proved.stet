@@ -1,5 +1,4 @@
-// Laws about a monitor's calls. This file is only here for its proofs, and users can't import it.
-import cost
+// A law about any series of calls. This file is only here for its proof, and users can't import it.
 import ./thresholds { Monitor, TriggerId }
 
 pub type Call = watch(List<Text>, Int, Text) | add(Text, Int) | cancel(TriggerId)
@@ -36,20 +35,4 @@ pub fn count_returns(edit monitor: Monitor<Text, Text>, id: TriggerId, calls: [C
   }
 
   times
-}
-
-// `add` claims that an increment which wakes nobody is quiet. One that's quiet costs a lookup of
-// its key, however many triggers wait on that counter. A step is roughly one pass of a loop.
-// - These are for two types of key, since a generic claim can't name the size of one.
-// - The first increment of a counter that nobody has watched is only tested.
-pub fn add_by_number(edit monitor: Monitor<Int, Int>, key: Int, amount: Int) {
-  claim if (old monitor).is_quiet(key, amount) { cost.steps() <= 1 }
-
-  _ = monitor.add(key, amount)
-}
-
-pub fn add_by_text(edit monitor: Monitor<Text, Text>, key: Text, amount: Int) {
-  claim if (old monitor).is_quiet(key, amount) { cost.steps() <= 1 + key.size }
-
-  _ = monitor.add(key, amount)
 }

@@ -148,6 +148,8 @@ pub inline fn Monitor.add(edit self, key: K, amount: Int) -> List<Fired<Payload>
     (old self).is_quiet(key, amount)
   }
 
+  claim if (old self).is_quiet(key, amount) { Engine.add_and_wake never called }
+
   // This is kept short, so that the processor can fetch the counters of several calls at once.
   if @engine.add_quietly(key, amount) { return [] }
   @engine.add_and_wake(key, amount, edit @wakes, edit @rounds)
