@@ -164,7 +164,7 @@ inline fn Engine.add_quietly(edit self, key: K, amount: Int) -> Bool {
 }
 
 // Adds to a counter, and wakes all that it passes. The counts are the monitor's.
-fn Engine.add_and_wake(
+inline fn Engine.add_and_wake(
   edit self,
   key: K,
   amount: Int,

@@ -151,7 +151,11 @@ pub inline fn Monitor.add(edit self, key: K, amount: Int) -> List<Fired<Payload>
   claim if (old self).is_quiet(key, amount) { Engine.add_and_wake never called }
 
   // This is kept short, so that the processor can fetch the counters of several calls at once.
-  if @engine.add_quietly(key, amount) { return [] }
+  if @engine.add_quietly(key, amount) { [] } else { @add_and_wake(key, amount) }
+}
+
+// The engine's step is inlined here, so that a caller's loop has fewer arguments to keep ready.
+fn Monitor.add_and_wake(edit self, key: K, amount: Int) -> List<Fired<Payload>> fails Refusal {
   @engine.add_and_wake(key, amount, edit @wakes, edit @rounds)
 }
 
