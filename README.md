@@ -92,8 +92,7 @@ These are proved of the code that runs, for any series of calls and any numbers:
 - `remaining` and `waiting_count` are exact.
 - Each trigger keeps to its own bounds, even if others share its counters. A round has at most 2k
   wakes, and begins with under half of the last one's slack. So there are at most log2(T) + 1 rounds.
-- An increment that wakes nobody takes a short path, which allocates nothing, and never enters the code
-  that wakes triggers.
+- An increment that wakes nobody takes a short path, and never enters the code that wakes triggers.
 - `watch`, `add` and `cancel` always end. Neither they, `value` nor `remaining` can panic, except in
   the two functions of limits.stet.
 
