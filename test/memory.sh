@@ -1,0 +1,20 @@
+#!/bin/sh
+# Checks that the memory of triggers that have gone is used again, even on other counters. It
+# compares Stet's count of the heap's bytes, which includes the spare room in lists.
+set -e
+
+# Prints the most memory that $1 days of events held, if $2 triggers are kept from each.
+peak() {
+  report=$(stet eval bench/events.stet --cost "play($1, $2)")
+  case $report in *" => $(($1 * $2))"*) ;; *) echo "$report" >&2; exit 1 ;; esac
+  echo "$report" | sed -n 's/.* \([0-9]*\) bytes of heap at most.*/\1/p'
+}
+
+for kept in 0 1; do
+  few=$(peak 4 $kept)
+  many=$(peak 44 $kept)
+  echo "keeping $kept a day: $few bytes for 4 days, and $many for 44"
+
+  # A day leaves just its counter and the triggers that are kept.
+  [ "$many" -le $((few + 40 * 1000)) ]
+done
