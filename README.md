@@ -57,8 +57,8 @@ compares the amount with the room that's left before the nearest wake-up point.
 Triggers on the same set of counters, such as the alerts at 50, 80 and 100 percent of a quota, stand
 in line. Only the one with the lowest threshold shares out its slack, and when it fires or is
 canceled, one visit to the counters hands over to the next. Joining or leaving a line takes O(log n)
-time, in a monitor that has held n triggers at once. Memory is reused as triggers come and go, but
-doesn't shrink.
+time, in a monitor that has held n triggers at once. Memory is reused as triggers come and go, even
+on other counters. So it depends on how many counters there are and on the busiest moment so far.
 
 bench/quotas/main.stet is a billing service's month. It has 200,000 accounts in teams and
 organizations, 660,000 triggers of which a third fire, 20 million increments, and 11,000 quotas that
@@ -99,8 +99,8 @@ These are proved of the code that runs, for any series of calls and any numbers:
 This is where those proofs stop:
 - **Two limits are checked as it runs,** and panic. One is on the tallies of ids, wakes and rounds,
   which have 63 bits. The other keeps triggers, pools and wake-ups to 32-bit numbers, and only `watch`
-  can reach it. That it takes about 3 billion waiting triggers to get there isn't proved. Running out
-  of memory isn't covered.
+  can reach it. That it takes about 3 billion waiting triggers, or 4 billion keys among them, to get
+  there isn't proved. Running out of memory isn't covered.
 - **The bounds on a trigger's work** are about what `wakes` and `rounds` count. Every count is charged
   to one trigger, and a line's go to the first in it. A trigger that comes to the front of its line
   begins its round again, and that isn't counted as another. That nothing else goes uncounted is only

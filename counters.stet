@@ -10,7 +10,7 @@ import ./limits { narrow }
 import ./roster { Link, nobody }
 import ./round { Count }
 import ./totals { Totals, value_at }
-import ./wakeups { Queue, Ticket, nearest_is_least }
+import ./wakeups { Queues, Ticket, nearest_is_least }
 
 // No counter is ever removed, so each keeps its position.
 pub type Position = u32
@@ -44,7 +44,7 @@ type Counter {
 
 pub type Counters<K: Key + Copy + Owned> {
   by_key: Map<K, Counter>,
-  queues: List<Queue>,
+  queues: Queues,
   // The values that the rooms stand for.
   pub readonly totals: ProofOnly<Totals<K>>,
 }
@@ -55,7 +55,7 @@ internal fn Counters.new() -> Counters<K> {
   claim every at: Position { result.line_at(at) == no_line }
   claim every watch: Watch { result.wakeup(watch) is none }
 
-  Counters { by_key: Map(), queues: [], totals: proof_only(Totals<K>.empty()) }
+  Counters { by_key: Map(), queues: Queues.new(), totals: proof_only(Totals<K>.empty()) }
 }
 
 internal fn Counters.find(self, key: K) -> Position? {
@@ -175,7 +175,7 @@ internal fn Counters.due(self, at: Position) -> Due? {
     }
   }
 
-  wakeup = try @queues[counter.queue - 1].due(nearest - counter.room)
+  wakeup = try @queues.due(counter.queue - 1, nearest - counter.room)
   Due { pool: u32(wakeup.trigger), ticket: u32(places + wakeup.ticket), excess: -counter.room }
 }
 
@@ -199,16 +199,13 @@ internal fn Counters.arm(edit self, at: Position, pool: u32, share: Count) -> u3
     return u32(ticket)
   }
 
-  if counter.queue == 0 {
-    @queues.push(Queue.new())
-    counter.queue = narrow(@queues.size)
-  }
-
-  spec before = @queues[counter.queue - 1]
-  ticket = narrow(places + @queues[counter.queue - 1].add(point, pool))
-  proof nearest_is_least(before)
-  proof nearest_is_least(@queues[counter.queue - 1])
-  prove @queues[counter.queue - 1].nearest == min(before.nearest, point)
+  if counter.queue == 0 { counter.queue = narrow(@queues.open() + 1) }
+  queue = counter.queue - 1
+  spec before = @queues
+  ticket = narrow(places + @queues.add(queue, point, pool))
+  proof nearest_is_least(before, queue)
+  proof nearest_is_least(@queues, queue)
+  prove @queues.nearest_in(queue) == min(before.nearest_in(queue), point)
   proof one_changed(old self, self, at)
   ticket
 }
@@ -228,8 +225,8 @@ internal fn Counters.grant(edit self, watch: Watch, share: Count) {
   if watch.ticket < places {
     counter.points[watch.ticket] = value + share
   } else {
-    @queues[counter.queue - 1].move(watch.ticket - places, value + share)
-    proof nearest_is_least(@queues[counter.queue - 1])
+    @queues.move(counter.queue - 1, watch.ticket - places, value + share)
+    proof nearest_is_least(@queues, counter.queue - 1)
   }
 
   counter.room = counter.nearest(@queues) - value
@@ -248,21 +245,21 @@ internal fn Counters.disarm(edit self, watch: Watch) {
   if watch.ticket < places {
     counter.points[watch.ticket] = out_of_reach
   } else {
-    @queues[counter.queue - 1].remove(watch.ticket - places)
-    proof nearest_is_least(@queues[counter.queue - 1])
+    @queues.remove(counter.queue - 1, watch.ticket - places)
+    proof nearest_is_least(@queues, counter.queue - 1)
   }
 
   counter.room = counter.nearest(@queues) - value
   proof one_changed(old self, self, watch.counter)
 }
 
-inline fn Counter.value(self, queues: [Queue]) -> Int { @nearest(queues) - @room }
+inline fn Counter.value(self, queues: Queues) -> Int { @nearest(queues) - @room }
 
-inline fn Counter.nearest(self, queues: [Queue]) -> Int {
+inline fn Counter.nearest(self, queues: Queues) -> Int {
   claim result == nearest_point(self, queues)
 
   var nearest = @line_point
-  if @queue != 0 { nearest = min(nearest, queues[@queue - 1].nearest) }
+  if @queue != 0 { nearest = min(nearest, queues.nearest(@queue - 1)) }
   for point in @points { nearest = min(nearest, point) }
   nearest
 }

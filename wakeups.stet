@@ -1,124 +1,208 @@
-// One counter's wake-up points, nearest first.
+// The counters' queues of wake-up points, each with its nearest first.
 //
-// It's a binary heap whose entries can be moved or removed by their tickets, so a new round or a
-// canceled trigger leaves nothing stale behind for an increment to trip over.
+// A queue is a binary heap whose entries can be moved or removed by their tickets, so a new round
+// or a canceled trigger leaves nothing stale behind for an increment to trip over. All the queues
+// draw on one stock of tickets, so a queue that was once crowded keeps nothing for those that have
+// gone.
 
-// Names an entry for as long as it's in the queue. After that, the ticket is used again.
+part proofs/wakeups
+
+// Names an entry for as long as it's in its queue. After that, any queue may use the ticket again.
 pub type Ticket = Size
 
 // The trigger is to be woken once the counter is greater than `point`.
 pub data Wakeup { point: Int, trigger: Int, ticket: Ticket }
 
-pub type Queue {
-  // The nearest point, copied here so that a quiet increment needn't reach into the heap. If there
+// A queue may keep room for this many entries, so that a few can come and go without allocating.
+const small_room = 8
+
+type Queue {
+  // The nearest point, copied here so that reading a counter needn't reach into the heap. If there
   // is none, it's the largest Int, which no counter can pass.
-  pub readonly nearest: Int = Int.max_value(),
-  // The first `size` entries are the heap. The others only hold the tickets that are free.
-  pub readonly size: Size = 0,
+  nearest: Int = Int.max_value(),
   entries: List<Wakeup> = [],
-  // Where each ticket is in `entries`.
+  // The most entries that it has had since it last gave back its spare room.
+  peak: Size = 0,
+}
+
+pub type Queues {
+  list: List<Queue> = [],
+  // Where each ticket that's in use is, among its queue's entries.
   positions: List<Size> = [],
-}
-  claim @size <= @entries.size and are_linked(@entries, @positions)
-  claim is_ordered(@entries, @size)
-  claim @nearest == if @size > 0 { @entries[0].point } else { Int.max_value() }
-
-// The entry that has this ticket, if it's in the queue.
-pub spec fn Queue.get(self, ticket: Int) -> Wakeup? { lookup(@entries, @positions, @size, ticket) }
-
-pub fn Queue.new() -> Queue {
-  claim every ticket: Ticket { result.get(ticket) is none }
-
-  Queue {}
+  free_tickets: List<Ticket> = [],
+  // The queue that has each ticket, or -1 if it's free.
+  holders: ProofOnly<List<Int>> = proof_only([]),
 }
 
-pub fn Queue.has(self, ticket: Ticket) -> Bool {
-  claim result == (@get(ticket) is not none)
+internal fn Queues.new() -> Queues {
+  claim result.is_valid() and result.size() == 0
 
-  @positions.get(ticket) is some(position) and position < @size
+  Queues {}
 }
 
-// Returns the nearest wake-up, if a counter with this value has passed it.
-pub fn Queue.due(self, value: Int) -> Wakeup? {
-  claim if result is some(wakeup) { @get(wakeup.ticket) == wakeup and wakeup.point < value }
-  claim if result is some(wakeup) { wakeup.point == @nearest } else { value <= @nearest }
-  claim if result is none {
-    every ticket: Ticket {
-      if @get(ticket) is some(wakeup) { value <= wakeup.point }
-    }
+// Adds an empty queue, and returns its index.
+internal fn Queues.open(edit self) -> Size {
+  proved require @is_valid()
+  claim never panics
+  claim @is_valid() and result == (old self).size() and @size() == result + 1
+  claim @has_others_of(old self, result) and @nearest_in(result) == Int.max_value()
+  claim every ticket: Ticket { @get(result, ticket) is none }
+
+  @list.push(Queue {})
+  proof one_changed(old self, self, @list.size - 1)
+  @list.size - 1
+}
+
+internal inline fn Queues.nearest(self, index: Size) -> Int {
+  claim result == @nearest_in(index) by { unfold @nearest_in(index) }
+
+  @list[index].nearest
+}
+
+// Returns a queue's nearest wake-up, if a counter with this value has passed it.
+internal fn Queues.due(self, index: Size, value: Int) -> Wakeup? {
+  proved require @is_valid() and index < @size()
+  claim never panics
+  claim if result is some(wakeup) {
+    @get(index, wakeup.ticket) == wakeup and wakeup.point == @nearest_in(index) < value
+  } else {
+    value <= @nearest_in(index)
   }
 
-  proof first_is_nearest(@entries, @size)
-  if value > @nearest { @entries[0] } else { none }
+  proof look_at(self, index)
+  queue = @list[index]
+  if value > queue.nearest { queue.entries[0] } else { none }
 }
 
-pub fn Queue.add(edit self, point: Int, trigger: Int) -> Ticket {
-  claim (old self).get(result) is none and @get(result) == Wakeup { point, trigger, ticket: result }
-  claim every other: Ticket { other == result or @get(other) == (old self).get(other) }
+internal fn Queues.add(edit self, index: Size, point: Int, trigger: Int) -> Ticket {
+  proved require @is_valid() and index < @size()
+  claim terminates
+  claim never panics
+  claim @is_valid() and @only_changes(old self, index, result)
+  claim (old self).get(index, result) is none
+  claim @get(index, result) == Wakeup { point, trigger, ticket: result }
 
-  position = @size
-  if position == @entries.size {
-    @entries.push(Wakeup { point, trigger, ticket: position })
-    @positions.push(position)
+  // The stock only grows when every ticket is in use.
+  claim @positions.size == old @positions.size + Int((old @free_tickets).is_empty())
+
+  proof look_at(self, index)
+  ticket = @free_tickets.pop() else @positions.size
+  if ticket == @positions.size {
+    @positions.push(0)
+    @holders = proof_only(@holders + [-1])
   }
 
-  ticket = @entries[position].ticket
-  @entries[position] = Wakeup { point, trigger, ticket }
-  @size += 1
-  settle(edit @entries, edit @positions, @size, position)
-  @nearest = @entries[0].point
+  @holders = proof_only(@holders.with_item_at(ticket, index))
+  @list[index].insert(edit @positions, Wakeup { point, trigger, ticket })
+  proof one_changed(old self, self, index)
   ticket
 }
 
-pub fn Queue.move(edit self, ticket: Ticket, point: Int) {
-  require @has(ticket)
-  claim (old self).get(ticket) is some(before) and @get(ticket) == Wakeup { ..before, point }
-  claim every other: Ticket { other == ticket or @get(other) == (old self).get(other) }
+internal fn Queues.move(edit self, index: Size, ticket: Ticket, point: Int) {
+  proved require @is_valid() and index < @size() and @get(index, ticket) is not none
+  claim terminates
+  claim never panics
+  claim @is_valid() and @only_changes(old self, index, ticket)
+  claim (old self).get(index, ticket) is some(was)
+    and @get(index, ticket) == Wakeup { ..was, point }
 
-  position = @positions[ticket]
-  @entries[position].point = point
-  settle(edit @entries, edit @positions, @size, position)
+  proof look_at(self, index)
+  @list[index].move(edit @positions, ticket, point)
+  proof one_changed(old self, self, index)
+}
+
+internal fn Queues.remove(edit self, index: Size, ticket: Ticket) {
+  proved require @is_valid() and index < @size() and @get(index, ticket) is not none
+  claim terminates
+  claim never panics
+  claim @is_valid() and @only_changes(old self, index, ticket) and @get(index, ticket) is none
+
+  proof look_at(self, index)
+  @list[index].remove(edit @positions, ticket)
+  @free_tickets.push(ticket)
+  @holders = proof_only(@holders.with_item_at(ticket, -1))
+  proof one_changed(old self, self, index)
+}
+
+inline fn Queue.insert(edit self, edit positions: [Size], wakeup: Wakeup) {
+  proved require @is_sound(positions) and wakeup.ticket < positions.size
+  proved require lookup(@entries, positions, wakeup.ticket) is none
+  claim terminates
+  claim never panics
+  claim @is_sound(positions) and lookup(@entries, positions, wakeup.ticket) == wakeup
+  claim hold_the_same(old @entries, old positions, @entries, positions, wakeup.ticket)
+
+  position = @entries.size
+  positions[wakeup.ticket] = position
+  @entries.push(wakeup)
+  @peak = max(@peak, @entries.size)
+  settle(edit @entries, edit positions, position)
   @nearest = @entries[0].point
 }
 
-pub fn Queue.remove(edit self, ticket: Ticket) {
-  require @has(ticket)
-  claim @get(ticket) is none
-  claim every other: Ticket { other == ticket or @get(other) == (old self).get(other) }
+inline fn Queue.move(edit self, edit positions: [Size], ticket: Ticket, point: Int) {
+  proved require @is_sound(positions) and lookup(@entries, positions, ticket) is not none
+  claim terminates
+  claim never panics
+  claim @is_sound(positions)
+  claim hold_the_same(old @entries, old positions, @entries, positions, ticket)
+  claim lookup(old @entries, old positions, ticket) is some(was)
+    and lookup(@entries, positions, ticket) == Wakeup { ..was, point }
 
-  position = @positions[ticket]
-  @size -= 1
-  if position < @size {
-    exchange(edit @entries, edit @positions, position, @size)
-    settle(edit @entries, edit @positions, @size, position)
+  position = positions[ticket]
+  @entries[position].point = point
+  settle(edit @entries, edit positions, position)
+  @nearest = @entries[0].point
+}
+
+inline fn Queue.remove(edit self, edit positions: [Size], ticket: Ticket) {
+  proved require @is_sound(positions) and lookup(@entries, positions, ticket) is not none
+  claim terminates
+  claim never panics
+  claim @is_sound(positions) and lookup(@entries, positions, ticket) is none
+  claim hold_the_same(old @entries, old positions, @entries, positions, ticket)
+
+  position = positions[ticket]
+  last = @entries.size - 1
+  exchange(edit @entries, edit positions, position, last)
+  @entries.truncate(last)
+  if position < last { settle(edit @entries, edit positions, position) }
+  @nearest = if last > 0 { @entries[0].point } else { Int.max_value() }
+
+  // The removals since the peak pay for moving the entries that are left.
+  if @peak > max(4 * @entries.size, small_room) {
+    @entries.shrink_to_fit()
+    @peak = @entries.size
   }
-
-  @nearest = if @size > 0 { @entries[0].point } else { Int.max_value() }
 }
 
 // Restores the heap's order after a change to the entry at `start`.
-fn settle(edit entries: [Wakeup], edit positions: [Size], size: Size, start: Size) {
-  proved require start < size <= entries.size and are_linked(entries, positions)
-  proved require is_ordered_around(entries, size, start)
-  claim entries.size == old entries.size and are_linked(entries, positions)
-  claim is_ordered(entries, size)
-  claim hold_the_same(old entries, old positions, entries, positions, size)
+fn settle(edit entries: [Wakeup], edit positions: [Size], start: Size) {
+  proved require are_linked(entries, positions) and is_ordered_around(entries, start)
+  claim terminates
+  claim never panics
+  claim entries.size == old entries.size and are_linked(entries, positions) and is_ordered(entries)
+  claim hold_the_same(old entries, old positions, entries, positions, -1)
 
   var at = start
   while at > 0 and entries[at].point < entries[parent(at)].point {
     // Only the entry that's moving up can be out of order.
-    invariant is_ordered_around(entries, size, at)
+    invariant is_ordered_around(entries, at)
+    invariant are_linked(entries, positions)
+    invariant hold_the_same(old entries, old positions, entries, positions, -1)
 
     exchange(edit entries, edit positions, at, parent(at))
     at = parent(at)
   }
 
-  while 2 * at + 1 < size {
-    invariant is_ordered_around(entries, size, at)
+  while 2 * at + 1 < entries.size {
+    invariant is_ordered_around(entries, at)
     invariant at == 0 or entries[parent(at)].point <= entries[at].point
+    invariant are_linked(entries, positions)
+    invariant hold_the_same(old entries, old positions, entries, positions, -1)
 
     var child = 2 * at + 1
-    if child + 1 < size {
+    if child + 1 < entries.size {
       child += Int(entries[child + 1].point < entries[child].point)
     }
 
@@ -132,75 +216,44 @@ fn parent(position: Size) -> Size { (position - 1) / 2 }
 
 fn exchange(edit entries: [Wakeup], edit positions: [Size], a: Size, b: Size) {
   proved require a < entries.size and b < entries.size and are_linked(entries, positions)
+  claim are_linked(entries, positions)
+  claim hold_the_same(old entries, old positions, entries, positions, -1)
 
   entries.swap(a, b)
   positions[entries[a].ticket] = a
   positions[entries[b].ticket] = b
 }
 
-// The claims above are written in terms of these definitions.
+// The claims above are written in terms of these definitions, and those in proofs/wakeups.stet.
 
-spec fn lookup(entries: [Wakeup], positions: [Size], size: Int, ticket: Int) -> Wakeup? {
-  if 0 <= ticket < positions.size and positions[ticket] < min(size, entries.size) {
-    entries[positions[ticket]]
-  } else {
-    none
-  }
+pub spec fn Queues.size(self) -> Int { @list.size }
+
+// The entry that has this ticket, if it's in this queue.
+pub spec fn Queues.get(self, index: Int, ticket: Int) -> Wakeup? {
+  opaque
+  queue = @list.get(index) else return none
+  lookup(queue.entries, @positions, ticket)
 }
 
-// Each entry's ticket leads back to it, and each ticket has an entry.
-spec fn are_linked(entries: [Wakeup], positions: [Size]) -> Bool {
-  entries.size == positions.size
-    and (every at, entry in entries {
-      entry.ticket < positions.size and positions[entry.ticket] == at
-    })
-    and every ticket, at in positions { at < entries.size and entries[at].ticket == ticket }
+pub spec fn Queues.nearest_in(self, index: Int) -> Int {
+  opaque
+  @list.get(index)?.nearest else Int.max_value()
 }
 
-spec fn hold_the_same(
-  entries: [Wakeup],
-  positions: [Size],
-  new_entries: [Wakeup],
-  new_positions: [Size],
-  size: Int,
-) -> Bool {
-  every ticket: Ticket {
-    lookup(new_entries, new_positions, size, ticket) == lookup(entries, positions, size, ticket)
-  }
-}
-
-spec fn is_ordered(entries: [Wakeup], size: Int) -> Bool {
-  size <= entries.size and every i in 1..size { entries[(i - 1) / 2].point <= entries[i].point }
-}
-
-// The heap would be in order if the entry at `at` had a suitable point.
-spec fn is_ordered_around(entries: [Wakeup], size: Int, at: Int) -> Bool {
-  0 <= at < size <= entries.size and every i in 1..size {
-    if (i - 1) / 2 == at {
-      at == 0 or entries[(at - 1) / 2].point <= entries[i].point
-    } else {
-      i == at or entries[(i - 1) / 2].point <= entries[i].point
+pub spec fn Queues.has_others_of(self, before: Queues, changed: Int) -> Bool {
+  (every index: Int {
+    index == changed or @nearest_in(index) == before.nearest_in(index)
+  })
+    and every index: Int {
+      every ticket: Ticket {
+        index == changed or @get(index, ticket) == before.get(index, ticket)
+      }
     }
+}
+
+// Only this ticket's entry has changed.
+pub spec fn Queues.only_changes(self, before: Queues, index: Int, changed: Int) -> Bool {
+  @size() == before.size() and @has_others_of(before, index) and every ticket: Ticket {
+    ticket == changed or @get(index, ticket) == before.get(index, ticket)
   }
 }
-
-proof fn first_is_nearest(entries: [Wakeup], size: Int) {
-  require is_ordered(entries, size)
-  claim every i in 0..size { entries[0].point <= entries[i].point }
-  decreases size
-
-  if size > 1 { first_is_nearest(entries, size - 1) }
-}
-
-// No wake-up is nearer than `nearest`, and unless the queue is empty, one of them is there.
-pub proof fn nearest_is_least(queue: Queue) {
-  claim every ticket: Ticket {
-    if queue.get(ticket) is some(wakeup) { queue.nearest <= wakeup.point }
-  }
-
-  claim queue.nearest == Int.max_value() or queue.get(queue.first_ticket())?.point == queue.nearest
-
-  first_is_nearest(queue.entries, queue.size)
-}
-
-pub spec fn Queue.first_ticket(self) -> Ticket { @entries.first()?.ticket else 0 }

@@ -1,59 +1,82 @@
+const queue_count = 2
+
+fn empty_queues() -> Queues {
+  var queues = Queues.new()
+  for _ in 0..queue_count { _ = queues.open() }
+  queues
+}
+
 test "a wake-up is due once its point is passed, and not before" {
-  var queue = Queue.new()
-  _ = queue.add(9, 1)
-  ticket = queue.add(5, 2)
-  expect queue.due(5) is none
-  expect queue.due(6) == Wakeup { point: 5, trigger: 2, ticket }
+  var queues = empty_queues()
+  _ = queues.add(0, 9, 1)
+  ticket = queues.add(0, 5, 2)
+  expect queues.due(0, 5) is none
+  expect queues.due(0, 6) == Wakeup { point: 5, trigger: 2, ticket }
 }
 
 test "nothing is due in an empty queue, even at the largest value" {
-  var queue = Queue.new()
-  expect queue.due(Int.max_value()) is none
-  queue.remove(queue.add(5, 1))
-  expect queue.due(Int.max_value()) is none
+  var queues = empty_queues()
+  expect queues.due(0, Int.max_value()) is none
+  queues.remove(0, queues.add(0, 5, 1))
+  expect queues.due(0, Int.max_value()) is none
 }
 
 test "a steady turnover needs no more memory" {
-  var queue = Queue.new()
-  for n in 0..1000 { queue.remove(queue.add(n, n)) }
-  expect queue.entries.size == 1
+  var queues = empty_queues()
+  for n in 0..1000 {
+    queues.remove(n % queue_count, queues.add(n % queue_count, n, n))
+  }
+
+  expect queues.positions.size == 1 and queues.list.all(queue => queue.entries.is_empty())
 }
+
+type Which = Int where 0 <= it < queue_count
 
 // `pick` chooses one of the wake-ups that are in the queue.
 type Step = add(point: u8) | add_three(u8, u8, u8) | move(pick: u8, point: u8) | remove(pick: u8)
 
-test "it agrees with an unordered list" (steps: List<Step>) {
-  var queue = Queue.new(), model = List<Wakeup>()
-  for trigger, step in steps {
+test "each queue agrees with an unordered list" (steps: List<(Which, Step)>) {
+  var queues = empty_queues(), models = List.filled(queue_count, List<Wakeup>())
+  for trigger, (index, step) in steps {
+    edit model = models[index]
     match step {
-      :add(point) => add_to_both(edit queue, edit model, point, trigger)
+      :add(point) => add_to_both(edit queues, index, edit model, point, trigger)
       :add_three(a, b, c) => for point in [a, b, c] {
-        add_to_both(edit queue, edit model, point, trigger)
+        add_to_both(edit queues, index, edit model, point, trigger)
       }
       :move(pick, point) => if not model.is_empty() {
         edit wakeup = model[Int(pick) % model.size]
         wakeup.point = point
-        queue.move(wakeup.ticket, point)
+        queues.move(index, wakeup.ticket, point)
       }
       :remove(pick) => if not model.is_empty() {
-        queue.remove(model.remove(Int(pick) % model.size).ticket)
+        queues.remove(index, model.remove(Int(pick) % model.size).ticket)
       }
     }
 
-    expect drained(queue).map(wakeup => wakeup.point) == model.map(wakeup => wakeup.point).sorted()
-    expect Set.of(drained(queue)) == Set.of(model)
+    for checked, expected in models {
+      wakeups = drained(queues, checked)
+      expect wakeups.map(wakeup => wakeup.point) == expected.map(wakeup => wakeup.point).sorted()
+      expect Set.of(wakeups) == Set.of(expected)
+    }
   }
 }
 
-fn add_to_both(edit queue: Queue, edit model: List<Wakeup>, point: Int, trigger: Int) {
-  model.push(Wakeup { point, trigger, ticket: queue.add(point, trigger) })
+fn add_to_both(
+  edit queues: Queues,
+  index: Size,
+  edit model: List<Wakeup>,
+  point: Int,
+  trigger: Int,
+) {
+  model.push(Wakeup { point, trigger, ticket: queues.add(index, point, trigger) })
 }
 
-fn drained(take queue: Queue) -> List<Wakeup> {
+fn drained(take queues: Queues, index: Size) -> List<Wakeup> {
   var wakeups = List<Wakeup>()
-  while queue.due(Int.max_value()) is some(wakeup) {
+  while queues.due(index, Int.max_value()) is some(wakeup) {
     wakeups.push(wakeup)
-    queue.remove(wakeup.ticket)
+    queues.remove(index, wakeup.ticket)
   }
 
   wakeups

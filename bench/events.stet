@@ -1,7 +1,8 @@
 // A game's daily events. test/memory.sh measures the memory that they take.
 import thresholds { Monitor, TriggerId }
 
-const players = 2000
+// This is well clear of the sizes at which the roster or the map of counters doubles.
+const players = 1200
 
 // Each day has a counter of its own, and each player has a trigger on that and their own score. At
 // the end of the day those are canceled, apart from the last `kept`. Returns how many are left.

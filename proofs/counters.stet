@@ -5,7 +5,8 @@ part of counters
 // The totals are those of the map, each counter is sound, and no two have the same queue.
 pub spec fn Counters.is_valid(self) -> Bool {
   opaque
-  @totals.values.size == @by_key.size
+  @queues.is_valid()
+    and @totals.values.size == @by_key.size
     and (every key: K { @by_key.position(key) == @totals.position(key) })
     and (every at in 0..@by_key.size { is_sound(@counter_at(at), @queues, @totals.values[at]) })
     and every b in 0..@by_key.size {
@@ -20,20 +21,20 @@ spec fn Counters.counter_at(self, at: Int) -> Counter {
 }
 
 // A counter's room is the distance from its value to its nearest point.
-spec fn is_sound(counter: Counter, queues: [Queue], value: Int) -> Bool {
-  counter.queue <= queues.size
+spec fn is_sound(counter: Counter, queues: Queues, value: Int) -> Bool {
+  counter.queue <= queues.size()
     and 0 <= value <= Int.max_value()
     and counter.room == nearest_point(counter, queues) - value
     and counter.line_point >= 0
     and counter.points[0] >= 0
     and counter.points[1] >= 0
-    and (counter.queue == 0 or fits(queues[counter.queue - 1]))
+    and (counter.queue == 0 or fits(queues, counter.queue - 1))
 }
 
 // Each point is in reach, and each pool and ticket fits in 32 bits.
-spec fn fits(queue: Queue) -> Bool {
-  queue.nearest >= 0 and every ticket: Ticket {
-    if queue.get(ticket) is some(wakeup) {
+spec fn fits(queues: Queues, index: Int) -> Bool {
+  queues.nearest_in(index) >= 0 and every ticket: Ticket {
+    if queues.get(index, ticket) is some(wakeup) {
       0 <= wakeup.point < out_of_reach
         and 0 <= wakeup.trigger < 1 << 32
         and places + ticket < 1 << 32
@@ -41,19 +42,19 @@ spec fn fits(queue: Queue) -> Bool {
   }
 }
 
-spec fn nearest_point(counter: Counter, queues: [Queue]) -> Int {
-  queued = queues.get(Int(counter.queue) - 1)?.nearest else out_of_reach
+spec fn nearest_point(counter: Counter, queues: Queues) -> Int {
+  queued = if counter.queue == 0 { out_of_reach } else { queues.nearest_in(counter.queue - 1) }
   min(min(counter.line_point, queued), min(counter.points[0], counter.points[1]))
 }
 
-spec fn wakeup_of(counter: Counter, queues: [Queue], ticket: u32) -> Wakeup? {
+spec fn wakeup_of(counter: Counter, queues: Queues, ticket: u32) -> Wakeup? {
   if ticket < places {
     point = counter.points[ticket]
     return if point == out_of_reach { none } else { Wakeup { point, pool: counter.pools[ticket] } }
   }
 
-  queue = queues.get(Int(counter.queue) - 1) else return none
-  wakeup = queue.get(ticket - places) else return none
+  if counter.queue == 0 { return none }
+  wakeup = queues.get(counter.queue - 1, ticket - places) else return none
   Wakeup { point: wakeup.point, pool: u32.of(wakeup.trigger) else 0 }
 }
 
@@ -62,7 +63,7 @@ proof fn look_at<K: Key + Copy + Owned>(counters: Counters<K>, at: Position) {
   require counters.is_valid(), at < counters.size()
 
   spec counter = counters.counter_at(at)
-  claim counters.size() == counters.by_key.size
+  claim counters.queues.is_valid() and counters.size() == counters.by_key.size
   claim is_sound(counter, counters.queues, counters.value_at(at))
   claim counters.line_at(at) == Line { first: counter.line, point: counter.line_point }
   claim every watch: Watch {
@@ -83,13 +84,13 @@ proof fn room_is_exact<K: Key + Copy + Owned>(counters: Counters<K>, at: Positio
   prove counters.wakeup(Watch { counter: at, ticket: 0 }) == wakeup_of(counter, counters.queues, 0)
   prove counters.wakeup(Watch { counter: at, ticket: 1 }) == wakeup_of(counter, counters.queues, 1)
   if counter.queue != 0 {
-    queue = counters.queues[counter.queue - 1]
-    nearest_is_least(queue)
-    if queue.nearest < out_of_reach {
+    queue = counter.queue - 1
+    nearest_is_least(counters.queues, queue)
+    if counters.queues.nearest_in(queue) < out_of_reach {
       prove counters.wakeup(Watch {
         counter: at,
-        ticket: u32(places + queue.first_ticket()),
-      })?.point == queue.nearest
+        ticket: u32(places + counters.queues.first_ticket(queue)),
+      })?.point == counters.queues.nearest_in(queue)
     }
   }
 }
@@ -109,12 +110,9 @@ proof fn one_changed<K: Key + Copy + Owned>(before: Counters<K>, after: Counters
         and after.totals.values[other] == before.totals.values[other])
   }
 
-  require after.queues.size >= before.queues.size
-  require counter.queue == was.queue or counter.queue > before.queues.size
-  require every i, queue in before.queues {
-    i == Int(was.queue) - 1 or identical(after.queues[i], queue)
-  }
-
+  require after.queues.is_valid(), after.queues.size() >= before.queues.size()
+  require counter.queue == was.queue or counter.queue > before.queues.size()
+  require after.queues.has_others_of(before.queues, Int(counter.queue) - 1)
   require is_sound(counter, after.queues, after.value_at(at))
 
   claim after.is_valid()
