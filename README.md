@@ -113,8 +113,9 @@ This is where those proofs stop:
   test/own_proof.sh is an example.
 
 These are only tested: that most increments wake nobody, that triggers on the same counters are woken
-as one, that a trigger on one counter is only woken to fire, and that memory is reused. The O(log)
-costs of a wake and of joining a line are neither proved nor tested, and times are only measured.
+as one, that a trigger on one counter is only woken to fire, and that memory is reused. So are the
+O(log) costs of a wake and of joining or leaving a line: test/growth.sh counts their work in crowds of
+100 and 10,000. Times are only measured.
 
 The tests also compare the package with a plain model that adds up every sum after every update, and
 follow one trigger's rounds while others come and go.

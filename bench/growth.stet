@@ -1,0 +1,50 @@
+// Steps whose cost should hardly grow with the size of the crowd. test/growth.sh counts their work.
+import thresholds { Monitor }
+
+// Waking one of many pools on a counter, joining and leaving a long line, or adding to the counters
+// of one wide trigger.
+pub type Job = crowded_counter | long_line | wide_trigger
+
+const far = 1 << 40
+
+// Sets up a crowd of this size, and then does the job unless told not to. Returns its steps.
+pub fn run(job: Job, size: Int, does_job: Bool) -> Int {
+  var monitor = Monitor<Int, Int>.new()
+  match job {
+    :crowded_counter => {
+      for n in 1..=size { _ = monitor.watch([0, n], far + n * (far / size), n) }
+      if does_job {
+        for _ in 0..100 { _ = monitor.add(0, far / 100) }
+      }
+
+      monitor.wakes
+    }
+    :long_line => {
+      for n in 1..=size { _ = monitor.watch([0, 1], far + n, n) }
+      if not does_job { return 0 }
+
+      // Newcomers go to the front, the middle and the back.
+      for n in 0..size {
+        if monitor.watch([0, 1], far + n % 3 * size / 2, n) is :waiting(id) {
+          _ = monitor.cancel(id)
+        }
+      }
+
+      size
+    }
+    :wide_trigger => {
+      _ = monitor.watch(List.filled_by(size, key => key), far, 0)
+      if not does_job { return 0 }
+
+      // Each increment takes its counter past a share, but it takes many to end a round.
+      var left = far
+      for n in 0..4 * size {
+        amount = left / size
+        left -= amount
+        _ = monitor.add(n % size, amount)
+      }
+
+      monitor.wakes
+    }
+  }
+}
