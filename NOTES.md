@@ -19,7 +19,8 @@
    nearest wake-up point.
 
 ## Other rules
-- Triggers on the same counters are woken as one, so `wakes` counts that once, and `rounds` counts
-  only the first round of one that's waiting in line. A newcomer with the lowest threshold keeps its
-  own shares if the first in line has been woken in its current round, which keeps rule 5 for both.
-  Later newcomers line up with that one, or start a line of their own once its line has emptied.
+- A line of triggers on several counters is woken as one, so `wakes` counts that once, and `rounds`
+  counts only the first round of one that's waiting behind. A trigger that was given a single key
+  counts one wake when it fires, even if others fire with it.
+- Once a lower newcomer has started a line of its own, later triggers on those counters line up with
+  it, or start another line if that one has emptied. They don't go back to the older line.

@@ -50,15 +50,21 @@ the reserve can't pay, over half of the slack is gone. The trigger then adds up 
 either fires or begins a new round.
 
 So a trigger with threshold T has at most log2(T) + 1 rounds. Each visits its k counters, and has at
-most 2k wakes. A visit or a wake takes O(log m) time, on a counter with m wake-up points. A trigger
-on one counter is only woken to fire. An increment that wakes nobody looks up its counter, and
-compares the amount with the room that's left before the nearest wake-up point.
+most 2k wakes. A visit or a wake takes O(log m) time on average, on a counter with m wake-up points.
+A trigger on one counter is only woken to fire. An increment that wakes nobody looks up its counter,
+and compares the amount with the room that's left before the nearest wake-up point.
 
 Triggers on the same set of counters, such as the alerts at 50, 80 and 100 percent of a quota, stand
 in line. Only the one with the lowest threshold shares out its slack, and when it fires or is
 canceled, one visit to the counters hands over to the next. Joining or leaving a line takes O(log n)
-time, in a monitor that has held n triggers at once. Memory is reused as triggers come and go, even
-on other counters. So it depends on how many counters there are and on the busiest moment so far.
+time on average, in a monitor that has held n triggers at once.
+
+A newcomer with the lowest threshold starts a line of its own if the first in line has been woken in
+its current round. So triggers that keep arriving below the others may share nothing, and then each
+costs what it would alone.
+
+Memory is reused as triggers come and go, even on other counters. So it depends on how many counters
+there are, and on the busiest moment so far.
 
 bench/quotas/main.stet is a billing service's month. It has 200,000 accounts in teams and
 organizations, 660,000 triggers of which a third fire, 20 million increments, and 11,000 quotas that
@@ -92,7 +98,8 @@ These are proved of the code that runs, for any series of calls and any numbers:
 - `remaining` and `waiting_count` are exact.
 - Each trigger keeps to its own bounds, even if others share its counters. A round has at most 2k
   wakes, and begins with under half of the last one's slack. So there are at most log2(T) + 1 rounds.
-- An increment that wakes nobody takes a short path, and never enters the code that wakes triggers.
+- An increment that wakes nobody takes a short path, and never enters the code that wakes triggers,
+  unless its counter is new.
 - `watch`, `add` and `cancel` always end. Neither they, `value` nor `remaining` can panic, except in
   the two functions of limits.stet.
 
@@ -102,9 +109,9 @@ This is where those proofs stop:
   can reach it. That it takes about 3 billion waiting triggers, or 4 billion keys among them, to get
   there isn't proved. Running out of memory isn't covered.
 - **The bounds on a trigger's work** are about what `wakes` and `rounds` count. Every count is charged
-  to one trigger, and a line's go to the first in it. A trigger that comes to the front of its line
-  begins its round again, and that isn't counted as another. That nothing else goes uncounted is only
-  tested.
+  to one trigger, and those of a line on several counters go to the first in it. A trigger that comes
+  to the front of its line begins its round again, and that isn't counted as another. That nothing
+  else goes uncounted is only tested.
 - **The cost of the short path** is only tested. test/quiet.sh counts its work beside 3 triggers and
   beside 3,000, in the counter's own line, in one pool and in many, and it has to be no greater. The
   script also covers the first increment of a new counter, which the proof leaves out.
@@ -112,10 +119,10 @@ This is where those proofs stop:
   the package's, Stet checks them again for your types, which takes about 20 seconds on four cores.
   test/own_proof.sh is an example.
 
-These are only tested: that most increments wake nobody, that triggers on the same counters are woken
-as one, that a trigger on one counter is only woken to fire, and that memory is reused. So are the
-O(log) costs of a wake and of joining or leaving a line: test/growth.sh counts their work in crowds of
-100 and 10,000. Times are only measured.
+These are only tested: that most increments wake nobody, that a line is woken as one, that a trigger
+on one counter is only woken to fire, and that memory is reused. So are the O(log) costs of a wake and
+of joining or leaving a line: test/growth.sh counts their work in crowds of 100 and 10,000. Times are
+only measured.
 
 The tests also compare the package with a plain model that adds up every sum after every update, and
 follow one trigger's rounds while others come and go.

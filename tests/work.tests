@@ -51,6 +51,13 @@ test "a trigger on one counter is only woken to fire" {
   expect monitor.waiting_count() == 0 and monitor.wakes == 100
 }
 
+test "a pool's line is woken as one, but each trigger on a single key is woken to fire" {
+  keys: List<Int> = each([0], [0, 1])
+  var monitor = Monitor<Int, Int>.new()
+  for n in 0..3 { _ = monitor.watch(keys, 5, n) }
+  expect monitor.add(0, 5).size == 3 and monitor.wakes == if keys.size == 1 { 3 } else { 1 }
+}
+
 test "a canceled trigger leaves nothing to wake" {
   var monitor = Monitor<Int, Int>.new()
   :waiting(id) = monitor.watch([0, 1], 100, 0) else panic("it fired at once")
