@@ -5,6 +5,12 @@
   a monitor keeps every key that it has counted or watched.
 - It doesn't say whether a trigger counts what its counters held before it was registered. "One
   already satisfied fires on registration" suggests that it does, so a threshold is for the whole sum.
+- Should a monitor refuse an id that came from another? Today it can't tell, so `cancel` may remove
+  an unrelated trigger. To tell, `new` would need a name from the caller or a random number, and ids
+  would be larger.
+- Should triggers on the same counters always share their wakes? Today a lower newcomer may start its
+  own line, which keeps rule 5 for each trigger. If they always shared, there'd be fewer wakes in all,
+  but a trigger's round would begin again whenever a lower one came and went.
 
 ## Rules that must always hold
 1. **My trigger fires on time.** It fires on the very update that brings the sum of its counters to

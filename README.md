@@ -40,7 +40,8 @@ demo/main.stet is a longer example. Build it with `stet build demo/main.stet -o 
   compared exactly.
 - **The sum** includes what the counters held before the trigger was registered. A key that's given
   twice counts once, and the sum of no keys is 0.
-- **An id** is never used twice, but only means something to the monitor that it came from.
+- **An id** is never used twice, but only means something to the monitor that it came from. Another
+  monitor may take it for one of its own, and cancel the wrong trigger.
 
 ## How it works, and what it costs
 A trigger's *slack* is what its sum still lacks. A round shares just under half of the slack among
