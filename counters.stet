@@ -153,7 +153,6 @@ internal fn Counters.set_line(edit self, at: Position, line: Link, threshold: In
   counter.line = line
   counter.line_point = if threshold is some(lowest) { lowest - 1 } else { out_of_reach }
   counter.room = counter.nearest(@queues) - value
-  proof one_changed(old self, self, at)
 }
 
 // Returns the nearest of the pools' wake-ups, if the counter has passed it. What was due in the
@@ -164,7 +163,6 @@ internal fn Counters.due(self, at: Position) -> Due? {
   claim (result is none) == @has_room(at, 0)
   claim if result is some(due) { @is_past(at, due) }
 
-  proof look_at(self, at)
   proof room_is_exact(self, at, 0)
   counter = @by_key.value_at(at)
   if counter.room >= 0 { return none }
@@ -205,7 +203,6 @@ internal fn Counters.arm(edit self, at: Position, pool: u32, share: Count) -> u3
   ticket = narrow(places + @queues.add(queue, point, pool))
   proof nearest_is_least(before, queue)
   proof nearest_is_least(@queues, queue)
-  prove @queues.nearest_in(queue) == min(before.nearest_in(queue), point)
   proof one_changed(old self, self, at)
   ticket
 }

@@ -49,12 +49,11 @@ internal fn Queues.open(edit self) -> Size {
   claim every ticket: Ticket { @get(result, ticket) is none }
 
   @list.push(Queue {})
-  proof one_changed(old self, self, @list.size - 1)
   @list.size - 1
 }
 
 internal inline fn Queues.nearest(self, index: Size) -> Int {
-  claim result == @nearest_in(index) by { unfold @nearest_in(index) }
+  claim result == @nearest_in(index)
 
   @list[index].nearest
 }
@@ -69,7 +68,6 @@ internal fn Queues.due(self, index: Size, value: Int) -> Wakeup? {
     value <= @nearest_in(index)
   }
 
-  proof look_at(self, index)
   queue = @list[index]
   if value > queue.nearest { queue.entries[0] } else { none }
 }
@@ -85,7 +83,6 @@ internal fn Queues.add(edit self, index: Size, point: Int, trigger: Int) -> Tick
   // The stock only grows when every ticket is in use.
   claim @positions.size == old @positions.size + Int((old @free_tickets).is_empty())
 
-  proof look_at(self, index)
   ticket = @free_tickets.pop() else @positions.size
   if ticket == @positions.size {
     @positions.push(0)
@@ -106,7 +103,6 @@ internal fn Queues.move(edit self, index: Size, ticket: Ticket, point: Int) {
   claim (old self).get(index, ticket) is some(was)
     and @get(index, ticket) == Wakeup { ..was, point }
 
-  proof look_at(self, index)
   @list[index].move(edit @positions, ticket, point)
   proof one_changed(old self, self, index)
 }
@@ -117,7 +113,6 @@ internal fn Queues.remove(edit self, index: Size, ticket: Ticket) {
   claim never panics
   claim @is_valid() and @only_changes(old self, index, ticket) and @get(index, ticket) is none
 
-  proof look_at(self, index)
   @list[index].remove(edit @positions, ticket)
   @free_tickets.push(ticket)
   @holders = proof_only(@holders.with_item_at(ticket, -1))
@@ -188,7 +183,6 @@ fn settle(edit entries: [Wakeup], edit positions: [Size], start: Size) {
   while at > 0 and entries[at].point < entries[parent(at)].point {
     // Only the entry that's moving up can be out of order.
     invariant is_ordered_around(entries, at)
-    invariant are_linked(entries, positions)
     invariant hold_the_same(old entries, old positions, entries, positions, -1)
 
     exchange(edit entries, edit positions, at, parent(at))
@@ -198,7 +192,6 @@ fn settle(edit entries: [Wakeup], edit positions: [Size], start: Size) {
   while 2 * at + 1 < entries.size {
     invariant is_ordered_around(entries, at)
     invariant at == 0 or entries[parent(at)].point <= entries[at].point
-    invariant are_linked(entries, positions)
     invariant hold_the_same(old entries, old positions, entries, positions, -1)
 
     var child = 2 * at + 1

@@ -77,18 +77,6 @@ spec fn is_ordered_around(entries: [Wakeup], at: Int) -> Bool {
   }
 }
 
-// What `is_valid` says of one queue.
-proof fn look_at(queues: Queues, index: Int) {
-  require queues.is_valid(), 0 <= index < queues.size()
-
-  spec queue = queues.list[index]
-  claim queues.has_sound_stock() and queues.is_sound_at(index)
-  claim queues.nearest_in(index) == queue.nearest
-  claim every ticket: Ticket {
-    queues.get(index, ticket) == lookup(queue.entries, queues.positions, ticket)
-  }
-}
-
 // A change to one queue, its tickets and the free ones leaves the other queues as they were.
 proof fn one_changed(before: Queues, after: Queues, index: Int) {
   require before.is_valid(), 0 <= index <= before.size()
@@ -135,7 +123,6 @@ pub proof fn nearest_is_least(queues: Queues, index: Int) {
     or queues.get(index, queues.first_ticket(index))?.point == nearest
   claim nearest <= Int.max_value()
 
-  look_at(queues, index)
   first_is_nearest(queues.list[index].entries, queues.list[index].entries.size)
 }
 
