@@ -1,16 +1,7 @@
 # Notes
 
 ## Open questions about the spec
-- It doesn't say whether a counter can be reset or forgotten. Its counters only grow, so none can:
-  a monitor keeps every key that it has counted or watched.
-- It doesn't say whether a trigger counts what its counters held before it was registered. "One
-  already satisfied fires on registration" suggests that it does, so a threshold is for the whole sum.
-- Should a monitor refuse an id that came from another? Today it can't tell, so `cancel` may remove
-  an unrelated trigger. To tell, `new` would need a name from the caller or a random number, and ids
-  would be larger.
-- Should triggers on the same counters always share their wakes? Today a lower newcomer may start its
-  own line, which keeps rule 5 for each trigger. If they always shared, there'd be fewer wakes in all,
-  but a trigger's round would begin again whenever a lower one came and went.
+None.
 
 ## Rules that must always hold
 1. **My trigger fires on time.** It fires on the very update that brings the sum of its counters to
@@ -21,8 +12,17 @@
    and one that's refused changes nothing.
 5. **A large threshold costs little.** Each round at least halves a trigger's slack, and within a
    round the trigger is woken at most twice as many times as it has counters.
+   That holds for an alert too, between the calls on its quota or that quota's alerts.
 6. **Waiting triggers don't slow my increments.** One that wakes nobody only checks its counter's
-   nearest wake-up point.
+   nearest wake-up point, however many quotas the counter is in.
+7. **My alert fires each time that it goes from waiting to silent,** once, and on that very call. It
+   never fires after I cancel it or close its quota.
+8. **No usage is lost or counted twice.** A quota's ended periods and present usage add up to exactly
+   what was accepted for its members while they were members.
+9. **A call on my quota disturbs nothing else.** It changes no counter's value, no plain trigger and
+   no other quota, and one that's refused changes nothing.
+
+Rules 1 and 2 are about plain triggers, and rule 7 takes their place for alerts.
 
 ## Other rules
 - A line of triggers on several counters is woken as one, so `wakes` counts that once, and `rounds`
@@ -30,3 +30,9 @@
   counts one wake when it fires, even if others fire with it.
 - Once a lower newcomer has started a line of its own, later triggers on those counters line up with
   it, or start another line if that one has emptied. They don't go back to the older line.
+- Counters are never reset or forgotten, so a monitor keeps every key that it has counted, watched or
+  had in a quota. A key that only leaves a quota isn't kept.
+- If a call has both a closed quota or a missing alert and a level that's too low, its refusal names
+  the quota or the alert. An alert whose quota was closed is missing, like one that was canceled.
+- `rounds` counts a first round for an alert each time that it's set waiting: when it's registered,
+  when its level is changed, and when its quota is renewed or its members change.
