@@ -10,7 +10,7 @@ import ./limits { narrow }
 import ./roster { Link, nobody }
 import ./round { Count }
 import ./totals { Totals, value_at }
-import ./wakeups { Queues, Ticket, nearest_is_least }
+import ./wakeups { Point, Queues, Ticket, nearest_is_least, nowhere }
 
 // No counter is ever removed, so each keeps its position.
 pub type Position = u32
@@ -24,7 +24,7 @@ pub data Due { pool: u32, ticket: u32, excess: Int }
 
 const places = 2
 
-// The point of a place that's free. No counter can pass it, and no wake-up is this far away.
+// The point of an empty line. No counter can pass it.
 const out_of_reach = Int.max_value()
 
 type Counter {
@@ -35,8 +35,8 @@ type Counter {
   // first fires once the value is greater than `line_point`.
   line: Link = nobody,
   line_point: Int = out_of_reach,
-  // A pool is to be woken once the value is greater than its point.
-  points: [Int; places] = [out_of_reach; places],
+  // A pool is to be woken once the value is greater than its point. A free place's is `nowhere`.
+  points: [Point; places] = [nowhere; places],
   pools: [u32; places] = [0; places],
   // One more than the index of its queue, or 0 if it has none.
   queue: u32 = 0,
@@ -179,7 +179,7 @@ internal fn Counters.due(self, at: Position) -> Due? {
 
 // Has a counter wake this pool once it has grown by more than `share`, and returns the ticket.
 internal fn Counters.arm(edit self, at: Position, pool: u32, share: Count) -> u32 {
-  proved require @is_valid() and at < @size() and @value_at(at) + share < Int.max_value()
+  proved require @is_valid() and at < @size()
   claim terminates
   claim never panics except [narrow]
   claim @is_valid() and @only_moves(old self, Watch { counter: at, ticket: result })
@@ -188,9 +188,9 @@ internal fn Counters.arm(edit self, at: Position, pool: u32, share: Count) -> u3
 
   proof look_at(self, at)
   edit counter = @by_key.value_at(at)
-  point = counter.value(@queues) + share
+  point = Point(counter.value(@queues)) + Point(share)
   counter.room = min(counter.room, share)
-  if counter.points.find(out_of_reach) is some(ticket) {
+  if counter.points.find(nowhere) is some(ticket) {
     counter.points[ticket] = point
     counter.pools[ticket] = pool
     proof one_changed(old self, self, at)
@@ -210,7 +210,6 @@ internal fn Counters.arm(edit self, at: Position, pool: u32, share: Count) -> u3
 // Moves a wake-up, so that the counter can grow by `share` before it passes it.
 internal fn Counters.grant(edit self, watch: Watch, share: Count) {
   proved require @is_valid() and @wakeup(watch) is not none
-  proved require @value_at(watch.counter) + share < Int.max_value()
   claim terminates
   claim never panics
   claim @is_valid() and @only_moves(old self, watch)
@@ -219,10 +218,11 @@ internal fn Counters.grant(edit self, watch: Watch, share: Count) {
   proof look_at(self, watch.counter)
   edit counter = @by_key.value_at(watch.counter)
   value = counter.value(@queues)
+  point = Point(value) + Point(share)
   if watch.ticket < places {
-    counter.points[watch.ticket] = value + share
+    counter.points[watch.ticket] = point
   } else {
-    @queues.move(counter.queue - 1, watch.ticket - places, value + share)
+    @queues.move(counter.queue - 1, watch.ticket - places, point)
     proof nearest_is_least(@queues, counter.queue - 1)
   }
 
@@ -240,7 +240,7 @@ internal fn Counters.disarm(edit self, watch: Watch) {
   edit counter = @by_key.value_at(watch.counter)
   value = counter.value(@queues)
   if watch.ticket < places {
-    counter.points[watch.ticket] = out_of_reach
+    counter.points[watch.ticket] = nowhere
   } else {
     @queues.remove(counter.queue - 1, watch.ticket - places)
     proof nearest_is_least(@queues, counter.queue - 1)
@@ -255,10 +255,10 @@ inline fn Counter.value(self, queues: Queues) -> Int { @nearest(queues) - @room 
 inline fn Counter.nearest(self, queues: Queues) -> Int {
   claim result == nearest_point(self, queues)
 
-  var nearest = @line_point
+  var nearest = Point(@line_point)
   if @queue != 0 { nearest = min(nearest, queues.nearest(@queue - 1)) }
   for point in @points { nearest = min(nearest, point) }
-  nearest
+  Int(nearest)
 }
 
 // The claims above are written in terms of these definitions.
@@ -268,7 +268,7 @@ pub data Line { first: Link, point: Int }
 pub const no_line = Line { first: nobody, point: out_of_reach }
 
 // The pool is to be woken once the counter is greater than `point`.
-pub data Wakeup { point: Int, pool: u32 }
+pub data Wakeup { point: Point, pool: u32 }
 
 pub spec fn Counters.size(self) -> Int { @totals.values.size }
 

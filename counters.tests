@@ -51,6 +51,21 @@ test "an amount that has to be refused, or a key that's new, isn't quiet" {
   expect counters.add_quietly(7, Int.max_value()) and not counters.add_quietly(7, 1)
 }
 
+test "a share may reach past the largest value, and the counter still can't" {
+  largest = Int.max_value()
+  var counters = Counters<Int>.new()
+  at = counters.find_or_add(7)
+  counters.add(at, largest - 10)
+
+  // The third has to go in the counter's queue.
+  share = each(10, 11, largest)
+  watches = List.filled_by(3, n => Watch { counter: at, ticket: counters.arm(at, u32(n), share) })
+  expect watches.map(watch => watch.ticket) == [0, 1, 2]
+  expect not counters.add_quietly(7, 11) and counters.add_quietly(7, 10)
+  for watch in watches { counters.grant(watch, share) }
+  expect counters.value(at) == largest and counters.due(at) is none
+}
+
 fn arm_both(edit counters: Counters<Text>, edit model: List<Plain>, at: Position, share: u8) {
   pool = u32(model.size)
   watch = Watch { counter: at, ticket: counters.arm(at, pool, share) }

@@ -131,7 +131,6 @@ inline fn Pools.open<K: Key + Copy + Owned>(
   prove (old self).get(id) is none
   slack = Slack(threshold - sum)
   round = Round.start(slack, watches.size)
-  proof shares_fit(counters, positions, round.share)
   for done, edit watch in watches {
     invariant watches.size == positions.size
       and every i, each in watches { each.counter == positions[i] }
@@ -250,7 +249,6 @@ internal fn Pools.renew<K: Key + Copy + Owned>(
     return false
   }
 
-  proof point_is_below_threshold(was, counters, due.pool, index)
   counters.grant(Watch { counter: at, ticket: due.ticket }, pool.round.share)
   pool.is_woken = true
   proof renewal_keeps_armed(was, @list[due.pool], old counters, counters, due.pool, index)
@@ -285,7 +283,6 @@ internal fn Pools.begin_round<K: Key + Copy + Owned>(
   round = Round.start(slack, pool.watches.size)
   (pool.threshold, pool.round, pool.is_woken) = (threshold, round, false)
   pool.opening_slack = proof_only(slack)
-  proof shares_fit(counters, pool.positions(), round.share)
   for done, watch in pool.watches {
     invariant counters.is_valid() and only_changes(old counters, counters, id)
     invariant every other: Watch {

@@ -10,16 +10,21 @@ part proofs/wakeups
 // Names an entry for as long as it's in its queue. After that, any queue may use the ticket again.
 pub type Ticket = Size
 
+// A counter's value plus a share. That may be more than any counter can hold.
+pub type Point = u64
+
+// No wake-up is this far away.
+pub const nowhere: Point = u64.max_value()
+
 // The trigger is to be woken once the counter is greater than `point`.
-pub data Wakeup { point: Int, trigger: Int, ticket: Ticket }
+pub data Wakeup { point: Point, trigger: Int, ticket: Ticket }
 
 // A queue may keep room for this many entries, so that a few can come and go without allocating.
 const small_room = 8
 
 type Queue {
-  // The nearest point, copied here so that reading a counter needn't reach into the heap. If there
-  // is none, it's the largest Int, which no counter can pass.
-  nearest: Int = Int.max_value(),
+  // The nearest point, copied here so that reading a counter needn't reach into the heap.
+  nearest: Point = nowhere,
   entries: List<Wakeup> = [],
   // The most entries that it has had since it last gave back its spare room.
   peak: Size = 0,
@@ -45,14 +50,14 @@ internal fn Queues.open(edit self) -> Size {
   proved require @is_valid()
   claim never panics
   claim @is_valid() and result == (old self).size() and @size() == result + 1
-  claim @has_others_of(old self, result) and @nearest_in(result) == Int.max_value()
+  claim @has_others_of(old self, result) and @nearest_in(result) == nowhere
   claim every ticket: Ticket { @get(result, ticket) is none }
 
   @list.push(Queue {})
   @list.size - 1
 }
 
-internal inline fn Queues.nearest(self, index: Size) -> Int {
+internal inline fn Queues.nearest(self, index: Size) -> Point {
   claim result == @nearest_in(index)
 
   @list[index].nearest
@@ -72,7 +77,7 @@ internal fn Queues.due(self, index: Size, value: Int) -> Wakeup? {
   if value > queue.nearest { queue.entries[0] } else { none }
 }
 
-internal fn Queues.add(edit self, index: Size, point: Int, trigger: Int) -> Ticket {
+internal fn Queues.add(edit self, index: Size, point: Point, trigger: Int) -> Ticket {
   proved require @is_valid() and index < @size()
   claim terminates
   claim never panics
@@ -95,7 +100,7 @@ internal fn Queues.add(edit self, index: Size, point: Int, trigger: Int) -> Tick
   ticket
 }
 
-internal fn Queues.move(edit self, index: Size, ticket: Ticket, point: Int) {
+internal fn Queues.move(edit self, index: Size, ticket: Ticket, point: Point) {
   proved require @is_valid() and index < @size() and @get(index, ticket) is not none
   claim terminates
   claim never panics
@@ -135,7 +140,7 @@ inline fn Queue.insert(edit self, edit positions: [Size], wakeup: Wakeup) {
   @nearest = @entries[0].point
 }
 
-inline fn Queue.move(edit self, edit positions: [Size], ticket: Ticket, point: Int) {
+inline fn Queue.move(edit self, edit positions: [Size], ticket: Ticket, point: Point) {
   proved require @is_sound(positions) and lookup(@entries, positions, ticket) is not none
   claim terminates
   claim never panics
@@ -162,7 +167,7 @@ inline fn Queue.remove(edit self, edit positions: [Size], ticket: Ticket) {
   exchange(edit @entries, edit positions, position, last)
   @entries.truncate(last)
   if position < last { settle(edit @entries, edit positions, position) }
-  @nearest = if last > 0 { @entries[0].point } else { Int.max_value() }
+  @nearest = if last > 0 { @entries[0].point } else { nowhere }
 
   // The removals since the peak pay for moving the entries that are left.
   if @peak > max(4 * @entries.size, small_room) {
@@ -230,7 +235,7 @@ pub spec fn Queues.get(self, index: Int, ticket: Int) -> Wakeup? {
 
 pub spec fn Queues.nearest_in(self, index: Int) -> Int {
   opaque
-  @list.get(index)?.nearest else Int.max_value()
+  @list.get(index)?.nearest else nowhere
 }
 
 pub spec fn Queues.has_others_of(self, before: Queues, changed: Int) -> Bool {

@@ -24,7 +24,7 @@ test "nothing is due in an empty queue, even at the largest value" {
 test "a steady turnover needs no more memory" {
   var queues = empty_queues()
   for n in 0..1000 {
-    queues.remove(n % queue_count, queues.add(n % queue_count, n, n))
+    queues.remove(n % queue_count, queues.add(n % queue_count, Point(n), n))
   }
 
   expect queues.positions.size == 1 and queues.list.all(queue => queue.entries.is_empty())
@@ -66,7 +66,7 @@ fn add_to_both(
   edit queues: Queues,
   index: Size,
   edit model: List<Wakeup>,
-  point: Int,
+  point: Point,
   trigger: Int,
 ) {
   model.push(Wakeup { point, trigger, ticket: queues.add(index, point, trigger) })

@@ -26,31 +26,27 @@ spec fn is_sound(counter: Counter, queues: Queues, value: Int) -> Bool {
     and 0 <= value <= Int.max_value()
     and counter.room == nearest_point(counter, queues) - value
     and counter.line_point >= 0
-    and counter.points[0] >= 0
-    and counter.points[1] >= 0
     and (counter.queue == 0 or fits(queues, counter.queue - 1))
 }
 
-// Each point is in reach, and each pool and ticket fits in 32 bits.
+// No point is `nowhere`, and each pool and ticket fits in 32 bits.
 spec fn fits(queues: Queues, index: Int) -> Bool {
   queues.nearest_in(index) >= 0 and every ticket: Ticket {
     if queues.get(index, ticket) is some(wakeup) {
-      0 <= wakeup.point < out_of_reach
-        and 0 <= wakeup.trigger < 1 << 32
-        and places + ticket < 1 << 32
+      wakeup.point < nowhere and 0 <= wakeup.trigger < 1 << 32 and places + ticket < 1 << 32
     }
   }
 }
 
 spec fn nearest_point(counter: Counter, queues: Queues) -> Int {
-  queued = if counter.queue == 0 { out_of_reach } else { queues.nearest_in(counter.queue - 1) }
+  queued: Int = if counter.queue == 0 { nowhere } else { queues.nearest_in(counter.queue - 1) }
   min(min(counter.line_point, queued), min(counter.points[0], counter.points[1]))
 }
 
 spec fn wakeup_of(counter: Counter, queues: Queues, ticket: u32) -> Wakeup? {
   if ticket < places {
     point = counter.points[ticket]
-    return if point == out_of_reach { none } else { Wakeup { point, pool: counter.pools[ticket] } }
+    return if point == nowhere { none } else { Wakeup { point, pool: counter.pools[ticket] } }
   }
 
   if counter.queue == 0 { return none }
@@ -86,7 +82,7 @@ proof fn room_is_exact<K: Key + Copy + Owned>(counters: Counters<K>, at: Positio
   if counter.queue != 0 {
     queue = counter.queue - 1
     nearest_is_least(counters.queues, queue)
-    if counters.queues.nearest_in(queue) < out_of_reach {
+    if counters.queues.nearest_in(queue) < nowhere {
       prove counters.wakeup(Watch {
         counter: at,
         ticket: u32(places + counters.queues.first_ticket(queue)),

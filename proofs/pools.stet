@@ -141,19 +141,6 @@ pub proof fn wakes_a_pool<K: Key + Copy + Owned>(
   }
 }
 
-// No counter's value is more than the sum, so a share of the slack can be added to any of them.
-proof fn shares_fit<K: Key + Copy + Owned>(
-  counters: Counters<K>,
-  positions: [Position],
-  share: Int,
-) {
-  require counters.is_valid(), share >= 0
-  claim every at in positions {
-    counters.value_at(at) + share
-      <= sum_at(counters.totals.values, positions) + positions.size * share
-  }
-}
-
 // A pool is armed once it has given each of its counters a fresh share.
 proof fn begins_armed<K: Key + Copy + Owned>(pool: Pool, counters: Counters<K>, id: u32) {
   spec count = pool.watches.size
@@ -216,16 +203,6 @@ proof fn half_is_gone<K: Key + Copy + Owned>(
   claim 2 * (pool.threshold - sum_at(counters.totals.values, pool.positions())) < pool.opening_slack
 
   unused_shares(counters, pool.watches, index, pool.round.share)
-}
-
-proof fn point_is_below_threshold<K: Key + Copy + Owned>(
-  pool: Pool,
-  counters: Counters<K>,
-  id: u32,
-  index: Int,
-) {
-  require counters.is_valid(), pool.is_armed(counters, id), 0 <= index < pool.watches.size
-  claim point_at(counters, pool.watches[index]) + pool.round.reserve < pool.threshold
 }
 
 // A renewal moves one point by just what it takes from the reserve.

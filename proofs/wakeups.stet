@@ -25,7 +25,7 @@ spec fn Queues.is_sound_at(self, index: Int) -> Bool {
 spec fn Queue.is_sound(self, positions: [Size]) -> Bool {
   are_linked(@entries, positions)
     and is_ordered(@entries)
-    and @nearest == (@entries.first()?.point else Int.max_value())
+    and @nearest == (@entries.first()?.point else nowhere)
     and @entries.size <= @peak <= max(4 * @entries.size, small_room)
 }
 
@@ -119,9 +119,8 @@ pub proof fn nearest_is_least(queues: Queues, index: Int) {
     if queues.get(index, ticket) is some(wakeup) { nearest <= wakeup.point }
   }
 
-  claim nearest == Int.max_value()
-    or queues.get(index, queues.first_ticket(index))?.point == nearest
-  claim nearest <= Int.max_value()
+  claim nearest == nowhere or queues.get(index, queues.first_ticket(index))?.point == nearest
+  claim nearest <= nowhere
 
   first_is_nearest(queues.list[index].entries, queues.list[index].entries.size)
 }
