@@ -445,8 +445,7 @@ fn hand_over<K: Key + Copy + Owned, Payload: Owned>(
   sum: i128,
 ) {
   proved require pools.are_valid(counters) and sum >= 0
-  proved require pools.get(id) is some(pool)
-    and sum == sum_at(counters.totals.values, pool.positions())
+  proved require pools.get(id) is some(pool) and sum == pool.sum(counters.totals.values)
   proved require line == nobody or (roster.get(line) is some(next) and sum < next.threshold)
   claim terminates
   claim never panics
@@ -459,7 +458,7 @@ fn hand_over<K: Key + Copy + Owned, Payload: Owned>(
       and (old pools).get(id) is some(was)
       and pools.get(id) is some(pool)
       and pool.line == line
-      and pool.watches == was.watches
+      and pool.has_counters_of(was)
       and pool.has_begun(next.threshold, next.threshold - sum)
   }
 

@@ -2,6 +2,9 @@
 //
 // Only the first in line shares out its slack. The others have the same sum and no lower a
 // threshold, so they can't fire before it does, and each takes over when its turn comes.
+//
+// A pool's *sum* is what its counters hold, less its base. That's 0 for plain triggers, and for a
+// quota's alerts it's whatever makes the sum the quota's usage.
 
 part proofs/pools
 
@@ -11,9 +14,13 @@ import ./roster { Link, nobody }
 import ./round { Round, Slack }
 import ./totals { is_increasing, sum_at, value_at }
 
+// A sum of any list of counters is well within this range, and so is a quota's usage.
+pub type Base = i128 where -(1 << 120) <= it <= 1 << 120
+
 pub type Pool {
   // These are in increasing order of position.
   pub readonly watches: List<Watch>,
+  pub readonly base: Base,
   pub readonly round: Round,
   // The first trigger's, copied here so that a new round needn't look it up.
   pub readonly threshold: Int,
@@ -28,8 +35,8 @@ pub type Pool {
 pub type Pools {
   list: List<Pool> = [],
   closed: List<u32> = [],
-  // The newest pool for each hash of a set of positions. A collision only keeps some triggers from
-  // sharing a pool, so the hash needn't be hard to guess.
+  // The newest pool for each hash of a base and positions. A collision only keeps some triggers
+  // from sharing a pool, so the hash needn't be hard to guess.
   by_hash: Map<u64, u32> = Map(),
 }
 
@@ -63,10 +70,12 @@ internal fn Pools.admit<K: Key + Copy + Owned>(
   edit counters: Counters<K>,
   take watches: List<Watch>,
   threshold: Int,
+  base: Base = 0,
 ) -> u32? {
   spec positions = positions_of(old watches)
-  spec slack = threshold - sum_at((old counters).totals.values, positions)
+  spec slack = threshold - (sum_at((old counters).totals.values, positions) - base)
   proved require @are_valid(counters) and nothing_is_due(counters)
+  proved require base <= sum_at(counters.totals.values, positions)
   proved require is_increasing(positions) and every at in positions { at < counters.size() }
   claim terminates
   claim never panics except [narrow]
@@ -79,21 +88,21 @@ internal fn Pools.admit<K: Key + Copy + Owned>(
 
   // A pool only begins again if it hasn't been woken in its round.
   claim if result is some(id) {
-    @get(id) is some(pool) and pool.positions() == positions and match (old self).get(id) {
+    @get(id) is some(pool) and pool.is_on(positions, base) and match (old self).get(id) {
       none => pool.line == nobody and pool.has_begun(threshold, slack)
       some(was) if threshold >= was.threshold => identical(pool, was)
       some(was) => not was.is_woken
         and pool.line == was.line
-        and pool.watches == was.watches
+        and pool.has_counters_of(was)
         and pool.has_begun(threshold, slack)
     }
   }
 
-  hash = hash_of(watches)
-  found = @find(hash, watches)
+  hash = hash_of(watches, base)
+  found = @find(hash, watches, base)
   proof if found is some(id) { is_short(self, counters, id) }
   if found is some(id) and threshold >= @list[id].threshold { return id }
-  sum = sum_of(counters, watches)
+  sum = sum_of(counters, watches) - base
   if sum >= threshold { return none }
 
   // A trigger that has been woken keeps its round, since starting again could cost it more wakes.
@@ -102,7 +111,7 @@ internal fn Pools.admit<K: Key + Copy + Owned>(
     return id
   }
 
-  @open(edit counters, watches, hash, threshold, sum)
+  @open(edit counters, watches, base, hash, threshold, sum)
 }
 
 // Opens a pool with an empty line, and begins its first round.
@@ -110,20 +119,21 @@ inline fn Pools.open<K: Key + Copy + Owned>(
   edit self,
   edit counters: Counters<K>,
   take watches: List<Watch>,
+  base: Base,
   hash: u64,
   threshold: Int,
   sum: i128,
 ) -> u32 {
   spec positions = positions_of(old watches)
-  proved require @are_valid(counters) and hash == hash_at(positions)
+  proved require @are_valid(counters) and hash == hash_at(positions, base)
   proved require is_increasing(positions) and every at in positions { at < counters.size() }
-  proved require sum == sum_at(counters.totals.values, positions) and 0 <= sum < threshold
+  proved require sum == sum_at(counters.totals.values, positions) - base and 0 <= sum < threshold
   claim terminates
   claim never panics except [narrow]
   claim @are_valid(counters) and only_changes(old counters, counters, result)
   claim (old self).get(result) is none and @has_others_of(old self, result)
   claim @get(result) is some(pool)
-    and pool.positions() == positions
+    and pool.is_on(positions, base)
     and pool.line == nobody
     and pool.has_begun(threshold, threshold - sum)
 
@@ -142,7 +152,7 @@ inline fn Pools.open<K: Key + Copy + Owned>(
 
   watches.shrink_to_fit()  // The caller may have repeated its keys.
   prove positions_of(watches) == positions
-  pool = Pool { watches, round, threshold, opening_slack: proof_only(slack) }
+  pool = Pool { watches, base, round, threshold, opening_slack: proof_only(slack) }
   proof begins_armed(pool, counters, id)
   if id < @list.size { @list[id] = pool } else { @list.push(pool) }
   @by_hash[hash] = id
@@ -171,7 +181,7 @@ internal fn Pools.close<K: Key + Copy + Owned>(edit self, edit counters: Counter
     counters.disarm(watch)
   }
 
-  hash = hash_of(watches)
+  hash = hash_of(watches, @list[id].base)
   if @by_hash.get(hash) == id { @by_hash.swap_remove(hash) }
   @closed.push(id)
   prove @has_others_of(old self, id)
@@ -179,17 +189,17 @@ internal fn Pools.close<K: Key + Copy + Owned>(edit self, edit counters: Counter
   proof others_stay_armed(old self, self, old counters, counters, id)
 }
 
-fn Pools.find(self, hash: u64, watches: [Watch]) -> u32? {
+fn Pools.find(self, hash: u64, watches: [Watch], base: Base) -> u32? {
   proved require @is_indexed()
   claim terminates
   claim never panics
   claim if result is some(id) {
-    @get(id) is some(pool) and pool.positions() == positions_of(watches)
+    @get(id) is some(pool) and pool.is_on(positions_of(watches), base)
   }
 
   id = try @by_hash.get(hash)
   known = @list[id].watches
-  if known.size != watches.size { return none }
+  if known.size != watches.size or @list[id].base != base { return none }
   for i, watch in watches {
     if known[i].counter != watch.counter { return none }
   }
@@ -197,10 +207,10 @@ fn Pools.find(self, hash: u64, watches: [Watch]) -> u32? {
   id
 }
 
-fn hash_of(watches: [Watch]) -> u64 {
-  claim result == hash_at(positions_of(watches))
+fn hash_of(watches: [Watch], base: Base) -> u64 {
+  claim result == hash_at(positions_of(watches), base)
 
-  var hash = u64(watches.size)
+  var hash = mix(u64.wrap(base), u32.wrap(watches.size))
   for watch in watches { hash = mix(hash, watch.counter) }
 
   hash
@@ -237,7 +247,7 @@ internal fn Pools.renew<K: Key + Copy + Owned>(
       identical(pool, Pool { ..was, round: pool.round, is_woken: true })
         and 0 <= pool.round.renewals_left() < was.round.renewals_left()
     } else {
-      2 * (was.threshold - sum_at(counters.totals.values, was.positions())) < was.opening_slack
+      2 * (was.threshold - was.sum(counters.totals.values)) < was.opening_slack
     }
 
   proof look_at(self, counters, due.pool)
@@ -266,7 +276,7 @@ internal fn Pools.begin_round<K: Key + Copy + Owned>(
   sum: i128,
 ) {
   proved require @are_valid(counters) and 0 <= sum < threshold
-  proved require @get(id) is some(pool) and sum == sum_at(counters.totals.values, pool.positions())
+  proved require @get(id) is some(pool) and sum == pool.sum(counters.totals.values)
   claim terminates
   claim never panics
   claim @are_valid(counters) and only_changes(old counters, counters, id)
@@ -274,7 +284,7 @@ internal fn Pools.begin_round<K: Key + Copy + Owned>(
   claim (old self).get(id) is some(was)
     and @get(id) is some(pool)
     and pool.line == was.line
-    and pool.watches == was.watches
+    and pool.has_counters_of(was)
     and pool.has_begun(threshold, threshold - sum)
 
   proof look_at(self, counters, id)
@@ -303,13 +313,13 @@ internal fn Pools.begin_round<K: Key + Copy + Owned>(
 internal fn Pools.sum<K: Key + Copy + Owned>(self, counters: Counters<K>, id: u32) -> i128 {
   proved require @are_valid(counters) and @get(id) is not none
   claim never panics
-  claim @get(id) is some(pool) and result == sum_at(counters.totals.values, pool.positions())
+  claim @get(id) is some(pool) and result == pool.sum(counters.totals.values)
   claim result >= 0
 
-  sum_of(counters, @list[id].watches)
+  sum_of(counters, @list[id].watches) - @list[id].base
 }
 
-fn sum_of<K: Key + Copy + Owned>(counters: Counters<K>, watches: [Watch]) -> i128 {
+internal fn sum_of<K: Key + Copy + Owned>(counters: Counters<K>, watches: [Watch]) -> i128 {
   proved require counters.is_valid() and every watch in watches { watch.counter < counters.size() }
   claim never panics
   claim result == sum_at(counters.totals.values, positions_of(watches)) and result >= 0
@@ -334,6 +344,16 @@ pub spec fn Pools.has_others_of(self, before: Pools, changed: u32) -> Bool {
 pub spec fn positions_of(watches: [Watch]) -> [Position] { watches.map(watch => watch.counter) }
 
 pub spec fn Pool.positions(self) -> [Position] { positions_of(@watches) }
+
+pub spec fn Pool.is_on(self, positions: [Position], base: Int) -> Bool {
+  @positions() == positions and @base == base
+}
+
+pub spec fn Pool.has_counters_of(self, was: Pool) -> Bool {
+  @watches == was.watches and @base == was.base
+}
+
+pub spec fn Pool.sum(self, values: [Int]) -> Int { sum_at(values, @positions()) - @base }
 
 // The pool is at the start of a round, whose reserve pays for few renewals.
 pub spec fn Pool.has_begun(self, threshold: Int, slack: Int) -> Bool {

@@ -266,7 +266,7 @@ proof fn have_its_sum<K: Key + Copy + Owned, Payload: Owned>(
         :counter(at) =>
           at < engine.counters.size() and engine.sum_for(trigger) == engine.counters.value_at(at)
         :pool(id) => engine.pools.get(id) is some(pool)
-          and engine.sum_for(trigger) == sum_at(engine.totals().values, pool.positions())
+          and engine.sum_for(trigger) == pool.sum(engine.totals().values)
       }
     }
   }
@@ -359,7 +359,7 @@ spec fn Engine.only_changes_owner(self, before: Engine<K, Payload>, owner: Owner
     and if owner is :pool(id)
         and before.pools.get(id) is some(was)
         and @pools.get(id) is some(pool) {
-          pool.watches == was.watches
+          pool.has_counters_of(was)
         }
 }
 

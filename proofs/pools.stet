@@ -7,7 +7,9 @@ pub spec fn Pools.is_indexed(self) -> Bool {
   opaque
   (every id in @closed { id < @list.size and not @list[id].is_open })
     and @closed.all_distinct(id => id)
-    and every hash, id in @by_hash { @get(id) is some(pool) and hash_at(pool.positions()) == hash }
+    and every hash, id in @by_hash {
+      @get(id) is some(pool) and hash_at(pool.positions(), pool.base) == hash
+    }
 }
 
 // Each open pool is armed, and there's no wake-up for any other.
@@ -15,7 +17,9 @@ pub spec fn Pools.are_armed<K: Key + Copy + Owned>(self, counters: Counters<K>) 
   opaque
   (every id: u32 {
     if @get(id) is some(pool) {
-      is_armed(counters, id, pool.watches, pool.round, pool.threshold, pool.opening_slack)
+      is_armed(
+        counters, id, pool.watches, pool.base, pool.round, pool.threshold, pool.opening_slack,
+      )
     }
   })
     and every watch: Watch {
@@ -24,18 +28,20 @@ pub spec fn Pools.are_armed<K: Key + Copy + Owned>(self, counters: Counters<K>) 
 }
 
 // The pool has a wake-up on each of its counters. Their points and its reserve come to one less
-// than its threshold, and no counter has more than one share left.
+// than its base and threshold, no counter has more than one share left, and its sum isn't negative.
 spec fn is_armed<K: Key + Copy + Owned>(
   counters: Counters<K>,
   id: u32,
   watches: [Watch],
+  base: Base,
   round: Round,
   threshold: Int,
   opening_slack: Int,
 ) -> Bool {
   opaque
   owns(counters, watches, id)
-    and watches.sum(watch => point_at(counters, watch)) + round.reserve == threshold - 1
+    and watches.sum(watch => point_at(counters, watch)) + round.reserve == base + threshold - 1
+    and base <= sum_at(counters.totals.values, positions_of(watches))
     and (every watch in watches {
       point_at(counters, watch) <= counters.value_at(watch.counter) + round.share
     })
@@ -48,7 +54,7 @@ spec fn is_armed<K: Key + Copy + Owned>(
 }
 
 spec fn Pool.is_armed<K: Key + Copy + Owned>(self, counters: Counters<K>, id: u32) -> Bool {
-  is_armed(counters, id, @watches, @round, @threshold, @opening_slack)
+  is_armed(counters, id, @watches, @base, @round, @threshold, @opening_slack)
 }
 
 // These are all of the pool's wake-ups, and no two are on the same counter.
@@ -104,18 +110,20 @@ pub spec fn only_changes<K: Key + Copy + Owned>(
 }
 
 // A pool's hash doesn't depend on its tickets, so it's the same when the pool is closed.
-spec fn hash_at(positions: [Position]) -> u64 { hash_after(positions, positions.size) }
+spec fn hash_at(positions: [Position], base: Base) -> u64 {
+  hash_after(positions, base, positions.size)
+}
 
-spec fn hash_after(positions: [Position], done: Int) -> u64 {
+spec fn hash_after(positions: [Position], base: Base, done: Int) -> u64 {
   decreases max(done, 0)
 
-  if done <= 0 { return u64.of(positions.size) else 0 }
-  mix(hash_after(positions, done - 1), positions.get(done - 1) else 0)
+  if done <= 0 { return mix(u64.wrap(base), u32.wrap(positions.size)) }
+  mix(hash_after(positions, base, done - 1), positions.get(done - 1) else 0)
 }
 
 proof fn stays_indexed(before: Pools, after: Pools, id: u32) {
   require before.is_indexed(),
-    before.get(id) is some(was) and after.get(id) is some(pool) and pool.watches == was.watches
+    before.get(id) is some(was) and after.get(id) is some(pool) and pool.has_counters_of(was)
   require after.closed == before.closed, identical(after.by_hash, before.by_hash)
   require identical(after.list, before.list.with_item_at(id, after.list[id]))
   claim after.is_indexed() and after.has_others_of(before, id)
@@ -128,6 +136,7 @@ proof fn look_at<K: Key + Copy + Owned>(pools: Pools, counters: Counters<K>, id:
   spec pool = pools.list[id]
   claim pool.is_armed(counters, id) and owns(counters, pool.watches, id)
   claim every watch in pool.watches { watch.counter < counters.size() }
+  claim pool.sum(counters.totals.values) >= 0
 }
 
 pub proof fn wakes_a_pool<K: Key + Copy + Owned>(
@@ -148,8 +157,9 @@ proof fn begins_armed<K: Key + Copy + Owned>(pool: Pool, counters: Counters<K>, 
 
   require owns(counters, pool.watches, id)
   require every watch in pool.watches { counters.has_fresh_share(watch, id, share) }
-  require pool.opening_slack == pool.threshold - sum_at(counters.totals.values, pool.positions())
-  require pool.opening_slack >= 1, count * share + pool.round.reserve == pool.opening_slack - 1
+  require pool.opening_slack == pool.threshold - pool.sum(counters.totals.values)
+  require 1 <= pool.opening_slack <= pool.threshold
+  require count * share + pool.round.reserve == pool.opening_slack - 1
   require if count == 1 { pool.round.reserve == 0 } else { 2 * count * share < pool.opening_slack }
 
   claim pool.is_armed(counters, id)
@@ -200,7 +210,7 @@ proof fn half_is_gone<K: Key + Copy + Owned>(
 
   require excess > 0, excess + pool.round.share > pool.round.reserve
 
-  claim 2 * (pool.threshold - sum_at(counters.totals.values, pool.positions())) < pool.opening_slack
+  claim 2 * (pool.threshold - pool.sum(counters.totals.values)) < pool.opening_slack
 
   unused_shares(counters, pool.watches, index, pool.round.share)
 }
@@ -234,7 +244,9 @@ proof fn renewal_keeps_armed<K: Key + Copy + Owned>(
     watch => point_at(before, watch),
     watch => point_at(after, watch),
   )
-  unfold is_armed(after, id, pool.watches, pool.round, pool.threshold, pool.opening_slack)
+  unfold is_armed(
+    after, id, pool.watches, pool.base, pool.round, pool.threshold, pool.opening_slack,
+  )
 }
 
 // A pool stays armed while counters grow or are added, and while other pools come and go.
@@ -310,8 +322,7 @@ pub spec fn Pool.with_line(self, line: Link) -> Pool { Pool { ..self, line } }
 // The heart of it: while none of its wake-ups is due, a pool's sum is below its threshold.
 pub proof fn is_short<K: Key + Copy + Owned>(pools: Pools, counters: Counters<K>, id: u32) {
   require pools.are_valid(counters), pools.get(id) is not none, is_settled(counters, id)
-  claim pools.get(id) is some(pool)
-    and sum_at(counters.totals.values, pool.positions()) < pool.threshold
+  claim pools.get(id) is some(pool) and pool.sum(counters.totals.values) < pool.threshold
 
   pool = pools.list[id]
   sum_le(
