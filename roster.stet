@@ -3,6 +3,9 @@
 // A trigger's place in the list is the low bits of its number. Numbers go round the list in laps,
 // skipping the places that are taken, so they always increase and none is used twice.
 //
+// An alert waits many times under one number. So its number is *reserved*, and its place stays
+// taken while it's silent.
+//
 // Triggers that watch the same counters stand in a *line*, with the lowest threshold first. A line
 // is a heap that's linked through the list, so it needs no memory of its own. The bits of a
 // trigger's link spell out its way down the heap, so its depth is logarithmic in the list's size.
@@ -21,8 +24,14 @@ pub const nobody: Link = 0
 // What holds a trigger's line.
 pub type Owner = counter(u32) | pool(u32)
 
-// The payload needs a tag anyway, so that also says which kind of owner the entry has.
-type Contents<Payload: Owned> = vacant | of_counter(Payload) | of_pool(Payload)
+// The payload needs a tag anyway, so that also says which kind of owner the entry has, and whether
+// its number is reserved. An alert's owner is a pool.
+type Contents<Payload: Owned> =
+  | vacant
+  | of_counter(Payload)
+  | of_pool(Payload)
+  | of_alert(Payload)
+  | silent
 
 type Entry<Payload: Owned> {
   number: Int = 0,
@@ -37,8 +46,12 @@ pub type Roster<Payload: Owned> {
   entries: List<Entry<Payload>> = [],
   // One less than the length of a lap, which is a power of two.
   mask: u32 = 7,
+  // How many triggers are waiting.
   pub readonly size: Size = 0,
+  // How many places those and the silent alerts have.
+  taken: Size = 0,
   pub readonly next_number: Int = 0,
+  pub readonly reserved: ProofOnly<SpecSet<Int>> = proof_only(SpecSet<Int>()),
   // Where each trigger sits in its line.
   plan: ProofOnly<Plan> = proof_only(Plan.empty()),
 }
@@ -47,6 +60,7 @@ internal fn Roster.new() -> Roster<Payload> {
   claim result.is_valid() and result.size == 0 and result.next_number == 0
   claim every link: Link { result.get(link) is none }
   claim every owner: Owner { result.first(owner) == nobody }
+  claim every number: Int { not result.reserved.has(number) }
 
   Roster {}
 }
@@ -58,7 +72,7 @@ internal fn Roster.find(self, number: Int) -> Link? {
 
   link = u32.wrap(number)
   entry = try @entries.get(link & @mask)
-  if entry.number == number and entry.contents is not :vacant { link } else { none }
+  if entry.number == number and entry.contents is not :vacant | :silent { link } else { none }
 }
 
 internal fn Roster.number(self, link: Link) -> Int {
@@ -106,23 +120,9 @@ internal fn Roster.add(
   proved require @is_valid() and line == @first(owner)
   claim terminates
   claim never panics except [narrow, tally]
-  claim @is_valid() and @size == old @size + 1
-  claim old @next_number <= result < @next_number and (old self).get(u32.wrap(result)) is none
-  claim identical(
-    @get(u32.wrap(result)),
-    some(Trigger { number: result, owner, threshold, payload }),
-  )
-  claim every link: Link {
-    link == u32.wrap(result) or identical(@get(link), (old self).get(link))
-  }
-
-  // It only goes to the front if its threshold is lower than all the others.
-  claim line == @first(owner) and @has_other_lines_of(old self, owner)
-  claim if (old self).get(old line) is some(first) and first.threshold <= threshold {
-    line == old line
-  } else {
-    line == u32.wrap(result)
-  }
+  claim @is_valid() and old @next_number <= result < @next_number and not @reserved.has(result)
+  claim @has_gained(old self, Trigger { number: result, owner, threshold, payload })
+  claim line == @first(owner)
 
   number = @take_number()
   link = u32.wrap(number)
@@ -135,13 +135,65 @@ internal fn Roster.add(
   }
 
   @size += 1
+  @taken += 1
 
   proof still_follows_without(before, self, link)
   line = @join(line, link)
   number
 }
 
-// Takes a trigger out of its line, and returns its payload.
+// Returns a new number, which keeps its place until it's released. It starts out silent.
+internal fn Roster.reserve(edit self) -> Int {
+  proved require @is_valid()
+  claim terminates
+  claim never panics except [narrow, tally]
+  claim @is_valid() and @has_triggers_of(old self) and old @next_number <= result < @next_number
+  claim @get(u32.wrap(result)) is none and not (old @reserved).has(result)
+  claim identical(@reserved, (old @reserved).with_key(result))
+
+  number = @take_number()
+  @entry(u32.wrap(number)) = Entry { number, contents: :silent }
+  @taken += 1
+  @reserved = proof_only(@reserved.with_key(number))
+  number
+}
+
+// Adds a silent alert to a pool's line.
+internal fn Roster.resume(
+  edit self,
+  edit line: Link,
+  number: Int,
+  pool: u32,
+  threshold: Int,
+  take payload: Payload,
+) {
+  proved require @is_valid() and line == @first(:pool(pool)) and @is_silent(number)
+  claim terminates
+  claim never panics
+  claim @is_valid() and 0 < number < @next_number and line == @first(:pool(pool))
+  claim @has_gained(old self, Trigger { number, owner: :pool(pool), threshold, payload })
+
+  link = u32.wrap(number)
+  proof who_sits(self, nobody, none, :pool(pool), 1)
+  @entry(link) = Entry { number, threshold, owner: pool, contents: :of_alert(payload) }
+  @size += 1
+  proof still_follows_without(old self, self, link)
+  line = @join(line, link)
+}
+
+// Gives up a silent alert's place.
+internal fn Roster.release(edit self, number: Int) {
+  proved require @is_valid() and @is_silent(number)
+  claim never panics
+  claim @is_valid() and @has_triggers_of(old self)
+  claim identical(@reserved, (old @reserved).without(number))
+
+  @entry(u32.wrap(number)).contents = :vacant
+  @taken -= 1
+  @reserved = proof_only(@reserved.without(number))
+}
+
+// Takes a trigger out of its line, and returns its payload. An alert is left silent.
 internal fn Roster.remove(edit self, edit line: Link, link: Link) -> Payload {
   proved require @is_valid() and @get(link) is some(trigger) and line == @first(trigger.owner)
   claim terminates
@@ -161,12 +213,14 @@ internal fn Roster.remove(edit self, edit line: Link, link: Link) -> Payload {
   line = @leave(line, link)
   spec before = self
   @size -= 1
-  contents = replace(edit @entry(link).contents, :vacant)
+  is_alert = @entry(link).contents is :of_alert(_)
+  if not is_alert { @taken -= 1 }
+  contents = replace(edit @entry(link).contents, if is_alert { :silent } else { :vacant })
 
   proof still_follows_without(self, before, link)
   match take contents {
-    :of_counter(payload) | :of_pool(payload) => payload
-    :vacant => never
+    :of_counter(payload) | :of_pool(payload) | :of_alert(payload) => payload
+    :vacant | :silent => never
   }
 }
 
@@ -208,7 +262,7 @@ fn Roster.take_number(edit self) -> Int {
   }
 }
 
-inline fn Roster.is_crowded(self) -> Bool { 4 * @size > 3 * Int(@mask) }
+inline fn Roster.is_crowded(self) -> Bool { 4 * @taken > 3 * Int(@mask) }
 
 fn Roster.double_lap(edit self) {
   proved require @is_in_place()
@@ -231,7 +285,8 @@ fn Roster.double_lap(edit self) {
   if @next_number <= lap + 1 { return }
   for place in 0..@entries.size {
     invariant old @entries.size <= @entries.size <= 2 * lap
-    invariant @size == @entries.count(entry => entry.is_taken())
+    invariant @taken == @entries.count(entry => entry.is_taken())
+    invariant @size == @entries.count(entry => entry.is_waiting())
     invariant every at, entry in old @entries {
       if entry.is_taken() {
         moved = if at < place { Int(u32.wrap(entry.number) & @mask) } else { at }
@@ -266,6 +321,8 @@ fn Roster.reach(edit self, place: Int) {
   }
 
   claim @entries.count(entry => entry.is_taken()) == (old @entries).count(entry => entry.is_taken())
+  claim @entries.count(entry => entry.is_waiting())
+    == (old @entries).count(entry => entry.is_waiting())
 
   while @entries.size <= place { @entries.push(Entry {}) }
 }
@@ -468,13 +525,13 @@ pub spec fn Roster.get(self, link: Link) -> Trigger<Payload>? {
   entry = @in_place_of(link)
   if u32.wrap(entry.number) != link { return none }
   match entry.contents {
-    :of_counter(payload) | :of_pool(payload) => Trigger {
+    :of_counter(payload) | :of_pool(payload) | :of_alert(payload) => Trigger {
       number: entry.number,
       owner: entry.full_owner(),
       threshold: entry.threshold,
       payload,
     }
-    :vacant => none
+    :vacant | :silent => none
   }
 }
 
@@ -484,7 +541,31 @@ pub spec fn Roster.numbered(self, number: Int) -> Trigger<Payload>? {
 
 pub spec fn Roster.is_valid(self) -> Bool {
   opaque
-  @is_in_place() and @plan.is_in_order() and @follows_plan(nobody, none)
+  @is_in_place() and @plan.is_in_order() and @follows_plan(nobody, none) and @knows_reserved()
+}
+
+pub spec fn Roster.is_silent(self, number: Int) -> Bool {
+  @reserved.has(number) and @numbered(number) is none
+}
+
+// The same triggers are waiting, in the same lines.
+pub spec fn Roster.has_triggers_of(self, before: Roster<Payload>) -> Bool {
+  @size == before.size
+    and (every link: Link { identical(@get(link), before.get(link)) })
+    and every owner: Owner { @first(owner) == before.first(owner) }
+}
+
+// The trigger is new, and has only gone to the front if its threshold is lower than all the others.
+pub spec fn Roster.has_gained(self, before: Roster<Payload>, trigger: Trigger<Payload>) -> Bool {
+  newcomer = u32.wrap(trigger.number)
+  line = before.first(trigger.owner)
+  is_behind = before.get(line) is some(first) and first.threshold <= trigger.threshold
+  @size == before.size + 1
+    and before.get(newcomer) is none
+    and identical(@get(newcomer), some(trigger))
+    and (every link: Link { link == newcomer or identical(@get(link), before.get(link)) })
+    and @has_other_lines_of(before, trigger.owner)
+    and @first(trigger.owner) == if is_behind { line } else { newcomer }
 }
 
 pub spec fn Roster.has_other_lines_of(self, before: Roster<Payload>, changed: Owner) -> Bool {

@@ -76,6 +76,31 @@ test "an old number doesn't find the trigger that has its place now" {
   }
 }
 
+test "a reserved number keeps its place through laps and growth, until it's released" {
+  var pair = Pair {}, line = nobody
+  pair.roster.next_number = each(0, (1 << 32) - 100)
+  numbers = List.filled_by(20, _ => pair.roster.reserve())
+  for period in 1..=10 {
+    for n in 0..10 * period { pair.add(0, 1 + n) }
+    while not pair.model.is_empty() { pair.remove(0) }
+    pair.expect_same()
+
+    for number in numbers {
+      expect pair.roster.find(number) is none
+      pair.roster.resume(edit line, number, 1, period, number)
+    }
+
+    expect pair.roster.is_sound() and pair.roster.line_size(line, :pool(1)) == numbers.size
+    for number in numbers {
+      link = pair.roster.find(number) else panic("an alert was lost")
+      expect pair.roster.remove(edit line, link) == number
+    }
+  }
+
+  for number in numbers { pair.roster.release(number) }
+  expect pair.roster.is_sound() and pair.roster.taken == 0
+}
+
 // Each trigger is in its place, and has a number that was issued.
 fn Roster.is_sound(self) -> Bool {
   lap = Int(@mask) + 1
@@ -85,7 +110,8 @@ fn Roster.is_sound(self) -> Bool {
   lap.is_power_of_two()
     and @entries.size <= lap
     and @next_number >= 0
-    and @size == taken.size
+    and @taken == taken.size
+    and @size == taken.count(place => @entries[place].contents is not :silent)
     and taken.all(place => {
       number = @entries[place].number
       0 < number < @next_number and 0 < place and place == number % lap

@@ -9,7 +9,24 @@ spec fn Roster.in_place_of(self, link: Link) -> Entry<Payload> {
 
 spec fn Roster.has(self, link: Link) -> Bool {
   entry = @in_place_of(link)
+  entry.is_waiting() and u32.wrap(entry.number) == link
+}
+
+// This link's trigger is waiting or silent.
+spec fn Roster.holds(self, link: Link) -> Bool {
+  entry = @in_place_of(link)
   entry.is_taken() and u32.wrap(entry.number) == link
+}
+
+spec fn Entry.is_waiting(self) -> Bool { @contents is not :vacant | :silent }
+
+// The reserved numbers are just those of the alerts' entries.
+spec fn Roster.knows_reserved(self) -> Bool {
+  opaque
+  every number: Int {
+    entry = @in_place_of(u32.wrap(number))
+    @reserved.has(number) == (entry.number == number and entry.contents is :of_alert(_) | :silent)
+  }
 }
 
 spec fn Entry.is_taken(self) -> Bool { @contents is not :vacant }
@@ -24,7 +41,8 @@ spec fn Roster.is_in_place(self) -> Bool {
   is_mask(@mask)
     and @entries.size <= Int(@mask) + 1
     and @next_number >= 0
-    and @size == @entries.count(entry => entry.is_taken())
+    and @taken == @entries.count(entry => entry.is_taken())
+    and @size == @entries.count(entry => entry.is_waiting())
     and every place, entry in @entries {
       if entry.is_taken() {
         0 < place and place == u32.wrap(entry.number) & @mask and 0 < entry.number < @next_number
@@ -32,11 +50,11 @@ spec fn Roster.is_in_place(self) -> Bool {
     }
 }
 
-// The same triggers are waiting, with the same entries, though those may have moved.
+// The same triggers are waiting or silent, with the same entries, though those may have moved.
 spec fn Roster.has_entries_of(self, before: Roster<Payload>) -> Bool {
   @size == before.size and every link: Link {
-    @has(link) == before.has(link)
-      and (not @has(link) or identical(@in_place_of(link), before.in_place_of(link)))
+    @holds(link) == before.holds(link)
+      and (not @holds(link) or identical(@in_place_of(link), before.in_place_of(link)))
   }
 }
 
@@ -68,8 +86,8 @@ spec fn vacancy_from<Payload: Owned>(entries: [Entry<Payload>], start: Int) -> I
 
 proof fn search_is_short<Payload: Owned>(roster: Roster<Payload>) {
   require roster.is_in_place()
-  claim 7 <= roster.mask and roster.size <= roster.mask
-  claim vacancy_from(roster.entries, 1) <= roster.size + 1
+  claim 7 <= roster.mask and roster.taken <= roster.mask
+  claim vacancy_from(roster.entries, 1) <= roster.taken + 1
 }
 
 proof fn next_place(number: Int, mask: u32) {
