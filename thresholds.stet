@@ -3,18 +3,18 @@
 // Each trigger shares out its slack among its counters, and only hears from one that goes past its
 // share, so most increments wake no trigger at all. pools.stet does that, with the arithmetic in
 // round.stet. counters.stet keeps the wake-up points, and roster.stet the triggers themselves.
-// engine.stet joins them up.
+// engine.stet joins them up, and quotas.stet has the calls for quotas.
 
 pub module
 
-part engine, proofs/engine, proofs/work
+part book, engine, quotas, proofs/engine, proofs/work
 
 import ./counters { Counters, Due, Line, Position, Watch, have_own_positions, values_are_counts }
 import ./ledger { Ledger }
 import ./limits { narrow, tally }
 import ./pools {
-  Pools, growth_keeps_armed, is_due, is_settled, is_short, lines_keep_armed, nothing_is_due,
-  only_changes, positions_of, wakes_a_pool,
+  Base, Pools, growth_keeps_armed, is_due, is_settled, is_short, lines_keep_armed, nothing_is_due,
+  only_changes, positions_of, sum_of, wakes_a_pool,
 }
 import ./roster { Link, Owner, Roster, Trigger, first_is_lowest, nobody }
 import ./totals { Totals, is_increasing, same_sum, sum_at, sum_by_position, value_at }
@@ -41,6 +41,7 @@ Refusal is Shown {
 
 pub type Monitor<K: Key + Copy + Owned, Payload: Owned> {
   engine: Engine<K, Payload>,
+  book: Book<K>,
   // How many times a counter has woken a trigger.
   pub readonly wakes: Int,
   // How many rounds have begun, including each waiting trigger's first.
@@ -61,7 +62,7 @@ pub fn Monitor.new() -> Monitor<K, Payload> {
   claim every id: TriggerId { result.terms(id) is none }
   claim result.waiting_count() == 0
 
-  Monitor { engine: Engine.new(), wakes: 0, rounds: 0 }
+  Monitor { engine: Engine.new(), book: Book {}, wakes: 0, rounds: 0 }
 }
 
 // Returns a counter's value. Every counter starts at 0.
