@@ -9,13 +9,13 @@ type Engine<K: Key + Copy + Owned, Payload: Owned> {
   counters: Counters<K>,
   pools: Pools,
   roster: Roster<Payload>,
-  // The keys that each trigger was given, by its number.
+  // The keys that each trigger was given, and the base that it counts from, by its number.
   watched: ProofOnly<SpecMap<Int, Watched<K>>>,
   // Whose rounds and wakes the monitor has counted.
   ledger: ProofOnly<Ledger>,
 }
 
-type Watched<K: Owned> { keys: List<K>, positions: List<Position> }
+type Watched<K: Owned> { keys: List<K>, positions: List<Position>, base: Base = 0 }
 
 fn Engine.new() -> Engine<K, Payload> {
   claim result.is_sound() and result.is_at_rest() and result.roster.size == 0
@@ -146,6 +146,53 @@ inline fn Engine.watch_several(
   proof lines_keep_armed(admitted, @pools, @counters, pool)
   proof newcomer_keeps_sound(before, self, :pool(pool), number)
   :waiting(TriggerId { number })
+}
+
+// Sets a silent alert waiting for a level that its quota hasn't reached, and returns its pool. If
+// another of that quota's is in the pool `beside` and is no higher, this doesn't visit the members.
+fn Engine.arm(
+  edit self,
+  number: Int,
+  members: Members<K>,
+  base: Base,
+  level: Int,
+  take payload: Payload,
+  beside: u32? = none,
+) -> u32 {
+  pool = if beside is some(id) and level >= @pools.at(id).threshold {
+    id
+  } else {
+    @pools.admit(edit @counters, members.watches, level, base) else never
+  }
+
+  spec positions = positions_of(members.watches)
+  spec slack = level - (sum_at(@totals().values, positions) - base)
+  var line = @pools.at(pool).line
+  @roster.resume(edit line, number, pool, level, payload)
+  @pools.set_line(pool, line)
+  @watched =
+    proof_only(@watched.with_entry(number, Watched { keys: members.keys, positions, base }))
+  @ledger = proof_only(@ledger.with_restart(number, positions.size, level, slack))
+  pool
+}
+
+// Takes an alert out of its line, and returns whether it was waiting.
+fn Engine.withdraw(edit self, number: Int) -> Bool {
+  link = @roster.find(number) else return false
+  _ = @cancel(link)
+  true
+}
+
+// Takes these alerts out of their lines.
+fn Engine.withdraw_all(edit self, take numbers: List<Int>) {
+  // The first in a line goes last, or it would hand over to the others, at a visit to each counter.
+  numbers.sort_by_int(number => Int(@leads_a_pool(number)))
+  for number in numbers { _ = @withdraw(number) }
+}
+
+fn Engine.leads_a_pool(self, number: Int) -> Bool {
+  link = @roster.find(number) else return false
+  @roster.owner(link) is :pool(pool) and @pools.at(pool).line == link
 }
 
 // Adds to a counter, unless it's new or the amount would wake somebody or has to be refused.

@@ -38,7 +38,9 @@ proof fn slack_doubles_back(history: History, round: Int) {
 }
 
 // The histories are listed by their triggers' numbers. A number that was skipped has an empty one.
-pub spec data Ledger { histories: List<History> = [] }
+// An alert begins a new history each time that a call sets it waiting, and its earlier ones have
+// ended.
+pub spec data Ledger { histories: List<History> = [], ended: List<History> = [] }
 
 pub spec fn Ledger.get(self, number: Int) -> History {
   opaque
@@ -47,17 +49,18 @@ pub spec fn Ledger.get(self, number: Int) -> History {
 
 pub spec fn Ledger.wakes(self) -> Int {
   opaque
-  @histories.sum(history => history.wakes())
+  @histories.sum(history => history.wakes()) + @ended.sum(history => history.wakes())
 }
 
 pub spec fn Ledger.rounds(self) -> Int {
   opaque
-  @histories.sum(history => history.rounds.size)
+  @histories.sum(history => history.rounds.size) + @ended.sum(history => history.rounds.size)
 }
 
 pub spec fn Ledger.is_within_bounds(self) -> Bool {
   opaque
-  every history in @histories { history.is_within_bounds() }
+  (every history in @histories { history.is_within_bounds() })
+    and every history in @ended { history.is_within_bounds() }
 }
 
 // The ledger once a trigger has been registered, and has begun its first round.
@@ -78,9 +81,35 @@ pub spec fn Ledger.with_trigger(
 
   skipped = range_list(@histories.size, number).map(_ => History {})
   Ledger {
+    ..self,
     histories: @histories
       + skipped
       + [History { counters, threshold, rounds: [RoundLog { slack }] }],
+  }
+}
+
+// The ledger once an alert has been set waiting, and has begun a first round again.
+pub spec fn Ledger.with_restart(
+  self,
+  number: Int,
+  counters: Int,
+  level: Int,
+  slack: Int,
+) -> Ledger {
+  opaque
+
+  require number >= 0, counters >= 0, 1 <= slack <= level
+  claim result.only_changes(self, number)
+    and result.histories.size == max(@histories.size, number + 1)
+  claim result.wakes() == @wakes() and result.rounds() == @rounds() + 1
+  claim result.get(number).counters == counters and result.get(number).threshold == level
+  claim result.get(number).latest() == RoundLog { slack }
+
+  if number >= @histories.size { return @with_trigger(number, counters, level, slack) }
+  history = History { counters, threshold: level, rounds: [RoundLog { slack }] }
+  Ledger {
+    histories: @histories.with_item_at(number, history),
+    ended: @ended + [@histories[number]],
   }
 }
 
@@ -97,7 +126,7 @@ pub spec fn Ledger.with_wake(self, number: Int) -> Ledger {
   history = @get(number)
   latest = RoundLog { ..history.latest(), wakes: history.latest().wakes + 1 }
   rounds = history.rounds.with_item_at(history.rounds.size - 1, latest)
-  Ledger { histories: @histories.with_item_at(number, History { ..history, rounds }) }
+  Ledger { ..self, histories: @histories.with_item_at(number, History { ..history, rounds }) }
 }
 
 // The ledger once each of these triggers has been woken.
@@ -126,7 +155,7 @@ pub spec fn Ledger.with_round(self, number: Int, slack: Int) -> Ledger {
 
   history = @get(number)
   rounds = history.rounds + [RoundLog { slack }]
-  Ledger { histories: @histories.with_item_at(number, History { ..history, rounds }) }
+  Ledger { ..self, histories: @histories.with_item_at(number, History { ..history, rounds }) }
 }
 
 pub spec fn Ledger.may_wake(self, number: Int) -> Bool {

@@ -8,12 +8,16 @@ pub type QuotaId { number: Int }
 
 QuotaId is Equal
 
-pub type QuotaRefusal = closed
+// An alert that fires as it's registered has an id too, since it stays for later periods.
+pub type AlertRegistration<Payload: Owned> = waiting(TriggerId) | fired(Fired<Payload>)
+
+pub type QuotaRefusal = closed | level_too_low
 
 QuotaRefusal is Shown {
   fn text(self) -> Text {
     match self {
       :closed => "the quota is closed"
+      :level_too_low => "an alert's level has to be at least 1"
     }
   }
 }
@@ -31,31 +35,59 @@ pub fn Monitor.usage(self, quota: QuotaId) -> i128 fails QuotaRefusal {
 }
 
 // Makes these keys members of a quota. What their counters already hold isn't part of its usage.
-pub fn Monitor.join(edit self, quota: QuotaId, keys: [K]) fails QuotaRefusal {
+pub fn Monitor.join<K: Key + Copy + Owned, Payload: Owned + Copy>(
+  edit self,
+  quota: QuotaId,
+  keys: [K],
+) fails QuotaRefusal {
   open = @book.quotas.get(quota.number) else fail :closed
   members = @engine.members_with(open.members, keys)
-  @book.set_members(edit @engine, quota.number, members)
+  @book.set_members(edit @engine, quota.number, members, edit @rounds)
 }
 
 // Takes these keys out of a quota. What they used stays in its usage.
-pub fn Monitor.leave(edit self, quota: QuotaId, keys: [K]) fails QuotaRefusal {
+pub fn Monitor.leave<K: Key + Copy + Owned, Payload: Owned + Copy>(
+  edit self,
+  quota: QuotaId,
+  keys: [K],
+) fails QuotaRefusal {
   open = @book.quotas.get(quota.number) else fail :closed
   members = @engine.members_without(open.members, keys)
-  @book.set_members(edit @engine, quota.number, members)
+  @book.set_members(edit @engine, quota.number, members, edit @rounds)
 }
 
-// Ends a quota's period and returns its usage. The next starts at 0.
-pub fn Monitor.renew(edit self, quota: QuotaId) -> i128 fails QuotaRefusal {
+// Ends a quota's period and returns its usage. The next starts at 0, with all of its alerts
+// waiting.
+pub fn Monitor.renew<K: Key + Copy + Owned, Payload: Owned + Copy>(
+  edit self,
+  quota: QuotaId,
+) -> i128 fails QuotaRefusal {
   open = @book.quotas.get(quota.number) else fail :closed
   usage = open.usage(@engine)
-  @book.restart(edit @engine, quota.number, open.members, 0)
+  @book.restart(edit @engine, quota.number, open.members, 0, edit @rounds)
   usage
 }
 
-// Closes a quota for good, and returns its usage.
+// Closes a quota for good, cancels its alerts, and returns its usage.
 pub fn Monitor.close_quota(edit self, quota: QuotaId) -> i128 fails QuotaRefusal {
   open = @book.quotas.get(quota.number) else fail :closed
   usage = open.usage(@engine)
-  @book.close(quota.number)
+  @book.close(edit @engine, quota.number)
   usage
+}
+
+// Registers an alert, which fires each time that the quota's usage reaches `level`. If it's there
+// already, the alert fires now.
+pub fn Monitor.add_alert<K: Key + Copy + Owned, Payload: Owned + Copy>(
+  edit self,
+  quota: QuotaId,
+  level: Int,
+  take payload: Payload,
+) -> AlertRegistration<Payload> fails QuotaRefusal {
+  if not @book.quotas.has(quota.number) { fail :closed }
+  if level < 1 { fail :level_too_low }
+  number = @book.add_alert(edit @engine, Alert { quota: quota.number, level, payload })
+  id = TriggerId { number }
+  if @book.wait_if_short(edit @engine, number, edit @rounds) { return :waiting(id) }
+  :fired(Fired { id, payload: @book.alerts[number].payload })
 }

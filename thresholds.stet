@@ -41,7 +41,7 @@ Refusal is Shown {
 
 pub type Monitor<K: Key + Copy + Owned, Payload: Owned> {
   engine: Engine<K, Payload>,
-  book: Book<K>,
+  book: Book<K, Payload>,
   // How many times a counter has woken a trigger.
   pub readonly wakes: Int,
   // How many rounds have begun, including each waiting trigger's first.
@@ -161,7 +161,7 @@ fn Monitor.add_and_wake(edit self, key: K, amount: Int) -> List<Fired<Payload>> 
 }
 
 // Removes a trigger and returns its payload, or returns none if it has already fired or been
-// canceled.
+// canceled. An alert is removed even if it's silent.
 pub fn Monitor.cancel(edit self, id: TriggerId) -> Payload? {
   claim terminates
   claim never panics
@@ -173,11 +173,13 @@ pub fn Monitor.cancel(edit self, id: TriggerId) -> Payload? {
   claim every key: K { @value(key) == (old self).value(key) }
   claim @waiting_count() == (old self).waiting_count() - Int(result is not none)
 
+  if @book.alerts.has(id.number) { return @book.cancel(edit @engine, id.number) }
   link = try @engine.roster.find(id.number)
   @engine.cancel(link)
 }
 
-// Returns how much a trigger's sum still lacks, or none if it has fired or been canceled. This
+// Returns how much a trigger's sum still lacks, or none if it has fired or been canceled. For an
+// alert, that's its level less the usage, or none while it's silent. This
 // reads each of its counters.
 pub fn Monitor.remaining(self, id: TriggerId) -> Int? {
   claim never panics
@@ -193,7 +195,7 @@ pub fn Monitor.remaining(self, id: TriggerId) -> Int? {
   @engine.slack(link)
 }
 
-// Returns how many triggers are waiting.
+// Returns how many triggers are waiting, including alerts.
 pub fn Monitor.waiting_count(self) -> Size { @engine.roster.size }
 
 // The claims above are written in terms of these definitions.

@@ -1,5 +1,5 @@
 // Quotas and their alerts by example, through the package's public interface.
-import thresholds { Monitor }
+import thresholds { Fired, Monitor, QuotaId, TriggerId }
 
 type Names = Monitor<Text, Text>
 
@@ -8,6 +8,12 @@ const largest = Int.max_value()
 // Adds to a counter, and returns the names of the triggers that fired.
 fn add(edit monitor: Names, key: Str, amount: Int) -> List<Text> {
   monitor.add(key, amount).map(fired => fired.payload)
+}
+
+// Registers an alert that has to be left waiting.
+fn alert(edit monitor: Names, quota: QuotaId, level: Int, name: Str) -> TriggerId {
+  :waiting(id) = monitor.add_alert(quota, level, name) else panic("{name} fired at once")
+  id
 }
 
 test "usage is what members were given in this period, while they were members" {
@@ -44,4 +50,92 @@ test "a closed quota's id isn't used again" {
   _ = monitor.close_quota(first)
   expect monitor.open_quota(["ann"]) != first
   expect monitor.usage(first) fails :closed
+}
+
+test "alerts fire again in each period, with the same ids" {
+  var monitor = Names.new()
+  _ = add(edit monitor, "ann", 500)
+  quota = monitor.open_quota(["ann", "bo", "ann"])
+  a = alert(edit monitor, quota, 80, "A")
+  b = alert(edit monitor, quota, 100, "B")
+  expect monitor.usage(quota) == 0
+  expect add(edit monitor, "ann", 79) == []
+  expect add(edit monitor, "bo", 1) == ["A"]
+  expect add(edit monitor, "ann", 50) == ["B"]
+  expect add(edit monitor, "bo", 5) == [] and monitor.waiting_count() == 0
+  expect monitor.renew(quota) == 135
+  expect monitor.usage(quota) == 0 and monitor.waiting_count() == 2 and monitor.value("ann") == 629
+  expect monitor.add("bo", 100)
+    == [Fired<Text> { id: a, payload: "A" }, Fired<Text> { id: b, payload: "B" }]
+}
+
+test "quotas on the same counters renew on different dates" {
+  var monitor = Names.new()
+  team = monitor.open_quota(["ann", "bo"])
+  t = alert(edit monitor, team, 100, "T")
+  organization = monitor.open_quota(["ann", "bo", "cy"])
+  _ = alert(edit monitor, organization, 150, "O")
+  expect add(edit monitor, "ann", 90) == []
+  expect monitor.renew(team) == 90
+  expect add(edit monitor, "bo", 60) == ["O"] and monitor.remaining(t) == 40
+  expect monitor.renew(organization) == 150
+  expect add(edit monitor, "ann", 40) == ["T"]
+  expect monitor.usage(team) == 100 and monitor.usage(organization) == 40
+}
+
+test "an alert follows its quota's members" {
+  var monitor = Names.new()
+  _ = add(edit monitor, "cy", 1000)
+  quota = monitor.open_quota(["ann", "bo"])
+  a = alert(edit monitor, quota, 100, "A")
+  expect add(edit monitor, "ann", 30) == [] and add(edit monitor, "bo", 40) == []
+  monitor.join(quota, ["cy"])
+  monitor.leave(quota, ["bo", "dee"])
+  expect add(edit monitor, "bo", 500) == [] and monitor.usage(quota) == 70
+  monitor.join(quota, ["ann", "bo"])
+  expect monitor.usage(quota) == 70
+  expect add(edit monitor, "cy", 29) == []
+  expect add(edit monitor, "bo", 1) == ["A"]
+  monitor.leave(quota, ["ann", "bo", "cy"])
+  expect monitor.renew(quota) == 100
+  expect add(edit monitor, "ann", 100) == []
+  expect monitor.usage(quota) == 0 and monitor.remaining(a) == 100
+}
+
+test "an alert that's canceled, or whose quota is closed, is gone for good" {
+  var monitor = Names.new()
+  first = monitor.open_quota(["ann"])
+  a = alert(edit monitor, first, 10, "A")
+  b = alert(edit monitor, first, 20, "B")
+  expect add(edit monitor, "ann", 10) == ["A"]
+  expect monitor.cancel(a) == "A" and monitor.cancel(a) is none
+  _ = monitor.renew(first)
+  expect add(edit monitor, "ann", 10) == []
+  expect monitor.close_quota(first) == 10 and monitor.waiting_count() == 0
+  expect add(edit monitor, "ann", 100) == [] and monitor.cancel(b) is none
+
+  second = monitor.open_quota(["ann"])
+  _ = add(edit monitor, "ann", 7)
+  expect monitor.usage(first) fails :closed
+  expect monitor.renew(first) fails :closed
+  expect monitor.join(first, ["bo"]) fails :closed
+  expect monitor.leave(first, ["ann"]) fails :closed
+  expect monitor.close_quota(first) fails :closed
+  expect monitor.add_alert(first, each(0, 5), "C") fails :closed
+  expect monitor.usage(second) == 7
+}
+
+test "levels and usage are exact, whatever the counters hold" {
+  var monitor = Names.new()
+  _ = add(edit monitor, "ann", largest - 10)
+  _ = add(edit monitor, "bo", largest)
+  quota = monitor.open_quota(["ann", "bo", "cy", "dee"])
+  _ = alert(edit monitor, quota, 10, "A")
+  b = alert(edit monitor, quota, largest, "B")
+  expect monitor.add("ann", 11) fails :overflow
+  expect monitor.usage(quota) == 0
+  expect add(edit monitor, "ann", 10) == ["A"]
+  expect add(edit monitor, "cy", largest - 11) == [] and monitor.remaining(b) == 1
+  expect add(edit monitor, "dee", largest) == ["B"]
+  expect monitor.renew(quota) == 2 * i128(largest) - 1 and monitor.remaining(b) == largest
 }
