@@ -11,12 +11,13 @@ QuotaId is Equal
 // An alert that fires as it's registered has an id too, since it stays for later periods.
 pub type AlertRegistration<Payload: Owned> = waiting(TriggerId) | fired(Fired<Payload>)
 
-pub type QuotaRefusal = closed | level_too_low
+pub type QuotaRefusal = closed | no_such_alert | level_too_low
 
 QuotaRefusal is Shown {
   fn text(self) -> Text {
     match self {
       :closed => "the quota is closed"
+      :no_such_alert => "only an alert that still exists has a level to change"
       :level_too_low => "an alert's level has to be at least 1"
     }
   }
@@ -90,4 +91,20 @@ pub fn Monitor.add_alert<K: Key + Copy + Owned, Payload: Owned + Copy>(
   id = TriggerId { number }
   if @book.wait_if_short(edit @engine, number, edit @rounds) { return :waiting(id) }
   :fired(Fired { id, payload: @book.alerts[number].payload })
+}
+
+// Changes an alert's level. If it was waiting and the usage is already there, it fires and is
+// returned.
+pub fn Monitor.set_level<K: Key + Copy + Owned, Payload: Owned + Copy>(
+  edit self,
+  id: TriggerId,
+  level: Int,
+) -> Fired<Payload>? fails QuotaRefusal {
+  edit alert = @book.alerts.get(id.number) else fail :no_such_alert
+  if level < 1 { fail :level_too_low }
+  alert.level = level
+  was_waiting = @engine.withdraw(id.number)
+  is_waiting = @book.wait_if_short(edit @engine, id.number, edit @rounds)
+  if is_waiting or not was_waiting { return none }
+  Fired { id, payload: @book.alerts[id.number].payload }
 }

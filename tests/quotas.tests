@@ -102,6 +102,45 @@ test "an alert follows its quota's members" {
   expect monitor.usage(quota) == 0 and monitor.remaining(a) == 100
 }
 
+test "a change of level only fires an alert that it silences" {
+  var monitor = Names.new()
+  quota = monitor.open_quota(["ann"])
+  a = alert(edit monitor, quota, 500, "A")
+  b = alert(edit monitor, quota, 800, "B")
+  c = alert(edit monitor, quota, 1000, "C")
+  expect add(edit monitor, "ann", 900) == ["A", "B"]
+  for (id, level) in [(a, 750), (b, 1200), (c, 1500)] {
+    expect monitor.set_level(id, level) is none
+  }
+
+  expect monitor.waiting_count() == 2
+  expect add(edit monitor, "ann", 300) == ["B"]
+  expect monitor.set_level(c, 1200) == Fired<Text> { id: c, payload: "C" }
+  expect monitor.set_level(c, 1100) is none
+  expect monitor.set_level(c, 0) fails :level_too_low
+  expect monitor.add_alert(quota, -1, "D") fails :level_too_low
+  expect monitor.renew(quota) == 1200
+  expect monitor.remaining(a) == 750
+    and monitor.remaining(b) == 1200
+    and monitor.remaining(c) == 1100
+}
+
+test "alerts and plain triggers fire in the order they were first registered" {
+  var monitor = Names.new()
+  quota = monitor.open_quota(["ann"])
+  a = alert(edit monitor, quota, 10, "A")
+  _ = monitor.watch(["ann"], 25, "P")
+  _ = alert(edit monitor, quota, 5, "B")
+  expect add(edit monitor, "ann", 10) == ["A", "B"]
+  :fired(c) = monitor.add_alert(quota, 10, "C") else panic("it didn't fire at once")
+  expect c.payload == "C"
+  _ = monitor.renew(quota)
+  expect monitor.set_level(a, 15) is none and monitor.remaining(c.id) == 10
+  expect add(edit monitor, "ann", 15) == ["A", "P", "B", "C"]
+  _ = monitor.renew(quota)
+  expect add(edit monitor, "ann", 15) == ["A", "B", "C"]
+}
+
 test "an alert that's canceled, or whose quota is closed, is gone for good" {
   var monitor = Names.new()
   first = monitor.open_quota(["ann"])
@@ -123,6 +162,10 @@ test "an alert that's canceled, or whose quota is closed, is gone for good" {
   expect monitor.close_quota(first) fails :closed
   expect monitor.add_alert(first, each(0, 5), "C") fails :closed
   expect monitor.usage(second) == 7
+
+  :waiting(p) = monitor.watch(["ann"], 200, "P") else panic("it fired at once")
+  expect monitor.set_level(each(a, b, p), each(0, 5)) fails :no_such_alert
+  expect monitor.remaining(p) == 73
 }
 
 test "levels and usage are exact, whatever the counters hold" {
