@@ -1,9 +1,10 @@
 // Increments that wake nobody, beside a crowd of waiting triggers. test/quiet.sh counts their work.
 import thresholds { Monitor }
 
-// The crowd waits on counter 0, in its own line, in one pool, or in a pool for each trigger. In the
+// The crowd waits on counter 0, in its own line, in one pool, in a pool for each trigger, or as an
+// alert on each of many quotas. In the
 // last case the increments go to counters that are new.
-pub type Crowd = own_line | one_pool | many_pools | elsewhere
+pub type Crowd = own_line | one_pool | many_pools | many_quotas | elsewhere
 
 const most_triggers = 3000
 
@@ -19,10 +20,15 @@ pub fn add_quietly(crowd: Crowd, triggers: Int, increments: Int) -> Int {
     keys: List<Int> = match crowd {
       :own_line | :elsewhere => [0]
       :one_pool => [0, 1]
-      :many_pools => [0, n]
+      :many_pools | :many_quotas => [0, n]
     }
 
-    _ = monitor.watch(keys, 1_000_000 + n, n)
+    if crowd is :many_quotas {
+      quota = monitor.open_quota(keys)
+      _ = monitor.add_alert(quota, 1_000_000 + n, n)
+    } else {
+      _ = monitor.watch(keys, 1_000_000 + n, n)
+    }
   }
 
   for n in 1..=increments {

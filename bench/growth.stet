@@ -1,9 +1,10 @@
 // Steps whose cost should hardly grow with the size of the crowd. test/growth.sh counts their work.
 import thresholds { Monitor }
 
-// Waking one of many pools on a counter, joining and leaving a long line, or adding to the counters
-// of one wide trigger.
-pub type Job = crowded_counter | long_line | wide_trigger
+// Waking one of many pools on a counter, joining and leaving a long line, adding to the counters
+// of one wide trigger, making each call on a quota whose members are in many others, or renewing a
+// quota that has many members and alerts.
+pub type Job = crowded_counter | long_line | wide_trigger | quota_calls | large_renewal
 
 const far = 1 << 40
 
@@ -46,5 +47,39 @@ pub fn run(job: Job, size: Int, does_job: Bool) -> Int {
 
       monitor.wakes
     }
+    :quota_calls => {
+      for n in 1..=size {
+        _ = monitor.watch([0, n], far + n, n)
+        other = monitor.open_quota([0, n])
+        _ = monitor.add_alert(other, far + n, n)
+      }
+
+      if not does_job { return 0 }
+      for _ in 0..100 { make_each_call(edit monitor) }
+      100
+    }
+    :large_renewal => {
+      quota = monitor.open_quota(List.filled_by(size, key => key))
+
+      // Each level is shared by ten alerts, and the lowest come last.
+      for n in 0..size / 10 { _ = monitor.add_alert(quota, far - n / 10, n) }
+      if not does_job { return 0 }
+      for _ in 0..2 { _ = monitor.renew(quota) }
+      size
+    }
   }
+}
+
+fn make_each_call(edit monitor: Monitor<Int, Int>) {
+  quota = monitor.open_quota([0, 1])
+  _ = monitor.add_alert(quota, 200, 0)
+  :waiting(id) = monitor.add_alert(quota, 100, 0) else panic("it fired at once")
+  monitor.join(quota, [2])
+  monitor.leave(quota, [1])
+  _ = monitor.set_level(id, 50)
+  _ = monitor.usage(quota)
+  _ = monitor.remaining(id)
+  _ = monitor.renew(quota)
+  _ = monitor.cancel(id)
+  _ = monitor.close_quota(quota)
 }

@@ -1,6 +1,7 @@
 #!/bin/sh
-# Checks that a wake, and joining or leaving a line, cost little more in a large crowd than in a small
-# one. A crowd of 10,000 has twice the logarithm of one of 100, so its steps may take twice the work.
+# Checks that a wake, joining or leaving a line, and the calls on a quota cost little more in a large
+# crowd than in a small one. A crowd of 10,000 has twice the logarithm of one of 100, so its steps may
+# take twice the work. A renewal has a step for each member.
 set -e
 
 # Prints the steps and the work of `run($1)`.
@@ -16,7 +17,7 @@ step() {
   echo $((($2 - $4) / $1))
 }
 
-for job in crowded_counter long_line wide_trigger; do
+for job in crowded_counter long_line wide_trigger quota_calls large_renewal; do
   few=$(step $job 100)
   many=$(step $job 10000)
   echo "$job: $few units of work a step in a crowd of 100, and $many in one of 10000"

@@ -18,3 +18,21 @@ for kept in 0 1; do
   # A day leaves just its counter and the triggers that are kept.
   [ "$many" -le $((few + 40 * 1000)) ]
 done
+
+# Prints the most memory that $2 periods of job $1 held, each of which has to fire $3 alerts.
+periods() {
+  report=$(stet eval bench/periods.stet --cost "$1($2)")
+  case $report in *" => $(($2 * $3))"*) ;; *) echo "$report" >&2; exit 1 ;; esac
+  echo "$report" | sed -n 's/.* \([0-9]*\) bytes of heap at most.*/\1/p'
+}
+
+# Checks that job $1, which fires $2 alerts in a period, holds within 1% as much after many as after 3.
+compare() {
+  few=$(periods "$1" 3 "$2")
+  many=$(periods "$1" 100 "$2")
+  echo "$1: $few bytes for 3 periods, and $many for 100"
+  [ "$many" -le $((few + few / 100)) ]
+}
+
+compare renew_all 3030
+compare replace_all 303

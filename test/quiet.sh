@@ -17,7 +17,7 @@ increments() {
   echo $((with - without))
 }
 
-for crowd in own_line one_pool many_pools elsewhere; do
+for crowd in own_line one_pool many_pools many_quotas elsewhere; do
   few=$(increments $crowd 3)
   many=$(increments $crowd 3000)
   echo "$crowd: $few units of work beside 3 triggers, and $many beside 3000"

@@ -152,3 +152,53 @@ test "one trigger keeps its own bounds while others share its counters" {
     }
   }
 }
+
+test "an alert keeps to the bounds of its level in each period, whatever its counters hold" {
+  counters = each(1, 2, 50)
+  level = each(1, 1000, 1 << 40, Int.max_value() / 4)
+  spread = each(Spread.all)
+  fraction = each(2, 40)
+  keys = List.filled_by(counters, key => key)
+  var monitor = Monitor<Int, Int>.new(), rng = random.new(1)
+  for key in keys { _ = monitor.add(key, Int.max_value() - 3 * level) }
+  quota = monitor.open_quota(keys)
+  _ = monitor.add_alert(quota, level, 0)
+  for _ in 0..3 {
+    // Its first round has been counted already.
+    (wakes, rounds) = (monitor.wakes, monitor.rounds - 1)
+    var left = level, turn = 0
+    while left > 0 {
+      amount = max(left / fraction, 1)
+      left -= amount
+      expect monitor.add(spread.key(counters, turn, edit rng), amount).size == Int(left == 0)
+      turn += 1
+    }
+
+    expect monitor.rounds - rounds <= binary_digits(level)
+    expect monitor.wakes - wakes <= 2 * counters * (monitor.rounds - rounds)
+    expect monitor.renew(quota) == level
+  }
+}
+
+test "after a renewal, only the lowest of a quota's alerts is woken" {
+  var monitor = Monitor<Int, Int>.new()
+  quota = monitor.open_quota(List.filled_by(10, key => key))
+  for level in [1000, 800, 500] {
+    _ = monitor.add_alert(quota, level, 0)
+    _ = monitor.add(0, 100)  // This wakes it, so the next starts a line of its own.
+  }
+
+  _ = monitor.renew(quota)
+  wakes = monitor.wakes
+  for n in 0..500 { _ = monitor.add(n % 10, 1) }
+  expect monitor.wakes - wakes == wakes_on_the_way([500], 500)
+}
+
+test "a member that joins, or a stranger that leaves, doesn't even begin a round" {
+  var monitor = Monitor<Int, Int>.new()
+  quota = monitor.open_quota([0, 1])
+  _ = monitor.add_alert(quota, 100, 0)
+  monitor.join(quota, [1])
+  monitor.leave(quota, [2])
+  expect monitor.rounds == 1
+}
