@@ -15,7 +15,7 @@ type Engine<K: Key + Copy + Owned, Payload: Owned> {
   ledger: ProofOnly<Ledger>,
 }
 
-type Watched<K: Owned> { keys: List<K>, positions: List<Position>, base: Base = 0 }
+spec type Watched<K: Owned> { keys: List<K>, positions: List<Position>, base: Base = 0 }
 
 fn Engine.new() -> Engine<K, Payload> {
   claim result.is_sound() and result.is_at_rest() and result.roster.size == 0
@@ -51,6 +51,7 @@ fn Engine.watches_of(edit self, keys: [K]) -> List<Watch> {
   claim never panics
   claim @is_sound() and @is_at_rest() and @only_adds_keys(old self)
   claim @totals().has_positions(keys, positions_of(result))
+  claim every watch in result { watch.ticket == 0 }
 
   var watches = List<Watch>()
   watches.reserve(keys.size)
@@ -148,6 +149,33 @@ inline fn Engine.watch_several(
   :waiting(TriggerId { number })
 }
 
+// Returns the number for a new alert, which is silent.
+fn Engine.reserve(edit self) -> Int {
+  proved require @is_sound()
+  claim terminates
+  claim never panics except [narrow, tally]
+  claim @is_sound() and @has_terms_of(old self) and @terms(result) is none
+  claim @roster.size == old @roster.size
+  claim old @roster.next_number <= result < @roster.next_number
+  claim not (old @roster.reserved).has(result)
+  claim identical(@roster.reserved, (old @roster.reserved).with_key(result))
+
+  number = @roster.reserve()
+  proof reserving_keeps_sound(old self, self)
+  number
+}
+
+// Gives up a silent alert's number.
+fn Engine.release(edit self, number: Int) {
+  proved require @is_sound() and @roster.is_silent(number)
+  claim never panics
+  claim @is_sound() and @has_terms_of(old self) and @roster.size == old @roster.size
+  claim identical(@roster.reserved, (old @roster.reserved).without(number))
+
+  @roster.release(number)
+  proof reserving_keeps_sound(old self, self)
+}
+
 // Sets a silent alert waiting for a level that its quota hasn't reached, and returns its pool. If
 // another of that quota's is in the pool `beside` and is no higher, this doesn't visit the members.
 fn Engine.arm(
@@ -159,39 +187,89 @@ fn Engine.arm(
   take payload: Payload,
   beside: u32? = none,
 ) -> u32 {
+  proved require @is_sound() and @is_at_rest() and @roster.is_silent(number)
+  proved require members.are_in(@totals()) and 0 <= @totals().sum(members.keys) - base < level
+  proved require if beside is some(id) { @has_pool_on(id, members, base) }
+  claim terminates
+  claim never panics except [narrow]
+  claim @is_sound() and @is_at_rest() and @has_pool_on(result, members, base)
+  claim @only_changes_terms(old self, number) and @has_charged(old self, 0, 1)
+  claim identical(
+    @terms(number),
+    some(Terms { keys: members.keys, threshold: base + level, payload: old payload }),
+  )
+  claim @roster.size == old @roster.size + 1
+
+  spec positions = positions_of(members.watches)
+  spec slack = level - (sum_at(@totals().values, positions) - base)
+  proof look_at_members(@counters, members)
   pool = if beside is some(id) and level >= @pools.at(id).threshold {
     id
   } else {
     @pools.admit(edit @counters, members.watches, level, base) else never
   }
 
-  spec positions = positions_of(members.watches)
-  spec slack = level - (sum_at(@totals().values, positions) - base)
+  spec admitted = @pools
+  proof look_at(old self, :pool(pool))
+  proof look_at_histories(old self, :pool(pool))
   var line = @pools.at(pool).line
   @roster.resume(edit line, number, pool, level, payload)
   @pools.set_line(pool, line)
   @watched =
     proof_only(@watched.with_entry(number, Watched { keys: members.keys, positions, base }))
   @ledger = proof_only(@ledger.with_restart(number, positions.size, level, slack))
+  proof lines_keep_armed(admitted, @pools, @counters, pool)
+  proof newcomer_keeps_sound(old self, self, :pool(pool), number)
   pool
 }
 
 // Takes an alert out of its line, and returns whether it was waiting.
 fn Engine.withdraw(edit self, number: Int) -> Bool {
+  proved require @is_sound() and @is_at_rest()
+  claim terminates
+  claim never panics
+  claim @is_sound() and @is_at_rest() and identical(@ledger, old @ledger)
+  claim @only_changes_terms(old self, number) and @terms(number) is none
+  claim result == ((old self).terms(number) is not none)
+  claim @roster.size == old @roster.size - Int(result)
+
   link = @roster.find(number) else return false
   _ = @cancel(link)
   true
 }
 
 // Takes these alerts out of their lines.
-fn Engine.withdraw_all(edit self, take numbers: List<Int>) {
+fn Engine.withdraw_all(edit self, numbers: [Int]) {
+  proved require @is_sound() and @is_at_rest()
+  claim terminates
+  claim never panics
+  claim @is_sound() and @is_at_rest() and identical(@ledger, old @ledger)
+  claim @only_withdraws(old self, numbers) and every number in numbers { @terms(number) is none }
+
   // The first in a line goes last, or it would hand over to the others, at a visit to each counter.
-  numbers.sort_by_int(number => Int(@leads_a_pool(number)))
-  for number in numbers { _ = @withdraw(number) }
+  var leaders = List<Int>()
+  for done, each in numbers {
+    invariant @is_sound() and @is_at_rest() and @only_withdraws(old self, numbers)
+    invariant every number in leaders { numbers.has(number) }
+    invariant every number in numbers[..done] { leaders.has(number) or @terms(number) is none }
+
+    if @leads_a_pool(each) { leaders.push(each) } else { _ = @withdraw(each) }
+  }
+
+  for done, each in leaders {
+    invariant @is_sound() and @is_at_rest() and @only_withdraws(old self, numbers)
+    invariant every number in numbers { leaders[done..].has(number) or @terms(number) is none }
+
+    _ = @withdraw(each)
+  }
 }
 
 fn Engine.leads_a_pool(self, number: Int) -> Bool {
+  proved require @is_sound()
+  claim never panics
+
   link = @roster.find(number) else return false
+  proof have_its_sum(self, @roster.owner(link))
   @roster.owner(link) is :pool(pool) and @pools.at(pool).line == link
 }
 

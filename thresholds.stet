@@ -7,7 +7,7 @@
 
 pub module
 
-part book, engine, quotas, proofs/engine, proofs/work
+part book, engine, quotas, proofs/book, proofs/engine, proofs/work
 
 import ./counters { Counters, Due, Line, Position, Watch, have_own_positions, values_are_counts }
 import ./ledger { Ledger }
@@ -17,7 +17,7 @@ import ./pools {
   only_changes, positions_of, sum_of, wakes_a_pool,
 }
 import ./roster { Link, Owner, Roster, Trigger, first_is_lowest, nobody }
-import ./totals { Totals, is_increasing, same_sum, sum_at, sum_by_position, value_at }
+import ./totals { Totals, is_increasing, same_sum, sum_at, sum_by_position, sum_gains, value_at }
 
 // Names a trigger in the monitor that it came from. A monitor never uses an id twice.
 pub type TriggerId { number: Int }
@@ -200,8 +200,9 @@ pub fn Monitor.waiting_count(self) -> Size { @engine.roster.size }
 
 // The claims above are written in terms of these definitions.
 
-// What a trigger was registered with. Only claims use this.
-pub data Terms<K: Owned, Payload: Owned> { keys: List<K>, threshold: Int, payload: Payload }
+// What a plain trigger was registered with. A waiting alert has terms too, whose keys are its
+// quota's members, and whose threshold is what their sum will be when the usage reaches its level.
+pub spec data Terms<K: Owned, Payload: Owned> { keys: List<K>, threshold: Int, payload: Payload }
 
 // A trigger's terms, if it's waiting.
 pub spec fn Monitor.terms(self, id: TriggerId) -> Terms<K, Payload>? { @engine.terms(id.number) }

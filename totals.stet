@@ -71,6 +71,16 @@ pub spec fn Totals.grew_from(self, before: Totals<K>) -> Bool {
     and every at: u32 { value_at(before.values, at) <= value_at(@values, at) }
 }
 
+// All that has been accepted.
+pub spec fn Totals.in_all(self) -> Int { @values.sum() }
+
+// There may be new counters, at 0.
+pub spec fn Totals.extends(self, before: Totals<K>) -> Bool {
+  @grew_from(before)
+    and @in_all() == before.in_all()
+    and every key: K { @value(key) == before.value(key) }
+}
+
 // Adding up counters by position gives the same as adding them up by key.
 pub proof fn sum_by_position<K: Key>(totals: Totals<K>, keys: [K], positions: [u32]) {
   require totals.is_one_to_one(), totals.has_positions(keys, positions)
@@ -90,4 +100,20 @@ pub proof fn sum_by_position<K: Key>(totals: Totals<K>, keys: [K], positions: [u
 pub proof fn same_sum<K: Key>(before: Totals<K>, after: Totals<K>, keys: [K]) {
   require every key in keys { after.value(key) == before.value(key) }
   claim after.sum(keys) == before.sum(keys)
+}
+
+// An increment is added once to the sum of any keys that include its own.
+pub proof fn sum_gains<K: Key>(
+  before: Totals<K>,
+  after: Totals<K>,
+  keys: [K],
+  key: K,
+  amount: Int,
+) {
+  require after.value(key) == before.value(key) + amount
+  require every other: K { other == key or after.value(other) == before.value(other) }
+  claim after.sum(keys) == before.sum(keys) + if keys.has(key) { amount } else { 0 }
+  decreases keys.size
+
+  if keys.size > 0 { sum_gains(before, after, keys[..keys.size - 1], key, amount) }
 }

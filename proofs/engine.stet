@@ -10,11 +10,17 @@ spec fn Engine.watched_by(self, number: Int) -> Watched<K> {
 
 spec fn Engine.terms(self, number: Int) -> Terms<K, Payload>? {
   trigger = @roster.numbered(number) else return none
-  Terms { keys: @watched_by(number).keys, threshold: trigger.threshold, payload: trigger.payload }
+  watched = @watched_by(number)
+  Terms {
+    keys: watched.keys,
+    threshold: watched.base + trigger.threshold,
+    payload: trigger.payload,
+  }
 }
 
 spec fn Engine.sum_for(self, trigger: Trigger<Payload>) -> Int {
-  sum_at(@totals().values, @watched_by(trigger.number).positions)
+  watched = @watched_by(trigger.number)
+  sum_at(@totals().values, watched.positions) - watched.base
 }
 
 // This holds even partway through an `add`.
@@ -62,12 +68,14 @@ spec fn Engine.waits_for_first(self, owner: Owner) -> Bool {
   }
 }
 
-// The trigger's owner watches just the counters that the trigger was given.
+// The trigger's owner watches just the counters that the trigger was given, from the same base.
 spec fn Engine.has_its_counters(self, trigger: Trigger<Payload>) -> Bool {
   positions = @watched_by(trigger.number).positions
+  base = @watched_by(trigger.number).base
   match trigger.owner {
-    :counter(at) => at < @counters.size() and positions.size == 1 and positions[0] == at
-    :pool(id) => @pools.get(id) is some(pool) and pool.positions() == positions
+    :counter(at) =>
+      at < @counters.size() and positions.size == 1 and positions[0] == at and base == 0
+    :pool(id) => @pools.get(id) is some(pool) and pool.is_on(positions, base)
   }
 }
 
@@ -79,8 +87,7 @@ spec fn knows_positions<K: Key + Owned>(totals: Totals<K>, watched: Watched<K>) 
 // There may be new counters, at 0. Nothing else has changed.
 spec fn Engine.only_adds_keys(self, before: Engine<K, Payload>) -> Bool {
   identical(self, Engine { ..before, counters: @counters })
-    and @totals().grew_from(before.totals())
-    and (every key: K { @totals().value(key) == before.totals().value(key) })
+    and @totals().extends(before.totals())
     and every at: Position { @counters.value_at(at) == before.counters.value_at(at) }
 }
 
@@ -93,7 +100,7 @@ spec fn Engine.has_registered(
   payload: Payload,
   result: Registration<Payload>,
 ) -> Bool {
-  (every key: K { @totals().value(key) == before.totals().value(key) }) and match result {
+  @totals().extends(before.totals()) and match result {
     :fired(returned) => before.totals().sum(keys) >= threshold
       and identical(returned, payload)
       and identical(@roster, before.roster)
@@ -101,6 +108,7 @@ spec fn Engine.has_registered(
       and identical(@ledger, before.ledger)
     :waiting(id) => before.totals().sum(keys) < threshold
       and before.roster.next_number <= id.number < @roster.next_number
+      and not @roster.reserved.has(id.number)
       and @roster.size == before.roster.size + 1
       and @has_charged(before, 0, 1)
       and identical(@terms(id.number), some(Terms { keys, threshold, payload }))
@@ -108,6 +116,27 @@ spec fn Engine.has_registered(
         other == id.number or identical(@terms(other), before.terms(other))
       }
   }
+}
+
+// Only this trigger's terms have changed, and no counter has.
+spec fn Engine.only_changes_terms(self, before: Engine<K, Payload>, number: Int) -> Bool {
+  identical(@totals(), before.totals()) and every other: Int {
+    other == number or identical(@terms(other), before.terms(other))
+  }
+}
+
+spec fn Engine.only_withdraws(self, before: Engine<K, Payload>, numbers: [Int]) -> Bool {
+  identical(@totals(), before.totals()) and every number: Int {
+    numbers.has(number) or identical(@terms(number), before.terms(number))
+  }
+}
+
+spec fn Engine.has_terms_of(self, before: Engine<K, Payload>) -> Bool {
+  every number: Int { identical(@terms(number), before.terms(number)) }
+}
+
+spec fn Engine.has_pool_on(self, id: u32, members: Members<K>, base: Int) -> Bool {
+  @pools.get(id) is some(pool) and pool.is_on(positions_of(members.watches), base)
 }
 
 // What an `add` that succeeds promises.
@@ -119,6 +148,8 @@ spec fn Engine.has_added(
   fired: [Fired<Payload>],
 ) -> Bool {
   amount >= 0
+    and @totals().grew_from(before.totals())
+    and @totals().in_all() == before.totals().in_all() + amount
     and @totals().value(key) == before.totals().value(key) + amount <= Int.max_value()
     and (every other: K {
       other == key or @totals().value(other) == before.totals().value(other)
@@ -290,6 +321,7 @@ proof fn all_are_short<K: Key + Copy + Owned, Payload: Owned>(engine: Engine<K, 
   claim every link: Link {
     if engine.roster.get(link) is some(trigger) {
       engine.totals().sum(engine.watched_by(trigger.number).keys)
+          - engine.watched_by(trigger.number).base
         == engine.sum_for(trigger)
         < trigger.threshold
     }
@@ -340,6 +372,20 @@ proof fn growth_keeps_sound<K: Key + Copy + Owned, Payload: Owned>(
   growth_keeps_armed(after.pools, before.counters, after.counters)
   unfold before.is_in_line()
   prove every number: Int { knows_positions(after.totals(), after.watched_by(number)) }
+}
+
+// Numbers can be reserved or released without disturbing any trigger.
+proof fn reserving_keeps_sound<K: Key + Copy + Owned, Payload: Owned>(
+  before: Engine<K, Payload>,
+  after: Engine<K, Payload>,
+) {
+  require before.is_sound(), identical(after, Engine { ..before, roster: after.roster })
+  require after.roster.is_valid(), after.roster.has_triggers_of(before.roster)
+  require after.roster.next_number >= before.roster.next_number
+  claim after.is_sound() and after.has_terms_of(before)
+
+  unfold before.is_in_line()
+  unfold before.is_accounted_for()
 }
 
 // Only this owner and its line have changed, and it's waiting for the first in that line again.

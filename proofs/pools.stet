@@ -265,6 +265,22 @@ proof fn stays_armed<K: Key + Copy + Owned>(
   }
 
   claim pool.is_armed(after, id)
+
+  sum_le(
+    pool.positions(),
+    at => value_at(before.totals.values, at),
+    at => value_at(after.totals.values, at),
+  )
+  unfold is_armed(
+    before, id, pool.watches, pool.base, pool.round, pool.threshold, pool.opening_slack,
+  )
+  prove every watch in pool.watches { after.wakeup(watch) == before.wakeup(watch) }
+  sum_same(pool.watches, watch => point_at(before, watch), watch => point_at(after, watch))
+  prove owns(after, pool.watches, id)
+  prove pool.base <= sum_at(after.totals.values, pool.positions())
+  unfold is_armed(
+    after, id, pool.watches, pool.base, pool.round, pool.threshold, pool.opening_slack,
+  )
 }
 
 proof fn others_stay_armed<K: Key + Copy + Owned>(
@@ -302,6 +318,11 @@ pub proof fn growth_keeps_armed<K: Key + Copy + Owned>(
   claim pools.are_armed(after)
 
   unfold pools.are_armed(before)
+  prove every id: u32 {
+    if pools.get(id) is some(pool) { pool.is_armed(after, id) }
+  } by {
+    if pools.get(id) is some(pool) { stays_armed(pool, before, after, id) }
+  }
 }
 
 pub proof fn lines_keep_armed<K: Key + Copy + Owned>(
