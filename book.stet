@@ -23,16 +23,38 @@ type Alert<Payload: Owned> { quota: Int, level: Int, payload: Payload }
 type Members<K: Owned> {
   // These are in increasing order of position, and have no tickets.
   watches: List<Watch>,
-  keys: ProofOnly<List<K>>,
+  keys: ProofOnly<Keys<K>>,
 }
 
+// The prover only knows that a proof's keys are valid values of their type if they're in a record.
+spec type Keys<K: Owned> { list: List<K> }
+
 fn Quota.usage<K: Key + Copy + Owned, Payload: Owned>(self, engine: Engine<K, Payload>) -> i128 {
+  proved require engine.is_sound() and @fits(engine.totals())
+  claim never panics
+  claim result == @used(engine.totals())
+
+  proof look_at_members(engine.counters, @members)
   sum_of(engine.counters, @members.watches) - @base
 }
 
 // Opens a quota, and returns its number.
 fn Book.open(edit self, edit engine: Engine<K, Payload>, keys: [K]) -> Int {
-  members = engine.members_with(Members { watches: [], keys: proof_only([]) }, keys)
+  proved require engine.is_sound() and engine.is_at_rest() and @agrees_with(engine)
+  claim terminates
+  claim never panics except [tally]
+  claim engine.is_sound() and engine.is_at_rest() and @agrees_with(engine)
+  claim engine.only_adds_keys(old engine) and @has_other_quotas_of(old self, result)
+  claim result == old @next_number and @next_number == result + 1 and not (old @quotas).has(result)
+  claim @quotas.get(result) is some(quota)
+    and identical(quota.members.keys.list, keys)
+    and quota.used(engine.totals()) == 0
+
+  members =
+    engine.members_with(Members { watches: [], keys: proof_only(Keys<K> { list: [] }) }, keys)
+  proof plain_calls_keep_quotas(self, old engine, engine)
+  proof look_at_members(engine.counters, members)
+  proof all_is_bounded(engine.counters)
   base = Base(sum_of(engine.counters, members.watches))
   number = @next_number
   tally(edit @next_number)
@@ -41,11 +63,39 @@ fn Book.open(edit self, edit engine: Engine<K, Payload>, keys: [K]) -> Int {
 }
 
 fn Book.close(edit self, edit engine: Engine<K, Payload>, number: Int) {
+  proved require engine.is_sound() and engine.is_at_rest() and @agrees_with(engine)
+  proved require @quotas.has(number)
+  claim terminates
+  claim never panics
+  claim engine.is_sound() and engine.is_at_rest() and @agrees_with(engine)
+  claim engine.only_changes_alerts(old engine, old self, number)
+    and identical(engine.ledger, old engine.ledger)
+  claim not @quotas.has(number) and @has_other_quotas_of(old self, number)
+  claim every each: Int {
+    if (old self).is_alert_on(each, number) {
+      not @alerts.has(each) and engine.terms(each) is none
+    } else {
+      identical(@alerts.get(each), (old @alerts).get(each))
+    }
+  }
+
+  prove @is_sound(engine)
   quota = @quotas.swap_remove(number) else never
   alerts = quota.alerts.keys()
   engine.withdraw_all(alerts)
-  for alert in alerts {
-    engine.roster.release(alert)
+  spec withdrawn = engine
+  for done, alert in alerts {
+    invariant engine.is_sound() and engine.has_terms_of(withdrawn)
+    invariant every each: Int {
+      @alerts.has(each) == engine.roster.reserved.has(each)
+        and if alerts[..done].has(each) {
+          not @alerts.has(each)
+        } else {
+          identical(@alerts.get(each), (old @alerts).get(each))
+        }
+    }
+
+    engine.release(alert)
     _ = @alerts.swap_remove(alert)
   }
 }
@@ -58,8 +108,28 @@ fn Book.set_members<K: Key + Copy + Owned, Payload: Owned + Copy>(
   take members: Members<K>,
   edit rounds: Int,
 ) {
+  proved require engine.is_sound() and engine.is_at_rest() and @agrees_with(engine)
+  proved require @quotas.has(number) and members.are_in(engine.totals())
+  claim terminates
+  claim never panics except [narrow, tally]
+  claim engine.is_sound() and engine.is_at_rest() and @agrees_with(engine)
+  claim engine.only_changes_alerts(old engine, old self, number)
+    and @has_other_quotas_of(old self, number)
+  claim engine.has_charged(old engine, 0, rounds - old rounds)
+  claim (old @quotas).get(number) is some(was)
+    and @quotas.get(number) is some(quota)
+    and quota.used(engine.totals()) == was.used(engine.totals())
+    and every key: K {
+      quota.members.keys.list.has(key) == (old members).keys.list.has(key)
+    }
+
+  prove @is_sound(engine)
   quota = @quotas[number]
-  if members.watches == quota.members.watches { return }
+  if members.watches == quota.members.watches {
+    proof same_members(engine.counters, members, quota.members)
+    return
+  }
+
   @restart(edit engine, number, members, quota.usage(engine), edit rounds)
 }
 
@@ -72,17 +142,72 @@ fn Book.restart<K: Key + Copy + Owned, Payload: Owned + Copy>(
   usage: i128,
   edit rounds: Int,
 ) {
+  proved require engine.is_sound() and engine.is_at_rest() and @agrees_with(engine)
+  proved require @quotas.has(number) and members.are_in(engine.totals())
+  proved require 0 <= usage <= engine.totals().in_all()
+  claim terminates
+  claim never panics except [narrow, tally]
+  claim engine.is_sound() and engine.is_at_rest() and @agrees_with(engine)
+  claim engine.only_changes_alerts(old engine, old self, number)
+    and @has_other_quotas_of(old self, number)
+  claim engine.has_charged(old engine, 0, rounds - old rounds)
+  claim @quotas.get(number) is some(quota)
+    and identical(quota.members, old members)
+    and quota.used(engine.totals()) == usage
+
+  prove @is_sound(engine)
+  proof look_at_members(engine.counters, members)
+  proof all_is_bounded(engine.counters)
   edit quota = @quotas[number]
   quota.base = Base(sum_of(engine.counters, members.watches) - usage)
   quota.members = members
+  engine.withdraw_all(quota.alerts.keys())
+  @arm_all(edit engine, number, usage, edit rounds)
+}
 
-  var alerts = quota.alerts.keys()
-  engine.withdraw_all(alerts)
+// Sets waiting those of a quota's alerts that are above its usage. They all have to be silent.
+fn Book.arm_all<K: Key + Copy + Owned, Payload: Owned + Copy>(
+  self,
+  edit engine: Engine<K, Payload>,
+  number: Int,
+  usage: i128,
+  edit rounds: Int,
+) {
+  proved require engine.is_sound() and engine.is_at_rest() and @is_sound(engine)
+  proved require @quotas.get(number) is some(open) and usage == open.used(engine.totals())
+  proved require every each: Int {
+    if @is_alert_on(each, number) { engine.terms(each) is none }
+  }
 
-  // The lowest goes first, so that the others line up behind it.
-  alerts.sort_by_int(each => @alerts[each].level)
+  claim terminates
+  claim never panics except [narrow, tally]
+  claim engine.is_sound() and engine.is_at_rest()
+  claim engine.only_changes_alerts(old engine, self, number)
+  claim engine.has_charged(old engine, 0, rounds - old rounds)
+  claim every each: Int {
+    if @is_alert_on(each, number) { identical(engine.terms(each), @terms(engine.totals(), each)) }
+  }
+
+  quota = @quotas[number]
+  alerts = @lowest_first(quota.alerts)
   var pool: u32? = none
-  for each in alerts {
+  for done, each in alerts {
+    invariant engine.is_sound()
+      and engine.is_at_rest()
+      and identical(engine.totals(), (old engine).totals())
+    invariant engine.has_charged(old engine, 0, rounds - old rounds)
+    invariant if pool is some(id) { engine.has_pool_on(id, quota.members, quota.base) }
+    invariant every other: Int {
+      identical(
+        engine.terms(other),
+        if alerts[..done].has(other) {
+          @terms((old engine).totals(), other)
+        } else {
+          (old engine).terms(other)
+        },
+      )
+    }
+
     alert = @alerts[each]
     if usage < alert.level {
       pool = engine.arm(each, quota.members, quota.base, alert.level, alert.payload, pool)
@@ -91,9 +216,35 @@ fn Book.restart<K: Key + Copy + Owned, Payload: Owned + Copy>(
   }
 }
 
+// If alerts are armed in this order, the others line up behind the first.
+fn Book.lowest_first(self, alerts: Set<Int>) -> List<Int> {
+  proved require every each: Int {
+    if alerts.has(each) { @alerts.has(each) }
+  }
+
+  claim terminates
+  claim never panics
+  claim is_permutation(result, alerts.keys())
+
+  var numbers = alerts.keys()
+  numbers.sort_by_int(each => @alerts[each].level)
+  numbers
+}
+
 // Adds a silent alert to a quota, and returns its number.
 fn Book.add_alert(edit self, edit engine: Engine<K, Payload>, take alert: Alert<Payload>) -> Int {
-  number = engine.roster.reserve()
+  proved require engine.is_sound() and engine.is_at_rest() and @agrees_with(engine)
+  proved require @quotas.has(alert.quota) and alert.level >= 1
+  claim terminates
+  claim never panics except [narrow, tally]
+  claim engine.is_sound() and @is_sound(engine)
+  claim engine.has_terms_of(old engine) and engine.terms(result) is none
+  claim old engine.roster.next_number <= result < engine.roster.next_number
+  claim not (old @alerts).has(result) and identical(@alerts.get(result), some(old alert))
+  claim @has_other_alerts_of(old self, result) and @counts_as(old self)
+
+  prove @is_sound(engine)
+  number = engine.reserve()
   @quotas[alert.quota].alerts.add(number)
   @alerts[number] = alert
   number
@@ -106,6 +257,15 @@ fn Book.wait_if_short<K: Key + Copy + Owned, Payload: Owned + Copy>(
   number: Int,
   edit rounds: Int,
 ) -> Bool {
+  proved require engine.is_sound() and engine.is_at_rest() and @is_sound(engine)
+  proved require @alerts.has(number) and engine.terms(number) is none
+  claim terminates
+  claim never panics except [narrow, tally]
+  claim engine.is_sound() and engine.is_at_rest() and engine.only_changes_terms(old engine, number)
+  claim engine.has_charged(old engine, 0, rounds - old rounds)
+  claim identical(engine.terms(number), @terms(engine.totals(), number))
+  claim result == (engine.terms(number) is not none)
+
   alert = @alerts[number]
   quota = @quotas[alert.quota]
   if quota.usage(engine) >= alert.level { return false }
@@ -116,31 +276,71 @@ fn Book.wait_if_short<K: Key + Copy + Owned, Payload: Owned + Copy>(
 
 // Removes an alert for good, and returns its payload.
 fn Book.cancel(edit self, edit engine: Engine<K, Payload>, number: Int) -> Payload {
+  proved require engine.is_sound() and engine.is_at_rest() and @agrees_with(engine)
+  proved require @alerts.has(number)
+  claim terminates
+  claim never panics
+  claim engine.is_sound() and engine.is_at_rest() and @agrees_with(engine)
+  claim engine.only_changes_terms(old engine, number) and engine.terms(number) is none
+  claim engine.roster.size == old engine.roster.size - Int((old engine).terms(number) is not none)
+  claim identical(engine.ledger, old engine.ledger)
+  claim not @alerts.has(number) and @has_other_alerts_of(old self, number) and @counts_as(old self)
+  claim (old @alerts).get(number) is some(was) and identical(result, was.payload)
+
+  prove @is_sound(engine)
   alert = @alerts.swap_remove(number) else never
   @quotas[alert.quota].alerts.swap_remove(number)
   _ = engine.withdraw(number)
-  engine.roster.release(number)
+  engine.release(number)
   alert.payload
 }
 
 // Returns the members once these keys have joined.
 fn Engine.members_with(edit self, members: Members<K>, keys: [K]) -> Members<K> {
-  var watches = members.watches + @watches_of(keys)
+  proved require @is_sound() and @is_at_rest() and members.are_in(@totals())
+  claim terminates
+  claim never panics
+  claim @is_sound() and @is_at_rest() and @only_adds_keys(old self)
+  claim result.are_in(@totals()) and identical(result.keys.list, members.keys.list + keys)
+
+  newcomers = @watches_of(keys)
+  spec more = newcomers
+  proof members_stay(members, (old self).totals(), @totals())
+  proof look_at_members(@counters, members)
+  var watches = members.watches + newcomers
   watches.sort_by_int(watch => watch.counter)
+  spec sorted = watches
   watches.dedup()
+  proof dedup_keeps_members(sorted)
+  proof joins_the_positions(@totals(), members.keys.list, members.watches, keys, more, watches)
   watches.shrink_to_fit()
-  Members { watches, keys: proof_only(members.keys + keys) }
+  Members { watches, keys: proof_only(Keys { list: members.keys.list + keys }) }
 }
 
 // Returns the members once these keys have left. It adds no counter for a key that has none.
 fn Engine.members_without(self, members: Members<K>, keys: [K]) -> Members<K> {
+  proved require @is_sound() and members.are_in(@totals())
+  claim terminates
+  claim never panics
+  claim result.are_in(@totals())
+  claim every key: K {
+    result.keys.list.has(key) == (members.keys.list.has(key) and not keys.has(key))
+  }
+
+  proof have_own_positions(@counters)
+  proof look_at_members(@counters, members)
   var leavers = Set<Position>()
-  for key in keys {
+  for done, key in keys {
+    invariant every other: K {
+      if @totals().position(other) is some(at) { leavers.has(at) == keys[..done].has(other) }
+    }
+
     if @counters.find(key) is some(at) { leavers.add(at) }
   }
 
+  proof drops_the_positions(@totals(), members.keys.list, members.watches, keys, leavers)
   Members {
     watches: members.watches.filter(watch => not leavers.has(watch.counter)),
-    keys: proof_only(members.keys.filter(key => not keys.has(key))),
+    keys: proof_only(Keys { list: members.keys.list.filter(key => not keys.has(key)) }),
   }
 }

@@ -188,7 +188,7 @@ fn Engine.arm(
   beside: u32? = none,
 ) -> u32 {
   proved require @is_sound() and @is_at_rest() and @roster.is_silent(number)
-  proved require members.are_in(@totals()) and 0 <= @totals().sum(members.keys) - base < level
+  proved require members.are_in(@totals()) and 0 <= @totals().sum(members.keys.list) - base < level
   proved require if beside is some(id) { @has_pool_on(id, members, base) }
   claim terminates
   claim never panics except [narrow]
@@ -196,7 +196,7 @@ fn Engine.arm(
   claim @only_changes_terms(old self, number) and @has_charged(old self, 0, 1)
   claim identical(
     @terms(number),
-    some(Terms { keys: members.keys, threshold: base + level, payload: old payload }),
+    some(Terms { keys: members.keys.list, threshold: base + level, payload: old payload }),
   )
   claim @roster.size == old @roster.size + 1
 
@@ -216,7 +216,7 @@ fn Engine.arm(
   @roster.resume(edit line, number, pool, level, payload)
   @pools.set_line(pool, line)
   @watched =
-    proof_only(@watched.with_entry(number, Watched { keys: members.keys, positions, base }))
+    proof_only(@watched.with_entry(number, Watched { keys: members.keys.list, positions, base }))
   @ledger = proof_only(@ledger.with_restart(number, positions.size, level, slack))
   proof lines_keep_armed(admitted, @pools, @counters, pool)
   proof newcomer_keeps_sound(old self, self, :pool(pool), number)

@@ -322,7 +322,7 @@ internal fn Pools.sum<K: Key + Copy + Owned>(self, counters: Counters<K>, id: u3
 internal fn sum_of<K: Key + Copy + Owned>(counters: Counters<K>, watches: [Watch]) -> i128 {
   proved require counters.is_valid() and every watch in watches { watch.counter < counters.size() }
   claim never panics
-  claim result == sum_at(counters.totals.values, positions_of(watches)) and result >= 0
+  claim result == sum_at(counters.totals.values, positions_of(watches)) and 0 <= result <= 1 << 120
 
   var sum: i128 = 0
   for watch in watches { sum += counters.value(watch.counter) }

@@ -25,12 +25,24 @@ QuotaRefusal is Shown {
 
 // Opens a quota on these members, with a usage of 0. A key that's given twice counts once.
 pub fn Monitor.open_quota(edit self, keys: [K]) -> QuotaId {
-  QuotaId { number: @book.open(edit @engine, keys) }
+  claim terminates
+  claim never panics except [tally]
+  claim not (old self).has_opened(result) and not (old self).is_open(result) and @has_opened(result)
+  claim @is_open(result) and @used(result) == 0
+  claim every key: K { @is_member(result, key) == keys.has(key) }
+  claim @only_changes_quota(old self, result) and @has_alerts_of(old self)
+
+  number = @book.open(edit @engine, keys)
+  proof plain_calls_keep_quotas(old @book, old @engine, @engine)
+  QuotaId { number }
 }
 
 // Returns what was accepted for a quota's members while they were members, since it was opened or
 // last renewed. That may not fit in an Int. This reads each of their counters.
 pub fn Monitor.usage(self, quota: QuotaId) -> i128 fails QuotaRefusal {
+  claim never panics
+  claim if @is_open(quota) { succeeds and result == @used(quota) } else { fails :closed }
+
   open = @book.quotas.get(quota.number) else fail :closed
   open.usage(@engine)
 }
@@ -41,8 +53,20 @@ pub fn Monitor.join<K: Key + Copy + Owned, Payload: Owned + Copy>(
   quota: QuotaId,
   keys: [K],
 ) fails QuotaRefusal {
+  claim terminates
+  claim never panics except [narrow, tally]
+  claim fails == not (old self).is_open(quota)
+  claim if fails { (fails :closed) and identical(self, old self) }
+  claim @only_changes_quota(old self, quota) and @has_alerts_of(old self)
+  claim if succeeds {
+    @is_open(quota) and @used(quota) == (old self).used(quota) and every key: K {
+      @is_member(quota, key) == ((old self).is_member(quota, key) or keys.has(key))
+    }
+  }
+
   open = @book.quotas.get(quota.number) else fail :closed
   members = @engine.members_with(open.members, keys)
+  proof plain_calls_keep_quotas(@book, old @engine, @engine)
   @book.set_members(edit @engine, quota.number, members, edit @rounds)
 }
 
@@ -52,6 +76,17 @@ pub fn Monitor.leave<K: Key + Copy + Owned, Payload: Owned + Copy>(
   quota: QuotaId,
   keys: [K],
 ) fails QuotaRefusal {
+  claim terminates
+  claim never panics except [narrow, tally]
+  claim fails == not (old self).is_open(quota)
+  claim if fails { (fails :closed) and identical(self, old self) }
+  claim @only_changes_quota(old self, quota) and @has_alerts_of(old self)
+  claim if succeeds {
+    @is_open(quota) and @used(quota) == (old self).used(quota) and every key: K {
+      @is_member(quota, key) == ((old self).is_member(quota, key) and not keys.has(key))
+    }
+  }
+
   open = @book.quotas.get(quota.number) else fail :closed
   members = @engine.members_without(open.members, keys)
   @book.set_members(edit @engine, quota.number, members, edit @rounds)
@@ -63,6 +98,18 @@ pub fn Monitor.renew<K: Key + Copy + Owned, Payload: Owned + Copy>(
   edit self,
   quota: QuotaId,
 ) -> i128 fails QuotaRefusal {
+  claim terminates
+  claim never panics except [narrow, tally]
+  claim fails == not (old self).is_open(quota)
+  claim if fails { (fails :closed) and identical(self, old self) }
+  claim @only_changes_quota(old self, quota) and @has_alerts_of(old self)
+  claim if succeeds {
+    result == (old self).used(quota)
+      and @is_open(quota)
+      and @used(quota) == 0
+      and @has_members_of(old self, quota)
+  }
+
   open = @book.quotas.get(quota.number) else fail :closed
   usage = open.usage(@engine)
   @book.restart(edit @engine, quota.number, open.members, 0, edit @rounds)
@@ -71,6 +118,20 @@ pub fn Monitor.renew<K: Key + Copy + Owned, Payload: Owned + Copy>(
 
 // Closes a quota for good, cancels its alerts, and returns its usage.
 pub fn Monitor.close_quota(edit self, quota: QuotaId) -> i128 fails QuotaRefusal {
+  claim terminates
+  claim never panics
+  claim fails == not (old self).is_open(quota)
+  claim if fails { (fails :closed) and identical(self, old self) }
+  claim @only_changes_quota(old self, quota) and not @is_open(quota)
+  claim if succeeds { result == (old self).used(quota) }
+  claim every id: TriggerId {
+    if (old self).alert(id) is some(alert) and alert.quota == quota {
+      @alert(id) is none and @terms(id) is none
+    } else {
+      identical(@alert(id), (old self).alert(id))
+    }
+  }
+
   open = @book.quotas.get(quota.number) else fail :closed
   usage = open.usage(@engine)
   @book.close(edit @engine, quota.number)
@@ -85,6 +146,27 @@ pub fn Monitor.add_alert<K: Key + Copy + Owned, Payload: Owned + Copy>(
   level: Int,
   take payload: Payload,
 ) -> AlertRegistration<Payload> fails QuotaRefusal {
+  claim terminates
+  claim never panics except [narrow, tally]
+  claim fails == (not (old self).is_open(quota) or level < 1)
+  claim (fails :closed) == not (old self).is_open(quota)
+  claim if fails { not (fails :no_such_alert) and identical(self, old self) }
+  claim if succeeds {
+    not (old self).has_issued(result.id())
+      and @has_issued(result.id())
+      and (old self).terms(result.id()) is none
+      and (old self).alert(result.id()) is none
+      and identical(@alert(result.id()), some(AlertTerms { quota, level, payload: old payload }))
+      and @only_changes_trigger(old self, result.id())
+  }
+
+  claim if succeeds {
+    match result {
+      :waiting(_) => @used(quota) < level
+      :fired(fired) => @used(quota) >= level and identical(fired.payload, old payload)
+    }
+  }
+
   if not @book.quotas.has(quota.number) { fail :closed }
   if level < 1 { fail :level_too_low }
   number = @book.add_alert(edit @engine, Alert { quota: quota.number, level, payload })
@@ -100,6 +182,19 @@ pub fn Monitor.set_level<K: Key + Copy + Owned, Payload: Owned + Copy>(
   id: TriggerId,
   level: Int,
 ) -> Fired<Payload>? fails QuotaRefusal {
+  claim terminates
+  claim never panics except [narrow, tally]
+  claim fails == ((old self).alert(id) is none or level < 1)
+  claim (fails :no_such_alert) == ((old self).alert(id) is none)
+  claim if fails { not (fails :closed) and identical(self, old self) }
+  claim @only_changes_trigger(old self, id)
+  claim if succeeds {
+    (old self).alert(id) is some(was)
+      and identical(@alert(id), some(AlertTerms { ..was, level }))
+      and (result is not none) == (level <= @used(was.quota) < was.level)
+      and if result is some(fired) { fired.id == id and identical(fired.payload, was.payload) }
+  }
+
   edit alert = @book.alerts.get(id.number) else fail :no_such_alert
   if level < 1 { fail :level_too_low }
   alert.level = level
@@ -107,4 +202,68 @@ pub fn Monitor.set_level<K: Key + Copy + Owned, Payload: Owned + Copy>(
   is_waiting = @book.wait_if_short(edit @engine, id.number, edit @rounds)
   if is_waiting or not was_waiting { return none }
   Fired { id, payload: @book.alerts[id.number].payload }
+}
+
+// The claims above are written in terms of these definitions, and those in thresholds.stet.
+
+pub spec fn Monitor.is_open(self, quota: QuotaId) -> Bool { @book.quotas.has(quota.number) }
+
+pub spec fn Monitor.has_opened(self, quota: QuotaId) -> Bool { quota.number < @book.next_number }
+
+pub spec fn Monitor.is_member(self, quota: QuotaId, key: K) -> Bool {
+  @book.quotas.get(quota.number) is some(open) and open.members.keys.list.has(key)
+}
+
+// A quota's usage, or 0 if it's closed.
+pub spec fn Monitor.used(self, quota: QuotaId) -> Int {
+  if @book.quotas.get(quota.number) is some(open) { open.used(@engine.totals()) } else { 0 }
+}
+
+// Only claims use this.
+pub data AlertTerms<Payload: Owned> { quota: QuotaId, level: Int, payload: Payload }
+
+// An alert's terms, whether it's waiting or silent.
+pub spec fn Monitor.alert(self, id: TriggerId) -> AlertTerms<Payload>? {
+  alert = @book.alerts.get(id.number) else return none
+  AlertTerms { quota: QuotaId { number: alert.quota }, level: alert.level, payload: alert.payload }
+}
+
+pub spec fn AlertRegistration.id(self) -> TriggerId {
+  match self {
+    :waiting(id) => id
+    :fired(fired) => fired.id
+  }
+}
+
+pub spec fn Monitor.has_members_of(self, before: Monitor<K, Payload>, quota: QuotaId) -> Bool {
+  @is_open(quota) == before.is_open(quota)
+    and every key: K { @is_member(quota, key) == before.is_member(quota, key) }
+}
+
+pub spec fn Monitor.has_quota_of(self, before: Monitor<K, Payload>, quota: QuotaId) -> Bool {
+  @has_members_of(before, quota) and @used(quota) == before.used(quota)
+}
+
+pub spec fn Monitor.has_alerts_of(self, before: Monitor<K, Payload>) -> Bool {
+  every id: TriggerId { identical(@alert(id), before.alert(id)) }
+}
+
+// No counter, plain trigger or other quota has changed.
+pub spec fn Monitor.only_changes_quota(self, before: Monitor<K, Payload>, quota: QuotaId) -> Bool {
+  (every key: K { @value(key) == before.value(key) })
+    and (every other: QuotaId { other == quota or @has_quota_of(before, other) })
+    and every id: TriggerId {
+      before.alert(id)?.quota == quota or identical(@terms(id), before.terms(id))
+    }
+}
+
+// No counter, quota or other trigger has changed.
+pub spec fn Monitor.only_changes_trigger(self, before: Monitor<K, Payload>, id: TriggerId) -> Bool {
+  (every key: K { @value(key) == before.value(key) })
+    and (every quota: QuotaId { @has_quota_of(before, quota) })
+    and every other: TriggerId {
+      other == id
+        or (identical(@terms(other), before.terms(other))
+          and identical(@alert(other), before.alert(other)))
+    }
 }

@@ -9,14 +9,16 @@ pub module
 
 part book, engine, quotas, proofs/book, proofs/engine, proofs/work
 
-import ./counters { Counters, Due, Line, Position, Watch, have_own_positions, values_are_counts }
+import ./counters {
+  Counters, Due, Line, Position, Watch, all_is_bounded, have_own_positions, values_are_counts,
+}
 import ./ledger { Ledger }
 import ./limits { narrow, tally }
 import ./pools {
   Base, Pools, growth_keeps_armed, is_due, is_settled, is_short, lines_keep_armed, nothing_is_due,
   only_changes, positions_of, sum_of, wakes_a_pool,
 }
-import ./roster { Link, Owner, Roster, Trigger, first_is_lowest, nobody }
+import ./roster { Link, Owner, Roster, Trigger, first_is_lowest, nobody, size_is_exact }
 import ./totals { Totals, is_increasing, same_sum, sum_at, sum_by_position, sum_gains, value_at }
 
 // Names a trigger in the monitor that it came from. A monitor never uses an id twice.
@@ -50,16 +52,21 @@ pub type Monitor<K: Key + Copy + Owned, Payload: Owned> {
   // Every waiting trigger is in a line that will be woken in time, and no wake is overdue.
   claim @engine.is_sound() and @engine.is_at_rest()
 
+  // An alert is one of those triggers just while its quota's usage is below its level.
+  claim @book.agrees_with(@engine)
+
   // Each wake and round that's counted is one trigger's, and no trigger goes over its own bounds.
   claim @wakes == @engine.ledger.wakes() and @rounds == @engine.ledger.rounds()
   claim @engine.ledger.is_within_bounds()
 
   // So no id is issued twice.
   claim every pub method { @engine.roster.next_number >= old @engine.roster.next_number }
+  claim every pub method { @book.next_number >= old @book.next_number }
 
 pub fn Monitor.new() -> Monitor<K, Payload> {
   claim every key: K { result.value(key) == 0 }
-  claim every id: TriggerId { result.terms(id) is none }
+  claim every id: TriggerId { result.terms(id) is none and result.alert(id) is none }
+  claim every quota: QuotaId { not result.is_open(quota) }
   claim result.waiting_count() == 0
 
   Monitor { engine: Engine.new(), book: Book {}, wakes: 0, rounds: 0 }
@@ -89,6 +96,7 @@ pub fn Monitor.watch(
     :fired(returned) => identical(returned, old payload)
     :waiting(id) => not (old self).has_issued(id)
       and @has_issued(id)
+      and @alert(id) is none
       and identical(@terms(id), some(Terms { keys, threshold, payload: old payload }))
   }
 
@@ -98,6 +106,7 @@ pub fn Monitor.watch(
 
   claim every key: K { @value(key) == (old self).value(key) }
   claim @waiting_count() == (old self).waiting_count() + Int(result is :waiting(_))
+  claim @has_alerts_of(old self) and every quota: QuotaId { @has_quota_of(old self, quota) }
 
   registration = if keys is [_] {
     @engine.watch_one(keys, threshold, payload)
@@ -106,6 +115,7 @@ pub fn Monitor.watch(
   }
 
   if registration is :waiting(_) { tally(edit @rounds) }
+  proof plain_calls_keep_quotas(@book, old @engine, @engine)
   registration
 }
 
@@ -137,6 +147,30 @@ pub inline fn Monitor.add(edit self, key: K, amount: Int) -> List<Fired<Payload>
     }
   }
 
+  // It counts once in each quota that the key is in, and in no other.
+  claim every quota: QuotaId {
+    @has_members_of(old self, quota)
+      and @used(quota)
+        == (old self).used(quota) + if succeeds and @is_member(quota, key) { amount } else { 0 }
+  }
+
+  // An alert fires if this brings the usage to its level, and it's still there afterward.
+  claim @has_alerts_of(old self)
+  claim if succeeds {
+    every id: TriggerId {
+      if @alert(id) is some(alert) {
+        result.any(fired => fired.id == id)
+          == ((old self).used(alert.quota) < alert.level <= @used(alert.quota))
+      }
+    }
+  }
+
+  claim if succeeds {
+    every fired in result {
+      if @alert(fired.id) is some(alert) { identical(fired.payload, alert.payload) }
+    }
+  }
+
   // Ids increase in the order of registration.
   claim if succeeds {
     every i in 1..result.size { result[i - 1].id.number < result[i].id.number }
@@ -152,12 +186,20 @@ pub inline fn Monitor.add(edit self, key: K, amount: Int) -> List<Fired<Payload>
   claim if (old self).is_quiet(key, amount) { Engine.add_and_wake never called }
 
   // This is kept short, so that the processor can fetch the counters of several calls at once.
-  if @engine.add_quietly(key, amount) { [] } else { @add_and_wake(key, amount) }
+  if not @engine.add_quietly(key, amount) { return @add_and_wake(key, amount) }
+  proof increments_count_in_quotas(@book, old @engine, @engine, key, amount, [])
+  []
 }
 
 // The engine's step is inlined here, so that a caller's loop has fewer arguments to keep ready.
 fn Monitor.add_and_wake(edit self, key: K, amount: Int) -> List<Fired<Payload>> fails Refusal {
-  @engine.add_and_wake(key, amount, edit @wakes, edit @rounds)
+  fired = @engine.add_and_wake(key, amount, edit @wakes, edit @rounds) catch refusal {
+    proof plain_calls_keep_quotas(@book, old @engine, @engine)
+    fail refusal
+  }
+
+  proof increments_count_in_quotas(@book, old @engine, @engine, key, amount, fired)
+  fired
 }
 
 // Removes a trigger and returns its payload, or returns none if it has already fired or been
@@ -165,17 +207,20 @@ fn Monitor.add_and_wake(edit self, key: K, amount: Int) -> List<Fired<Payload>> 
 pub fn Monitor.cancel(edit self, id: TriggerId) -> Payload? {
   claim terminates
   claim never panics
-  claim identical(result, (old self).terms(id)?.payload) and @terms(id) is none
-  claim every other: TriggerId {
-    other == id or identical(@terms(other), (old self).terms(other))
+  claim if (old self).terms(id) is some(terms) {
+    identical(result, some(terms.payload))
+  } else {
+    identical(result, (old self).alert(id)?.payload)
   }
 
-  claim every key: K { @value(key) == (old self).value(key) }
-  claim @waiting_count() == (old self).waiting_count() - Int(result is not none)
+  claim @terms(id) is none and @alert(id) is none and @only_changes_trigger(old self, id)
+  claim @waiting_count() == (old self).waiting_count() - Int((old self).terms(id) is not none)
 
   if @book.alerts.has(id.number) { return @book.cancel(edit @engine, id.number) }
   link = try @engine.roster.find(id.number)
-  @engine.cancel(link)
+  payload = @engine.cancel(link)
+  proof plain_calls_keep_quotas(@book, old @engine, @engine)
+  payload
 }
 
 // Returns how much a trigger's sum still lacks, or none if it has fired or been canceled. For an
@@ -190,13 +235,27 @@ pub fn Monitor.remaining(self, id: TriggerId) -> Int? {
     result is some(slack) and slack == terms.threshold - @sum(terms.keys) and slack > 0
   }
 
+  // An alert is waiting just while the usage is below its level.
+  claim if @alert(id) is some(alert) {
+    if @used(alert.quota) < alert.level {
+      result is some(slack) and slack == alert.level - @used(alert.quota)
+    } else {
+      result is none
+    }
+  }
+
   link = try @engine.roster.find(id.number)
   proof all_are_short(@engine)
   @engine.slack(link)
 }
 
 // Returns how many triggers are waiting, including alerts.
-pub fn Monitor.waiting_count(self) -> Size { @engine.roster.size }
+pub fn Monitor.waiting_count(self) -> Size {
+  claim result == range_list(0, Int.max_value()).count(number => @engine.terms(number) is not none)
+
+  proof size_is_exact(@engine.roster)
+  @engine.roster.size
+}
 
 // The claims above are written in terms of these definitions.
 

@@ -96,3 +96,43 @@ proof fn next_place(number: Int, mask: u32) {
   spec place = u32.wrap(number) & mask
   claim u32.wrap(number + 1) & mask == if place == mask { 0 } else { place + 1 }
 }
+
+// The size is how many numbers have a waiting trigger.
+pub proof fn size_is_exact<Payload: Owned>(roster: Roster<Payload>) {
+  require roster.is_valid()
+  claim roster.size
+    == range_list(0, Int.max_value()).count(number => roster.numbered(number) is not none)
+
+  count_by_place(roster, roster.entries.size)
+  count_same(
+    range_list(0, Int.max_value()),
+    number => roster.waits_before(number, roster.entries.size),
+    number => roster.numbered(number) is not none,
+  )
+}
+
+spec fn Roster.waits_before(self, number: Int, place: Int) -> Bool {
+  entry = @in_place_of(u32.wrap(number))
+  entry.number == number and entry.is_waiting() and u32.wrap(number) & @mask < place
+}
+
+proof fn count_by_place<Payload: Owned>(roster: Roster<Payload>, end: Int) {
+  require roster.is_in_place(), 0 <= end <= roster.entries.size
+
+  spec numbers = range_list(0, Int.max_value())
+  claim roster.entries[..end].count(entry => entry.is_waiting())
+    == numbers.count(number => roster.waits_before(number, end))
+
+  decreases end
+
+  if end > 0 {
+    count_by_place(roster, end - 1)
+    last = roster.entries[end - 1]
+    count_differs_at(
+      numbers,
+      if last.is_waiting() { last.number } else { 0 },
+      number => roster.waits_before(number, end - 1),
+      number => roster.waits_before(number, end),
+    )
+  }
+}
