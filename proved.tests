@@ -13,3 +13,37 @@ test "a trigger comes back at most once" (steps: List<Step>) {
 
   expect count_returns(edit monitor, id, calls) == Int(monitor.remaining(id) is none)
 }
+
+test "an alert fires on the calls that silence it" {
+  var monitor = Monitor<Text, Text>.new()
+  quota = monitor.open_quota(["a"])
+  :waiting(id) = monitor.add_alert(quota, 10, "alert") else panic("it fired at once")
+  calls: List<Call> = [
+    :add("a", 10),
+    :add("a", 1),
+    :renew(quota),
+    :add("a", 5),
+    :set_level(id, 5),
+    :cancel(id),
+  ]
+  var firings = List<Int>()
+  for call in calls { firings.push(count_firings(edit monitor, id, call)) }
+  expect firings == [1, 0, 0, 0, 1, 0]
+}
+
+test "a quota's periods add up to what its members were given" {
+  var monitor = Monitor<Text, Text>.new()
+  quota = monitor.open_quota(["a"])
+  calls: List<Call> = [
+    :add("a", 1),
+    :add("b", 20),
+    :join(quota, ["b"]),
+    :renew(quota),
+    :add("b", 300),
+    :leave(quota, ["a"]),
+    :add("a", 4000),
+    each(Call.add("b", -1), Call.close_quota(quota)),
+  ]
+
+  expect account_for(edit monitor, quota, ["a"], calls) == Account { billed: 301, accepted: 301 }
+}
