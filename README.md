@@ -1,7 +1,8 @@
 # thresholds
 A Stet package that watches sums of growing counters. A trigger names a set of counters and a
 threshold, and fires on the very update that brings their sum to it. Most increments wake no trigger
-at all. It suits pooled quotas, or achievements that span many statistics.
+at all. It suits achievements that span many statistics, and it has [quotas](#quotas) that renew,
+whose members and alerts can change.
 
 Add it with `stet add PATH/TO/THIS/FOLDER you/thresholds`, and then:
 
@@ -28,20 +29,66 @@ demo/main.stet is a longer example. Build it with `stet build demo/main.stet -o 
 |-|-|
 | `watch(keys, threshold, payload)` | Registers a trigger. Returns `:waiting(id)`, or `:fired(payload)` if the sum is already at least the threshold. |
 | `add(key, amount)` | Adds to a counter. Returns the triggers that fired, each with its `id` and `payload`. |
-| `cancel(id)` | Removes a trigger and returns its payload, or none if it has fired or been canceled. |
+| `cancel(id)` | Removes a trigger and returns its payload, or none if it has fired or been canceled. An alert is removed even if it's silent. |
 | `value(key)` | Returns a counter's value. Every counter starts at 0. |
-| `remaining(id)` | Returns what a trigger's sum still lacks, or none if it has fired or been canceled. |
-| `waiting_count()` | Returns how many triggers are waiting. |
+| `remaining(id)` | Returns what a trigger's sum still lacks, or none if it isn't waiting. For an alert, that's its level less the usage. |
+| `waiting_count()` | Returns how many triggers are waiting, including alerts. |
 | `wakes`, `rounds` | Count the work that has been done, as described below. |
 
-- **Order.** Triggers that fire on the same update come in the order they were registered.
+- **Order.** Triggers and alerts that fire on the same update come in one list, in the order they
+  were first registered.
 - **Overflow.** A counter holds up to 2^63 − 1. `add` fails with `:overflow` if it would go past
   that, or with `:negative_amount`, and then changes nothing. A *sum* may be larger, and is still
   compared exactly.
 - **The sum** includes what the counters held before the trigger was registered. A key that's given
   twice counts once, and the sum of no keys is 0.
 - **An id** is never used twice, but only means something to the monitor that it came from. Another
-  monitor may take it for one of its own, and cancel the wrong trigger.
+  monitor may take it for one of its own, and cancel the wrong trigger or renew the wrong quota.
+
+## Quotas
+A plain trigger counts all that its counters ever held, and fires once. A quota's *usage* only counts
+what its members were given in this period, while they were members, and its alerts fire in every
+period. Any number of quotas and plain triggers can share a counter.
+
+```stet
+import you/thresholds { Monitor }
+
+fn main() {
+  var usage = Monitor<Text, Text>.new()
+  team = usage.open_quota(["ann", "bo"])
+
+  match usage.add_alert(team, 100, "the team's quota is used up") {
+    :waiting(_id) => {}  // Keep the id if you may want to change its level or cancel it.
+    :fired(fired) => Console.print(fired.payload)  // The usage was already there.
+  }
+
+  for fired in usage.add("ann", 120) { Console.print(fired.payload) }  // This prints the message.
+  Console.print("January: {usage.renew(team)}")
+
+  usage.join(team, ["cy"])
+  for fired in usage.add("cy", 100) { Console.print(fired.payload) }  // So does this.
+}
+```
+
+| Call | What it does |
+|-|-|
+| `open_quota(keys)` | Opens a quota with a usage of 0, and returns its id. A key that's given twice counts once. |
+| `usage(quota)` | Returns its usage, as an exact `i128`. |
+| `join(quota, keys)` | Adds members, who bring no usage. It ignores a key that's a member already. |
+| `leave(quota, keys)` | Removes members, whose usage stays. It ignores a key that isn't a member. |
+| `renew(quota)` | Returns the ended period's usage, and starts the next at 0. |
+| `close_quota(quota)` | Returns the usage, and cancels the quota's alerts. |
+| `add_alert(quota, level, payload)` | Registers an alert. Returns `:waiting(id)`, or `:fired(fired)` with its `id` and `payload` if the usage is already there. It stays for later periods either way. |
+| `set_level(id, level)` | Changes an alert's level. Returns its `id` and `payload` if that fires it, or else none. |
+
+- **An alert** is *waiting* while the usage is below its level, and otherwise *silent*. It fires each
+  time that it goes from waiting to silent, and keeps its id until it's canceled or its quota is closed.
+- **A level** is from 1 to 2^63 − 1, whatever the counters hold.
+- **A refusal** changes nothing. A call fails with `:closed` if its quota is closed, with
+  `:no_such_alert` if `set_level` is given any other id than an existing alert's, or with
+  `:level_too_low`.
+- **Payloads.** An alert hands back a copy each time, so `add_alert`, `set_level`, `join`, `leave` and
+  `renew` need a payload type that can be copied. The other calls take any.
 
 ## How it works, and what it costs
 A trigger's *slack* is what its sum still lacks. A round shares just under half of the slack among
@@ -64,10 +111,19 @@ A newcomer with the lowest threshold starts a line of its own if the first in li
 its current round. So triggers that keep arriving below the others may share nothing, and then each
 costs what it would alone.
 
-Memory is reused as triggers come and go, even on other counters. So it depends on how many counters
-there are, and on the busiest moment so far.
+A quota's usage is its members' sum less a *base*, which is worked out again when it's renewed or its
+members change. So an increment does nothing for a quota. A waiting alert is a trigger that counts
+from that base, with its level for T. Its bounds start again when its level is set, and when its quota
+is renewed or its members change.
 
-bench/quotas/main.stet is a billing service's month. It has 200,000 accounts in teams and
+A call on a quota or an alert visits that quota's members, and a renewal, a change of members or a
+closing visits its alerts too. Each visit takes O(log) time on average. A new alert takes its id as
+`watch` does, which now and then has to pass over other triggers' places, or make room for more.
+
+Memory is reused as triggers, quotas and periods come and go, even on other counters. So it depends on
+how many counters there are, and on the busiest moment so far.
+
+bench/quotas/main.stet is a billing service's month, with plain triggers. It has 200,000 accounts in teams and
 organizations, 660,000 triggers of which a third fire, 20 million increments, and 11,000 quotas that
 are raised. These are medians of five runs on one core, and runs vary by about 15%.
 
@@ -92,42 +148,53 @@ These are proved of the code that runs, for any series of calls and any numbers:
   with its own payload and in the order they were registered. The others keep waiting.
 - `watch` fires at once exactly when the sum is already there. Otherwise it returns an id that the
   monitor has never used.
-- A trigger that has fired or been canceled never fires again. Registering or canceling one changes no
+- A plain trigger that has fired or been canceled never fires again. Registering or canceling one changes no
   other trigger and no counter.
 - A counter is the sum of the amounts that were accepted. `add` refuses only a negative amount or an
   overflow, and then every counter and trigger is as it was.
-- `remaining` and `waiting_count` are exact.
+- An alert is waiting just while its quota's usage is below its level. Whatever the call, it fires
+  once, with its id and payload, if that call turns it from waiting to silent, and otherwise it
+  doesn't. It never fires after it's canceled or its quota is closed.
+- A quota's ended periods and present usage add up to just what was accepted for its members while
+  they were members. Its id is never used again.
+- A call on a quota or an alert changes no counter's value, plain trigger or other quota. It's refused
+  only for the reasons above, and then changes nothing.
+- `remaining`, `usage` and `waiting_count` are exact.
 - Each trigger keeps to its own bounds, even if others share its counters. A round has at most 2k
   wakes, and begins with under half of the last one's slack. So there are at most log2(T) + 1 rounds.
+  The same goes for an alert, from each time that a call sets it waiting.
 - An increment that wakes nobody takes a short path, and never enters the code that wakes triggers,
   unless its counter is new.
-- `watch`, `add` and `cancel` always end. Neither they, `value` nor `remaining` can panic, except in
-  the two functions of limits.stet.
+- Every call that changes a monitor ends. Neither they, `value`, `usage` nor `remaining` can panic,
+  except in the two functions of limits.stet.
 
 This is where those proofs stop:
 - **Two limits are checked as it runs,** and panic. One is on the tallies of ids, wakes and rounds,
   which have 63 bits. The other keeps triggers, pools and wake-ups to 32-bit numbers, and only `watch`
-  can reach it. That it takes about 3 billion waiting triggers, or 4 billion keys among them, to get
+  and the calls that can set an alert waiting can reach it. That it takes about 3 billion waiting
+  triggers and alerts, or 4 billion keys among them, to get
   there isn't proved. Running out of memory isn't covered.
 - **The bounds on a trigger's work** are about what `wakes` and `rounds` count. Every count is charged
   to one trigger, and those of a line on several counters go to the first in it. A trigger that comes
   to the front of its line begins its round again, and that isn't counted as another. That nothing
-  else goes uncounted is only tested.
+  else goes uncounted is only tested, and so is that an increment never starts an alert's bounds again.
 - **The cost of the short path** is only tested. test/quiet.sh counts its work beside 3 triggers and
-  beside 3,000, in the counter's own line, in one pool and in many, and it has to be no greater. The
-  script also covers the first increment of a new counter, which the proof leaves out.
+  beside 3,000, in the counter's own line, in one pool, in many and in as many quotas, and it has to be
+  no greater. The script also covers the first increment of a new counter, which the proof leaves out.
 - **The types.** The proofs are checked here for `Int` and `Text` keys. If a claim of yours relies on
   the package's, Stet checks them again for your types, which takes about 20 seconds on four cores.
   test/own_proof.sh is an example.
 
 These are only tested: that most increments wake nobody, that a line is woken as one, that a trigger
 on one counter is only woken to fire, and that memory is reused. So are the O(log) costs of a wake and
-of joining or leaving a line: test/growth.sh counts their work in crowds of 100 and 10,000. Times are
-only measured.
+of joining or leaving a line: test/growth.sh counts their work in crowds of 100 and 10,000. It does
+the same for the calls on a quota, among that many other quotas and triggers, and for a renewal with
+that many members. Times are only measured.
 
 The tests also compare the package with a plain model that adds up every sum after every update, and
-follow one trigger's rounds while others come and go.
+quotas with one that adds each amount to every quota that it's for. They follow one trigger's rounds
+while others come and go, and an alert's through several periods.
 
-The claims that you can rely on are in thresholds.stet, and proved.stet has a law about a series of
-calls. They're written in terms of totals.stet and ledger.stet. To read any module without its
+The claims that you can rely on are in thresholds.stet and quotas.stet, and proved.stet has laws
+about a series of calls. They're written in terms of totals.stet and ledger.stet. To read any module without its
 proofs, run `stet doc FILE --code`.

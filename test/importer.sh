@@ -1,5 +1,5 @@
 #!/bin/sh
-# Adds the package to a new program, and builds and runs the README's example as a user would.
+# Adds the package to a new program, and builds and runs the README's examples as a user would.
 set -e
 package=$PWD
 work=$(mktemp -d)
@@ -8,6 +8,15 @@ cd "$work"
 stet new user tool empty
 cd user
 stet add "$package" you/thresholds
-sed -n '/^```stet$/,/^```$/p' "$package/README.md" | grep -v '^```' > src/main.stet
-stet release
-[ "$(out/main)" = "the team's quota is used up" ]
+
+# Prints what the README's example number $1 prints.
+example() {
+  awk -v wanted="$1" '/^```$/ { inside = 0 } inside && seen == wanted; /^```stet$/ { inside = 1; seen++ }' \
+    "$package/README.md" > src/main.stet
+  stet release >&2 || exit 1
+  out/main
+}
+
+message="the team's quota is used up"
+[ "$(example 1)" = "$message" ]
+[ "$(example 2)" = "$(printf '%s\n' "$message" "January: 120" "$message")" ]
