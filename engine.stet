@@ -315,13 +315,10 @@ inline fn Engine.add_and_wake(
       and @has_fired(old self, [])
   }
 
-  proof fires_on_time(self, self, [])
   if amount < 0 { fail :negative_amount }
   at = @position_of(key)
-  proof fires_on_time(old self, self, [])
   value = @counters.value(at).checked_add(amount) else fail :overflow
   spec known = self
-  proof have_own_positions(@counters)
   @counters.add(at, amount)
   proof growth_keeps_sound(known, self)
 
@@ -333,11 +330,9 @@ inline fn Engine.add_and_wake(
   }
 
   while @counters.due(at) is some(due) {
-    invariant @is_sound() and identical(@totals(), grown.totals())
+    // A wake only removes the triggers that it fires, and leaves no other counter with a wake due.
     invariant @only_fires(grown, fired) and @lines_are_at_rest()
     invariant every watch: Watch { watch.counter == at or not is_due(@counters, watch) }
-    invariant wakes - old wakes == @ledger.wakes() - grown.ledger.wakes()
-    invariant rounds - old rounds == @ledger.rounds() - grown.ledger.rounds()
     invariant wakes > old wakes or (wakes == old wakes and identical(@counters, grown.counters))
     decreases due_count(@counters, at)
 

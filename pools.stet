@@ -156,7 +156,7 @@ inline fn Pools.open<K: Key + Copy + Owned>(
   proof begins_armed(pool, counters, id)
   if id < @list.size { @list[id] = pool } else { @list.push(pool) }
   @by_hash[hash] = id
-  prove @is_indexed() by { unfold @is_indexed() }
+  prove @is_indexed()
   proof others_stay_armed(old self, self, old counters, counters, id)
   id
 }
@@ -173,7 +173,6 @@ internal fn Pools.close<K: Key + Copy + Owned>(edit self, edit counters: Counter
   watches = @list[id].watches.take()
   @list[id].is_open = proof_only(false)
   for done, watch in watches {
-    invariant counters.is_valid() and only_changes(old counters, counters, id)
     invariant every other: Watch {
       belongs_to(counters, other, id) == watches[done..].has(other)
     }
@@ -293,19 +292,9 @@ internal fn Pools.begin_round<K: Key + Copy + Owned>(
   round = Round.start(slack, pool.watches.size)
   (pool.threshold, pool.round, pool.is_woken) = (threshold, round, false)
   pool.opening_slack = proof_only(slack)
-  for done, watch in pool.watches {
-    invariant counters.is_valid() and only_changes(old counters, counters, id)
-    invariant every other: Watch {
-      belongs_to(counters, other, id) == belongs_to(old counters, other, id)
-    }
-
-    invariant every each in pool.watches[..done] { counters.has_fresh_share(each, id, round.share) }
-
-    counters.grant(watch, round.share)
-  }
+  for watch in pool.watches { counters.grant(watch, round.share) }
 
   proof begins_armed(@list[id], counters, id)
-  proof stays_indexed(old self, self, id)
   proof others_stay_armed(old self, self, old counters, counters, id)
 }
 

@@ -455,7 +455,6 @@ fn Roster.leave(edit self, line: Link, link: Link) -> Link {
   }
 
   proof who_sits(self, nobody, none, owner, seat)
-  prove @plan.link(owner, seat) == link
   proof leaves_a_gap(self, link)
   proof ways_part(link, depth, link, @plan.depth(link))
 

@@ -188,7 +188,6 @@ fn settle(edit entries: [Wakeup], edit positions: [Size], start: Size) {
   while at > 0 and entries[at].point < entries[parent(at)].point {
     // Only the entry that's moving up can be out of order.
     invariant is_ordered_around(entries, at)
-    invariant hold_the_same(old entries, old positions, entries, positions, -1)
 
     exchange(edit entries, edit positions, at, parent(at))
     at = parent(at)
@@ -197,7 +196,6 @@ fn settle(edit entries: [Wakeup], edit positions: [Size], start: Size) {
   while 2 * at + 1 < entries.size {
     invariant is_ordered_around(entries, at)
     invariant at == 0 or entries[parent(at)].point <= entries[at].point
-    invariant hold_the_same(old entries, old positions, entries, positions, -1)
 
     var child = 2 * at + 1
     if child + 1 < entries.size {

@@ -116,7 +116,6 @@ proof fn look_at_members<K: Key + Copy + Owned>(counters: Counters<K>, members: 
   claim every watch in members.watches { watch.counter < counters.size() and watch.ticket == 0 }
   claim counters.totals.sum(members.keys.list) == sum_at(counters.totals.values, positions)
 
-  have_own_positions(counters)
   sum_by_position(counters.totals, members.keys.list, positions)
 }
 
@@ -130,10 +129,6 @@ proof fn same_members<K: Key + Copy + Owned>(counters: Counters<K>, a: Members<K
   require counters.is_valid(), a.are_in(counters.totals), b.are_in(counters.totals)
   require a.watches == b.watches
   claim every key: K { a.keys.list.has(key) == b.keys.list.has(key) }
-
-  have_own_positions(counters)
-  look_at_members(counters, a)
-  look_at_members(counters, b)
 }
 
 proof fn joins_the_positions<K: Key>(
@@ -168,7 +163,6 @@ proof fn drops_the_positions<K: Key>(
   claim totals.has_positions(keys.filter(key => not leaving.has(key)), positions_of(kept))
 
   filter_keeps_order(watches, leavers)
-  prove every watch in watches { leavers.has(watch.counter) or kept.has(watch) }
   prove every at in positions_of(watches) { leavers.has(at) or positions_of(kept).has(at) }
 }
 
@@ -197,17 +191,9 @@ proof fn plain_calls_keep_quotas<K: Key + Copy + Owned, Payload: Owned>(
     if book.quotas.get(number) is some(quota) {
       quota.used(after.totals()) == quota.used(before.totals()) and quota.fits(after.totals())
     }
-  } by {
-    if book.quotas.get(number) is some(quota) {
-      unfold book.agrees_with(before)
-      same_sum(before.totals(), after.totals(), quota.members.keys.list)
-      members_stay(quota.members, before.totals(), after.totals())
-    }
   }
 
   claim book.agrees_with(after)
-
-  unfold book.agrees_with(before)
 }
 
 // An increment adds to the usage of each quota that its key is in, and silences the alerts that the
@@ -238,6 +224,4 @@ proof fn increments_count_in_quotas<K: Key + Copy + Owned, Payload: Owned>(
   }
 
   claim book.agrees_with(after)
-
-  unfold book.agrees_with(before)
 }

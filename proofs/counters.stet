@@ -141,6 +141,5 @@ pub proof fn all_is_bounded<K: Key + Copy + Owned>(counters: Counters<K>) {
   require counters.is_valid()
   claim 0 <= counters.totals.in_all() <= 1 << 95
 
-  have_own_positions(counters)
   sum_bounds(counters.totals.values, value => value, 0, Int.max_value())
 }

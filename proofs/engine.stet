@@ -371,7 +371,6 @@ proof fn growth_keeps_sound<K: Key + Copy + Owned, Payload: Owned>(
   growth_keeps_accounts(before, after)
   growth_keeps_armed(after.pools, before.counters, after.counters)
   unfold before.is_in_line()
-  prove every number: Int { knows_positions(after.totals(), after.watched_by(number)) }
 }
 
 // Numbers can be reserved or released without disturbing any trigger.

@@ -409,7 +409,6 @@ pub proof fn first_is_lowest<Payload: Owned>(roster: Roster<Payload>, owner: Own
       first is some(trigger) and trigger.threshold <= other.threshold
     }
   } by {
-    unfold roster.is_valid()
     where_it_sits(roster, nobody, none, link)
     way_is_taken(roster.plan, owner, link, 0, roster.plan.depth(link))
   }

@@ -271,16 +271,7 @@ proof fn stays_armed<K: Key + Copy + Owned>(
     at => value_at(before.totals.values, at),
     at => value_at(after.totals.values, at),
   )
-  unfold is_armed(
-    before, id, pool.watches, pool.base, pool.round, pool.threshold, pool.opening_slack,
-  )
-  prove every watch in pool.watches { after.wakeup(watch) == before.wakeup(watch) }
   sum_same(pool.watches, watch => point_at(before, watch), watch => point_at(after, watch))
-  prove owns(after, pool.watches, id)
-  prove pool.base <= sum_at(after.totals.values, pool.positions())
-  unfold is_armed(
-    after, id, pool.watches, pool.base, pool.round, pool.threshold, pool.opening_slack,
-  )
 }
 
 proof fn others_stay_armed<K: Key + Copy + Owned>(
@@ -317,7 +308,6 @@ pub proof fn growth_keeps_armed<K: Key + Copy + Owned>(
   require every at: Position { before.value_at(at) <= after.value_at(at) }
   claim pools.are_armed(after)
 
-  unfold pools.are_armed(before)
   prove every id: u32 {
     if pools.get(id) is some(pool) { pool.is_armed(after, id) }
   } by {
