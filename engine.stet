@@ -501,7 +501,10 @@ fn Engine.slack(self, link: Link) -> Int {
 
 // Fires the triggers in a line whose thresholds this sum has reached. `fired` lists all those that
 // have gone since `origin`.
-fn fire<Payload: Owned>(
+//
+// Unless this is inlined, `Monitor.add_and_wake` is small enough for the compiler to move it into a
+// caller's loop, which slows the increments that wake nobody.
+inline fn fire<Payload: Owned>(
   edit roster: Roster<Payload>,
   edit line: Link,
   sum: i128,

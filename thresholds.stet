@@ -9,7 +9,6 @@ pub module
 
 part book, engine, quotas, proofs/book, proofs/engine, proofs/work
 
-import hint
 import ./counters {
   Counters, Due, Line, Position, Watch, all_is_bounded, have_own_positions, values_are_counts,
 }
@@ -194,7 +193,6 @@ pub inline fn Monitor.add(edit self, key: K, amount: Int) -> List<Fired<Payload>
 
 // The engine's step is inlined here, so that a caller's loop has fewer arguments to keep ready.
 fn Monitor.add_and_wake(edit self, key: K, amount: Int) -> List<Fired<Payload>> fails Refusal {
-  hint.no_inline()  // In a caller's loop, this code would slow the increments that wake nobody.
   fired = @engine.add_and_wake(key, amount, edit @wakes, edit @rounds) catch refusal {
     proof plain_calls_keep_quotas(@book, old @engine, @engine)
     fail refusal
