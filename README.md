@@ -117,8 +117,9 @@ from that base, with its level for T. Its bounds start again when its level is s
 is renewed or its members change.
 
 A call on a quota or an alert visits that quota's members, and a renewal, a change of members or a
-closing visits its alerts too. Each visit takes O(log) time on average. A new alert takes its id as
-`watch` does, which now and then has to pass over other triggers' places, or make room for more.
+closing visits its alerts too. If those stand in several lines, it visits the members once for each.
+Each visit takes O(log) time on average. A new alert takes its id as `watch` does, which now and then
+has to pass over other triggers' places, or make room for more.
 
 Memory is reused as triggers, quotas and periods come and go, even on other counters. So it depends on
 how many counters there are, and on the busiest moment so far.
@@ -171,9 +172,9 @@ These are proved of the code that runs, for any series of calls and any numbers:
 This is where those proofs stop:
 - **Two limits are checked as it runs,** and panic. One is on the tallies of ids, wakes and rounds,
   which have 63 bits. The other keeps triggers, pools and wake-ups to 32-bit numbers, and only `watch`
-  and the calls that can set an alert waiting can reach it. That it takes about 3 billion waiting
-  triggers and alerts, or 4 billion keys among them, to get
-  there isn't proved. Running out of memory isn't covered.
+  and the calls that can set an alert waiting can reach it. That it takes about 3 billion alerts
+  and waiting triggers, or 4 billion keys among them, to get there isn't proved. Running out of
+  memory isn't covered.
 - **The bounds on a trigger's work** are about what `wakes` and `rounds` count. Every count is charged
   to one trigger, and those of a line on several counters go to the first in it. A trigger that comes
   to the front of its line begins its round again, and that isn't counted as another. That nothing
@@ -189,7 +190,8 @@ These are only tested: that most increments wake nobody, that a line is woken as
 on one counter is only woken to fire, and that memory is reused. So are the O(log) costs of a wake and
 of joining or leaving a line: test/growth.sh counts their work in crowds of 100 and 10,000. It does
 the same for the calls on a quota, among that many other quotas and triggers, and for a renewal with
-that many members. Times are only measured.
+that many members. test/large_quotas.sh checks the calls' answers with a million members, alerts or
+quotas. Times are only measured.
 
 The tests also compare the package with a plain model that adds up every sum after every update, and
 quotas with one that adds each amount to every quota that it's for. They follow one trigger's rounds
