@@ -1,7 +1,9 @@
 # Notes
 
 ## Open questions about the spec
-None.
+- **What about triggers that fire before a batch's bad increment?** The ticket only says that the
+  refusal gives the reason and the position. But those increments stay accepted, so rules 1, 2 and 7
+  need their firings to reach the caller. The refusal carries them too.
 
 ## Rules that must always hold
 1. **My trigger fires on time.** It fires on the very update that brings the sum of its counters to
@@ -21,8 +23,12 @@ None.
    what was accepted for its members while they were members.
 9. **A call on my quota disturbs nothing else.** It changes no counter's value, no plain trigger and
    no other quota, and one that's refused changes nothing.
+10. **My batch counts as its increments would.** It leaves every counter and every quota's usage just
+    as they would, given one at a time up to the first bad one.
+11. **A batch costs no extra work.** It causes no more wakes or rounds than those increments would.
 
-Rules 1 and 2 are about plain triggers, and rule 7 takes their place for alerts.
+Rules 1 and 2 are about plain triggers, and rule 7 takes their place for alerts. Each increment of a
+batch is an update of its own, so a batch hands back all that it fired, even if it's then refused.
 
 ## Other rules
 - A line of triggers on several counters is woken as one, so `wakes` counts that once, and `rounds`
