@@ -3,11 +3,11 @@
 // Each trigger shares out its slack among its counters, and only hears from one that goes past its
 // share, so most increments wake no trigger at all. pools.stet does that, with the arithmetic in
 // round.stet. counters.stet keeps the wake-up points, and roster.stet the triggers themselves.
-// engine.stet joins them up, and quotas.stet has the calls for quotas.
+// engine.stet joins them up, quotas.stet has the calls for quotas, and batches.stet takes batches.
 
 pub module
 
-part book, engine, quotas, proofs/book, proofs/engine, proofs/work
+part batches, book, engine, quotas, proofs/book, proofs/engine, proofs/work
 
 import ./counters {
   Counters, Due, Line, Position, Watch, all_is_bounded, have_own_positions, values_are_counts,
