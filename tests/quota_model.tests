@@ -1,7 +1,7 @@
 // Compares quotas with a model that's written from their rules. It adds each amount to the usage of
 // every quota that the key is in, and after each call it looks at every alert to see which fired.
 import random
-import thresholds { Fired, Monitor, QuotaId, TriggerId }
+import thresholds { BatchOutcome, Fired, FiredAt, Increment, Monitor, QuotaId, Refusal, TriggerId }
 
 type PlainQuota { id: QuotaId, members: Set<Int>, usage: i128 = 0, is_open: Bool = true }
 
@@ -45,8 +45,8 @@ fn Pair.remaining(self, plain: Plain) -> Int? {
   if lack > 0 { Int(lack) } else { none }
 }
 
-// Checks that a call fired just those that it turned from waiting to silent.
-fn Pair.expect_fired(edit self, fired: [Fired<Int>]) {
+// Returns those that have turned from waiting to silent since this was last asked.
+fn Pair.take_due(edit self) -> List<Fired<Int>> {
   var due = List<Fired<Int>>()
   for name in 0..@triggers.size {
     is_waiting = @remaining(@triggers[name]) is not none
@@ -59,8 +59,14 @@ fn Pair.expect_fired(edit self, fired: [Fired<Int>]) {
     plain.was_waiting = is_waiting
   }
 
-  expect fired == due
   @firings += due.size
+  due
+}
+
+// Checks that a call fired just those that it turned from waiting to silent.
+fn Pair.expect_fired(edit self, fired: [Fired<Int>]) {
+  due = @take_due()
+  expect fired == due
 }
 
 fn Pair.expect_same(self) {
@@ -76,20 +82,55 @@ fn Pair.expect_same(self) {
   }
 }
 
+// Counts an increment in the model alone, or returns why it's bad.
+fn Pair.count(edit self, key: Int, amount: Int) -> Refusal? {
+  if amount < 0 { return :negative_amount }
+  if i128(@value(key)) + amount > Int.max_value() { return :overflow }
+  @values[key] = @value(key) + amount
+  for edit quota in @quotas {
+    if quota.members.has(key) { quota.usage += amount }
+  }
+
+  none
+}
+
 fn Pair.add(edit self, key: Int, amount: Int) {
-  if amount < 0 {
-    expect @monitor.add(key, amount) fails :negative_amount
-  } else if i128(@value(key)) + amount > Int.max_value() {
-    expect @monitor.add(key, amount) fails :overflow
-  } else {
-    @values[key] = @value(key) + amount
-    for edit quota in @quotas {
-      if quota.members.has(key) { quota.usage += amount }
+  match @count(key, amount) {
+    some(:negative_amount) => expect @monitor.add(key, amount) fails :negative_amount
+    some(:overflow) => expect @monitor.add(key, amount) fails :overflow
+    none => {
+      fired = @monitor.add(key, amount)
+      @expect_fired(fired)
+    }
+  }
+}
+
+// Counts a batch in the model alone, and returns what the monitor should.
+fn Pair.count_batch(edit self, batch: [Increment<Int>]) -> BatchOutcome<Int> {
+  var fired = List<FiredAt<Int>>()
+  for position, increment in batch {
+    if @count(increment.key, increment.amount) is some(reason) {
+      return :refused(fired, reason, position)
     }
 
-    fired = @monitor.add(key, amount)
-    @expect_fired(fired)
+    for due in @take_due() {
+      fired.push(FiredAt { id: due.id, payload: due.payload, position })
+    }
   }
+
+  :accepted(fired)
+}
+
+fn Pair.add_batch(edit self, batch: [Increment<Int>]) {
+  var one_by_one = copy @monitor
+  for increment in batch {
+    _ = one_by_one.add(increment.key, increment.amount) catch _ { break }
+  }
+
+  expected = @count_batch(batch)
+  expect @monitor.add_batch(batch) == expected
+  expect batch.all(increment => @monitor.value(increment.key) == @value(increment.key))
+  expect @monitor.wakes <= one_by_one.wakes and @monitor.rounds <= one_by_one.rounds
 }
 
 fn Pair.register(edit self, id: TriggerId, source: Source, level: Int) {
@@ -205,6 +246,7 @@ fn ints(keys: [FewKeys]) -> List<Int> { keys.map(key => Int(key)) }
 
 type Step =
   | add(key: FewKeys, amount: Amount)
+  | add_batch(records: List<(FewKeys, Amount)>)
   | approach(pick: u8, key: FewKeys, short_by: FewKeys)
   | watch_ahead(keys: List<FewKeys>, slack: u8)
   | open(keys: List<FewKeys>)
@@ -224,6 +266,10 @@ test "any calls on quotas, with any numbers, agree with the model" (steps: List<
     (quotas, triggers) = (pair.quotas.size, pair.triggers.size)
     match step {
       :add(key, amount) => pair.add(key, amount.int())
+      :add_batch(records) => pair.add_batch(records.map(((key, amount)) => Increment {
+        key: Int(key),
+        amount: amount.int(),
+      }))
       :approach(pick, key, short_by) => pair.approach(Int(pick) % triggers, key, short_by)
       :watch_ahead(keys, slack) => pair.watch_ahead(ints(keys), slack)
       :open(keys) => pair.open(ints(keys))
@@ -270,6 +316,32 @@ test "long runs of calls on quotas agree with the model" {
     }
 
     if step % 10 == 0 { pair.expect_same() }
+  }
+
+  expect pair.firings > 50
+}
+
+// Generated batches are short, and soon meet a bad increment. About half of these get to their end,
+// unless the scale fills the counters up.
+test "long batches agree with the model" {
+  set_time_limit(120s)
+  scale = each(2, 100, 1 << 58)
+  var pair = Pair {}, rng = random.new(scale)
+  for period in 0..20 {
+    keys = List.filled_by(1 + rng.below(4), _ => period + rng.below(5))
+    pair.open(keys)
+    pair.change(max(period - 1, 0), :renew)
+    for _ in 0..3 {
+      pair.add_alert(period, 1 + rng.below(10 * scale))
+      pair.watch_ahead(keys[rng.below(keys.size)..], rng.below(10 * scale))
+    }
+
+    pair.add_batch(List.filled_by(70, _ => {
+      amount = if rng.chance(0.01) { -1 } else { rng.below(scale) }
+      Increment { key: period + rng.below(5), amount }
+    }))
+
+    pair.expect_same()
   }
 
   expect pair.firings > 50
