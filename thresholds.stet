@@ -7,7 +7,7 @@
 
 pub module
 
-part batches, book, engine, quotas, proofs/book, proofs/engine, proofs/work
+part batches, book, engine, quotas, proofs/batches, proofs/book, proofs/engine, proofs/work
 
 import ./counters {
   Counters, Due, Line, Position, Watch, all_is_bounded, have_own_positions, values_are_counts,
