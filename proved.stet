@@ -1,9 +1,10 @@
 // Laws about any series of calls. This file is only here for its proofs, and users can't import it.
-import ./thresholds { Fired, Monitor, QuotaId, TriggerId }
+import ./thresholds { Fired, Increment, Monitor, QuotaId, TriggerId }
 
 pub type Call =
   | watch(List<Text>, Int, Text)
   | add(Text, Int)
+  | add_batch(List<Increment<Text>>)
   | cancel(TriggerId)
   | open_quota(List<Text>)
   | join(QuotaId, List<Text>)
@@ -14,13 +15,24 @@ pub type Call =
   | set_level(TriggerId, Int)
 
 // What a call handed back.
-data Reply { fired: List<Fired<Text>> = [], canceled: TriggerId? = none, usage: i128 = 0 }
+data Reply {
+  fired: List<Fired<Text>> = [],
+  canceled: TriggerId? = none,
+  usage: i128 = 0,
+  refused_at: Size? = none,
+}
 
 inline fn make(edit monitor: Monitor<Text, Text>, call: Call) -> Reply {
   var reply = Reply {}
   match call {
     :watch(keys, threshold, payload) => _ = monitor.watch(keys, threshold, payload)
     :add(key, amount) => reply.fired = monitor.add(key, amount)
+    :add_batch(batch) => {
+      outcome = monitor.add_batch(batch)
+      (:accepted(fired) | :refused(fired, _, _)) = outcome
+      reply.fired = fired.map(each => Fired { id: each.id, payload: each.payload })
+      if outcome is :refused(_, _, position) { reply.refused_at = position }
+    }
     :cancel(id) => if monitor.cancel(id) is not none { reply.canceled = id }
     :open_quota(keys) => _ = monitor.open_quota(keys)
     :join(quota, keys) => monitor.join(quota, keys)
@@ -86,6 +98,12 @@ pub fn count_firings(edit monitor: Monitor<Text, Text>, id: TriggerId, call: Cal
   }
 
   reply = make(edit monitor, call) catch _ { return 0 }
+  prove reply.fired.count(each => each.id == id) == Int(reply.fired.any(each => each.id == id))
+  prove if (old monitor).alert(id) is some(alert) and call is :add_batch(_) {
+    reply.fired.any(each => each.id == id)
+      == ((old monitor).used(alert.quota) < alert.level <= monitor.used(alert.quota))
+  }
+
   reply.fired.count(each => each.id == id)
 }
 
@@ -117,6 +135,14 @@ pub fn account_for(
     reply = make(edit monitor, call) catch _ { continue }
     match call {
       :add(key, amount) if members.has(key) => account.accepted += amount
+      :add_batch(batch) => {
+        accepted = batch[..reply.refused_at else batch.size]
+        account.accepted += accepted.sum(each => if members.has(each.key) {
+          i128(each.amount)
+        } else {
+          0
+        })
+      }
       :join(id, joining) if id == quota => members.extend(joining)
       :leave(id, leaving) if id == quota => members.retain(key => not leaving.has(key))
       :renew(id) if id == quota => account.billed += reply.usage

@@ -1,5 +1,5 @@
 type Word = a | b | c
-type Step = watch(List<Word>, u8) | add(Word, u8) | cancel
+type Step = watch(List<Word>, u8) | add(Word, u8) | add_batch(List<(Word, i8)>) | cancel
 
 test "a trigger comes back at most once" (steps: List<Step>) {
   var monitor = Monitor<Text, Text>.new()
@@ -8,6 +8,8 @@ test "a trigger comes back at most once" (steps: List<Step>) {
   calls: List<Call> = steps.map(step => match step {
     :watch(words, threshold) => Call.watch(words.map(word => "{word}"), threshold, "other")
     :add(word, amount) => Call.add("{word}", amount)
+    :add_batch(records) =>
+      Call.add_batch(records.map(((word, amount)) => Increment<Text> { key: "{word}", amount }))
     :cancel => Call.cancel(id)
   })
 
@@ -46,4 +48,14 @@ test "a quota's periods add up to what its members were given" {
   ]
 
   expect account_for(edit monitor, quota, ["a"], calls) == Account { billed: 301, accepted: 301 }
+}
+
+test "a refused batch fires alerts and is billed, up to its bad increment" {
+  var monitor = Monitor<Text, Text>.new()
+  quota = monitor.open_quota(["a"])
+  :waiting(id) = monitor.add_alert(quota, 10, "alert") else panic("it fired at once")
+  call = Call.add_batch([4, 6, -1, 500].map(amount => Increment<Text> { key: "a", amount }))
+  var other = copy monitor
+  expect count_firings(edit monitor, id, call) == 1
+  expect account_for(edit other, quota, ["a"], [call]) == Account { billed: 10, accepted: 10 }
 }
