@@ -29,6 +29,7 @@ demo/main.stet is a longer example. Build it with `stet build demo/main.stet -o 
 |-|-|
 | `watch(keys, threshold, payload)` | Registers a trigger. Returns `:waiting(id)`, or `:fired(payload)` if the sum is already at least the threshold. |
 | `add(key, amount)` | Adds to a counter. Returns the triggers that fired, each with its `id` and `payload`. |
+| `add_batch(increments)` | Adds a whole [batch](#batches), and says which increment fired each trigger. |
 | `cancel(id)` | Removes a trigger and returns its payload, or none if it has fired or been canceled. An alert is removed even if it's silent. |
 | `value(key)` | Returns a counter's value. Every counter starts at 0. |
 | `remaining(id)` | Returns what a trigger's sum still lacks, or none if it isn't waiting. For an alert, that's its level less the usage. |
@@ -89,6 +90,55 @@ fn main() {
   `:level_too_low`.
 - **Payloads.** An alert hands back a copy each time, so `add_alert`, `set_level`, `join`, `leave` and
   `renew` need a payload type that can be copied. The other calls take any.
+
+## Batches
+`add_batch` takes a list of increments, and applies them in order as `add` would. It stops at the first
+bad one, so you can set that record aside and send the rest.
+
+```stet
+import you/thresholds { FiredAt, Increment, Monitor }
+
+// Positions count from the start of the batch that was sent, which was record number `first`.
+fn announce(fired: [FiredAt<Text>], first: Int) {
+  for each in fired { Console.print("record {first + each.position}: {each.payload}") }
+}
+
+fn main() {
+  var usage = Monitor<Text, Text>.new()
+  _ = usage.watch(["ann", "bo"], 30, "the team has used 30")
+  _ = usage.watch(["ann"], 100, "ann has used 100")
+  records: List<Increment<Text>> = [
+    Increment { key: "ann", amount: 10 },
+    Increment { key: "bo", amount: 20 },  // This fires the team's trigger.
+    Increment { key: "ann", amount: -1 },  // This is set aside.
+    Increment { key: "ann", amount: 90 },  // This fires ann's.
+  ]
+
+  var first = 0
+  loop {
+    match usage.add_batch(records[first..]) {
+      :accepted(fired) => {
+        announce(fired, first)
+        break
+      }
+      :refused(fired, reason, position) => {
+        announce(fired, first)  // These fired before the bad record, and won't be returned again.
+        Console.print("record {first + position} is set aside: {reason}")
+        first += position + 1
+      }
+    }
+  }
+}
+```
+
+- **What fired** comes in one list, each with its `id`, its `payload` and the `position` of the
+  increment that fired it, counting from 0. It's in order of position, and at one position in the order
+  they were first registered.
+- **An increment is bad** if its amount is negative, or would overflow what its counter holds by then.
+  The call then returns `:refused`, with the `reason` that `add` would fail with and the `position`.
+- **A refused batch isn't undone.** The increments before the bad one stay accepted, and the refusal
+  has what they fired. Those after it aren't tried.
+- A batch may be empty, may have a key any number of times, and works with any payload.
 
 ## How it works, and what it costs
 A trigger's *slack* is what its sum still lacks. A round shares just under half of the slack among
@@ -160,6 +210,11 @@ These are proved of the code that runs, for any series of calls and any numbers:
   they were members. Its id is never used again.
 - A call on a quota or an alert changes no counter's value, plain trigger or other quota. It's refused
   only for the reasons above, and then changes nothing.
+- A batch stops at its first bad increment and nowhere else, with that one's reason and position. Every
+  counter and every quota's usage has then gained just what the accepted increments gave it.
+- Whether or not it's refused, a batch returns exactly the triggers and alerts that those increments
+  brought to their thresholds or levels. Each comes once and in order, with its own payload and the
+  position of the very increment that did so. The others keep waiting.
 - `remaining`, `usage` and `waiting_count` are exact.
 - Each trigger keeps to its own bounds, even if others share its counters. A round has at most 2k
   wakes, and begins with under half of the last one's slack. So there are at most log2(T) + 1 rounds.
@@ -193,10 +248,13 @@ the same for the calls on a quota, among that many other quotas and triggers, an
 that many members. test/large_quotas.sh checks the calls' answers with a million members, alerts or
 quotas. Times are only measured.
 
-The tests also compare the package with a plain model that adds up every sum after every update, and
-quotas with one that adds each amount to every quota that it's for. They follow one trigger's rounds
-while others come and go, and an alert's through several periods.
+That a batch causes no more wakes or rounds than its increments would is only tested too, against a
+copy of the monitor that's given them one at a time. test/large_batches.sh runs batches of a million.
 
-The claims that you can rely on are in thresholds.stet and quotas.stet, and proved.stet has laws
-about a series of calls. They're written in terms of totals.stet and ledger.stet. To read any module without its
-proofs, run `stet doc FILE --code`.
+The tests also compare the package with a plain model that adds up every sum after every update, and
+quotas and batches with one that adds each amount to every quota that it's for. They follow one
+trigger's rounds while others come and go, and an alert's through several periods.
+
+The claims that you can rely on are in thresholds.stet, quotas.stet and batches.stet, and proved.stet
+has laws about a series of calls. They're written in terms of totals.stet and ledger.stet. To read any
+module without its proofs, run `stet doc FILE --code`.

@@ -20,3 +20,6 @@ example() {
 message="the team's quota is used up"
 [ "$(example 1)" = "$message" ]
 [ "$(example 2)" = "$(printf '%s\n' "$message" "January: 120" "$message")" ]
+[ "$(example 3)" = "record 1: the team has used 30
+record 2 is set aside: a counter can't be given a negative amount
+record 3: ann has used 100" ]
