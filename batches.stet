@@ -68,9 +68,7 @@ inline fn append_at<Payload: Owned>(
   claim never panics
   claim appends_at(old fired, old newly_fired, position, fired)
 
-  for done, each in take newly_fired {
-    invariant appends_at(old fired, (old newly_fired)[..done], position, fired)
-
+  for each in take newly_fired {
     fired.push(FiredAt { id: each.id, payload: take each.payload, position })
   }
 }

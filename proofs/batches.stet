@@ -28,8 +28,6 @@ proof fn lists_both<Payload: Owned>(
     fired.any(each => each.id == id)
       == (listed.any(each => each.id == id) or added.any(each => each.id == id))
   }
-
-  prove every i, each in added { fired[listed.size + i].id == each.id }
 }
 
 proof fn sums_are_short<K: Key + Copy + Owned, Payload: Owned>(monitor: Monitor<K, Payload>) {
@@ -89,6 +87,7 @@ proof fn one_more_has_fired<K: Key + Copy + Owned, Payload: Owned>(
 
   claim after.has_fired(start, batch[..position + 1], fired)
 
+  // Whatever fires now was short before, so this is the very increment that took its sum there.
   sums_are_short(before)
   lists_both(listed, added, position, fired)
   prove every id: TriggerId {
@@ -132,6 +131,4 @@ proof fn one_more_has_alerted<K: Key + Copy + Owned, Payload: Owned>(
   }
 
   claim after.has_alerted(start, batch[..position + 1], fired)
-
-  lists_both(listed, added, position, fired)
 }
