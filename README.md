@@ -203,9 +203,9 @@ These are proved of the code that runs, for any series of calls and any numbers:
   other trigger and no counter.
 - A counter is the sum of the amounts that were accepted. `add` refuses only a negative amount or an
   overflow, and then every counter and trigger is as it was.
-- An alert is waiting just while its quota's usage is below its level. Whatever the call, it fires
-  once, with its id and payload, if that call turns it from waiting to silent, and otherwise it
-  doesn't. It never fires after it's canceled or its quota is closed.
+- An alert is waiting just while its quota's usage is below its level. It fires, once and with its id
+  and payload, on any call that turns it from waiting to silent, or as it's registered if the usage is
+  already there. It never fires otherwise, nor after it's canceled or its quota is closed.
 - A quota's ended periods and present usage add up to just what was accepted for its members while
   they were members. Its id is never used again.
 - A call on a quota or an alert changes no counter's value, plain trigger or other quota. It's refused
@@ -218,25 +218,30 @@ These are proved of the code that runs, for any series of calls and any numbers:
 - `remaining`, `usage` and `waiting_count` are exact.
 - Each trigger keeps to its own bounds, even if others share its counters. A round has at most 2k
   wakes, and begins with under half of the last one's slack. So there are at most log2(T) + 1 rounds.
-  The same goes for an alert, from each time that a call sets it waiting.
-- An increment that wakes nobody takes a short path, and never enters the code that wakes triggers,
-  unless its counter is new.
-- Every call that changes a monitor ends. Neither they, `value`, `usage` nor `remaining` can panic,
-  except in the two functions of limits.stet.
+  The same goes for an alert, from each time that a call sets it waiting. Part of this is only tested,
+  as described below.
+- If `add` accepts an increment that wakes nobody, it takes a short path and never enters the code that
+  wakes triggers, unless the counter is new.
+- Every call that changes a monitor ends. Those calls, `value`, `usage` and `remaining` can only panic
+  at the two limits below.
 
 This is where those proofs stop:
-- **Two limits are checked as it runs,** and panic. One is on the tallies of ids, wakes and rounds,
-  which have 63 bits. The other keeps triggers, pools and wake-ups to 32-bit numbers, and only `watch`
-  and the calls that can set an alert waiting can reach it. That it takes about 3 billion alerts
-  and waiting triggers, or 4 billion keys among them, to get there isn't proved. Running out of
+- **Two limits are checked as it runs,** and going past either panics. The counts of ids, wakes and
+  rounds have 63 bits. Triggers and their wake-up points are numbered in 32 bits, which only `watch`
+  and the calls that can set an alert waiting can use up. That should take about 3 billion alerts and
+  waiting triggers, or 4 billion keys among them, but those figures aren't proved. Running out of
   memory isn't covered.
-- **The bounds on a trigger's work** are about what `wakes` and `rounds` count. Every count is charged
-  to one trigger, and those of a line on several counters go to the first in it. A trigger that comes
-  to the front of its line begins its round again, and that isn't counted as another. That nothing
-  else goes uncounted is only tested, and so is that an increment never starts an alert's bounds again.
-- **The cost of the short path** is only tested. test/quiet.sh counts its work beside 3 triggers and
-  beside 3,000, in the counter's own line, in one pool, in many and in as many quotas, and it has to be
-  no greater. The script also covers the first increment of a new counter, which the proof leaves out.
+- **The bounds on a trigger's work** only cover what `wakes` and `rounds` count. A line on several
+  counters has its work counted for the trigger that's first in it. When another comes to the front,
+  it begins its round again, and that isn't counted. It's only tested that nothing else goes uncounted,
+  and that increments never start the bounds afresh, for a plain trigger or an alert.
+- **A batch's cost** isn't proved, apart from those bounds. That it causes no more wakes or rounds than
+  its increments would is tested, against a copy of the monitor that's given them one at a time. It
+  calls `add` for each, but no claim says that it takes the short path. test/large_batches.sh runs
+  batches of a million.
+- **The cost of the short path** is only tested. test/quiet.sh checks that it does no more work beside
+  3,000 triggers than beside 3, whether they're on that counter alone, on one set of counters, on many
+  sets or on many quotas. It also checks the first increment of a new counter.
 - **The types.** The proofs are checked here for `Int` and `Text` keys. If a claim of yours relies on
   the package's, Stet checks them again for your types, which takes about 20 seconds on four cores.
   test/own_proof.sh is an example.
@@ -247,9 +252,6 @@ of joining or leaving a line: test/growth.sh counts their work in crowds of 100 
 the same for the calls on a quota, among that many other quotas and triggers, and for a renewal with
 that many members. test/large_quotas.sh checks the calls' answers with a million members, alerts or
 quotas. Times are only measured.
-
-That a batch causes no more wakes or rounds than its increments would is only tested too, against a
-copy of the monitor that's given them one at a time. test/large_batches.sh runs batches of a million.
 
 The tests also compare the package with a plain model that adds up every sum after every update, and
 quotas and batches with one that adds each amount to every quota that it's for. They follow one
