@@ -62,3 +62,48 @@ All of it was done from a separate program that imports the package.
 - An importer's own claims about quotas and batches, with its own types. They were proved in 30 s.
 
 The limits of billions of triggers and keys weren't tried.
+
+## 2027-01-07, a second review, at 6566d31
+No new bug was found. The code hasn't changed since the review above, so its bug is still open.
+
+### For the owner to decide
+- **Should a quota's alerts always share one line?** It's accepted that triggers that arrive ever lower
+  share nothing, but for alerts that also costs memory, and stalls the next renewal. Open a quota on
+  100,000 members. Register alerts at levels just over a billion, each one lower than the last, and
+  after each add 10,000 to another member. README.md describes the cause, and later renewals take 5 ms.
+
+  | Alerts | Peak memory | To register | The next renewal |
+  |-|-:|-:|-:|
+  | 100, falling | 657 MB | 1.3 s | 1 s |
+  | 1,000, falling | 5,300 MB | 18 s | 14 s |
+  | 1,000, rising | 13 MB | 0.7 s | 3 ms |
+
+- **Should a monitor outlast a restart?** An importer can't save a `Monitor` as bytes, and can't print
+  a `QuotaId` or write one as JSON. So a billing service that restarts in mid-month has to rebuild each
+  quota's usage, and which alerts have fired, from records of its own. The spec doesn't ask for saving,
+  and README.md doesn't say that it's missing.
+
+### What was tried
+All of it was done from separate programs that import the package, apart from the last item.
+- **Other types, and larger crowds.** 3,000 random runs against a new plain model, with seven pairs of
+  key and payload types, among them variants, optionals, tuples, lists, Bools, empty and 300-byte
+  payloads. The monitor was often replaced by a copy. 224 of the runs had 12,000 steps, with either
+  sets of up to 1,500 keys or 60 quotas on 12 keys. Every answer agreed.
+- **Other targets.** 560 such runs, with numbers up to 63 bits, also passed as JavaScript and as Wasm.
+- **Ids past 32 bits.** After 4.4 billion triggers were registered and canceled, no old id had come back
+  to life, and triggers and alerts from before and after them fired in the right order.
+- **Payloads with a cleanup** were each dropped once, whether they fired at once, fired in a refused
+  batch, were canceled or were still waiting at the end.
+- **Four cores** fed one locked monitor 2 million refused batches while they renewed its quota. The
+  periods added up, and as many alerts fired as the periods called for.
+- **The gaps that README.md names.** A batch took about as long as single calls, 21 to 23 ns an
+  increment, beside 3 quotas or 500,000. Handing a line on 100,000 counters over 1,000 times took under
+  a second. 786,000 silent alerts didn't hold up 3 million new ones, which took 1 s in all.
+- **Other loads.** 5 million records of which every second is bad, and 100,000 quotas that share one
+  busy account. Memory stayed level over 10,000 changes of plan, 2,000 quotas that shrank from 20,000
+  members or were given one key 20,000 times, and 1,000 days that each left one trigger of 20,000.
+- **An importer's own claims** were proved and released with variant and Bool keys, and with float and
+  empty payloads. The large batch of TICKET.md passes in an importer's `stet run` and `stet test`.
+- The demo runs, and the two benchmarks meet README.md's figures for time and memory.
+
+Billions of triggers or keys waiting at once still weren't tried, since they don't fit in memory here.
