@@ -182,3 +182,22 @@ test "levels and usage are exact, whatever the counters hold" {
   expect add(edit monitor, "dee", largest) == ["B"]
   expect monitor.renew(quota) == 2 * i128(largest) - 1 and monitor.remaining(b) == largest
 }
+
+test "alerts that arrive ever lower leave their neighbors on the same counters alone" {
+  var monitor = Names.new()
+  :waiting(p) = monitor.watch(["ann", "bo"], 1000, "P") else panic("it fired at once")
+  first = monitor.open_quota(["ann", "bo"])
+  second = monitor.open_quota(["ann", "bo"])
+  a = alert(edit monitor, first, 1000, "A")
+  _ = alert(edit monitor, second, 1000, "B")
+  expect add(edit monitor, "ann", 300) == []
+  _ = alert(edit monitor, first, 900, "C")
+  expect add(edit monitor, "bo", 300) == []
+  _ = alert(edit monitor, first, 800, "D")
+  expect monitor.set_level(a, 700) is none and monitor.remaining(p) == 400
+  expect add(edit monitor, "ann", 100) == ["A"]
+  expect add(edit monitor, "bo", 200) == ["C", "D"]
+  expect add(edit monitor, "ann", 100) == ["P", "B"]
+  expect monitor.renew(first) == 1000 and monitor.waiting_count() == 3
+  expect add(edit monitor, "bo", 900) == ["A", "C", "D"]
+}
