@@ -12,7 +12,7 @@ const players = 150
 
 // A copy has all that the monitor holds, apart from the spare room in its lists. test/memory.sh
 // counts that too.
-fn bytes_held(monitor: Monitor<Int, Int>) -> Int {
+pub fn bytes_held(monitor: Monitor<Int, Int>) -> Int {
   var copies = List<Monitor<Int, Int>>()
   copies.reserve(1)
   sim.bytes_allocated(() => copies.push(monitor))

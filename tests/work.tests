@@ -153,6 +153,51 @@ test "one trigger keeps its own bounds while others share its counters" {
   }
 }
 
+// The calls on the other quota leave it with no alerts, so all of the work here is the neighbor's.
+test "calls on a quota don't start afresh the bounds of a neighbor on the same counters" {
+  counters = each(2, 10)
+  is_plain = each(true, false)
+  visiting_alerts = each(2, 20)
+  spread = each(Spread.all)
+  fraction = each(3, 15)
+  keys = List.filled_by(counters, key => key)
+  threshold = 1_000_000
+  var monitor = Monitor<Int, Int>.new(), rng = random.new(1)
+  (own, other) = (monitor.open_quota(keys), monitor.open_quota(keys))
+  if is_plain {
+    _ = monitor.watch(keys, threshold, 0)
+  } else {
+    _ = monitor.add_alert(own, threshold, 0)
+  }
+
+  var left = threshold, opening_slack = threshold, wakes_in_round = 0, turn = 0
+  while left > 100 {
+    // These begin behind the neighbor, and end up ahead of it.
+    var visitors = List<TriggerId>()
+    for n in 0..visiting_alerts {
+      visitor = monitor.add_alert(other, threshold - n, 1)
+      :waiting(id) = visitor else panic("it fired at once")
+      visitors.push(id)
+    }
+
+    _ = monitor.set_level(visitors[0], threshold - left + 1)
+    for id in visitors { _ = monitor.cancel(id) }
+
+    (wakes, rounds) = (monitor.wakes, monitor.rounds)
+    amount = left / fraction
+    left -= amount
+    expect monitor.add(spread.key(counters, turn, edit rng), amount).is_empty()
+    turn += 1
+
+    wakes_in_round += monitor.wakes - wakes
+    expect wakes_in_round <= 2 * counters
+    if monitor.rounds > rounds {
+      expect 2 * left < opening_slack
+      (opening_slack, wakes_in_round) = (left, 0)
+    }
+  }
+}
+
 test "an alert keeps to the bounds of its level in each period, whatever its counters hold" {
   counters = each(1, 2, 50)
   level = each(1, 1000, 1 << 40, Int.max_value() / 4)
