@@ -6,6 +6,8 @@
 //
 // While an alert is waiting, it's a trigger in the engine, in a pool with that base and with a copy
 // of its payload. So `add` fires it like any other, and never looks here or copies a payload.
+//
+// All of a quota's waiting alerts stand in one line, so its members are only watched once.
 
 part of thresholds
 
@@ -16,7 +18,17 @@ type Book<K: Key + Copy + Owned, Payload: Owned> {
   next_number: Int = 0,
 }
 
-type Quota<K: Owned> { members: Members<K>, base: Base, alerts: Set<Int> = Set() }
+// A quota with more alerts than this doesn't look for a line to share, since a neighbor there could
+// make them all move again and again.
+const few_alerts = 16
+
+type Quota<K: Owned> {
+  members: Members<K>,
+  base: Base,
+  alerts: Set<Int> = Set(),
+  // Where its waiting alerts are. Once none is left, that pool may be closed or used for others.
+  pool: u32? = none,
+}
 
 type Alert<Payload: Owned> { quota: Int, level: Int, payload: Payload }
 
@@ -36,6 +48,11 @@ fn Quota.usage<K: Key + Copy + Owned, Payload: Owned>(self, engine: Engine<K, Pa
 
   proof look_at_members(engine.counters, @members)
   sum_of(engine.counters, @members.watches) - @base
+}
+
+// How to find a line for a quota that has none.
+fn Quota.new_placing(self) -> Placing {
+  if @alerts.size <= few_alerts { :shared } else { :apart }
 }
 
 // Opens a quota, and returns its number.
@@ -167,7 +184,7 @@ fn Book.restart<K: Key + Copy + Owned, Payload: Owned + Copy>(
 
 // Sets waiting those of a quota's alerts that are above its usage. They all have to be silent.
 fn Book.arm_all<K: Key + Copy + Owned, Payload: Owned + Copy>(
-  self,
+  edit self,
   edit engine: Engine<K, Payload>,
   number: Int,
   usage: i128,
@@ -210,10 +227,13 @@ fn Book.arm_all<K: Key + Copy + Owned, Payload: Owned + Copy>(
 
     alert = @alerts[each]
     if usage < alert.level {
-      pool = engine.arm(each, quota.members, quota.base, alert.level, alert.payload, pool)
+      placing = if pool is some(id) { Placing.in_pool(id) } else { quota.new_placing() }
+      pool = engine.arm(each, quota.members, quota.base, usage, alert.level, alert.payload, placing)
       tally(edit rounds)
     }
   }
+
+  @quotas[number].pool = pool
 }
 
 // If alerts are armed in this order, the others line up behind the first.
@@ -252,7 +272,7 @@ fn Book.add_alert(edit self, edit engine: Engine<K, Payload>, take alert: Alert<
 
 // Sets a silent alert waiting if its quota's usage is below its level, and returns whether it was.
 fn Book.wait_if_short<K: Key + Copy + Owned, Payload: Owned + Copy>(
-  self,
+  edit self,
   edit engine: Engine<K, Payload>,
   number: Int,
   edit rounds: Int,
@@ -268,8 +288,26 @@ fn Book.wait_if_short<K: Key + Copy + Owned, Payload: Owned + Copy>(
 
   alert = @alerts[number]
   quota = @quotas[alert.quota]
-  if quota.usage(engine) >= alert.level { return false }
-  _ = engine.arm(number, quota.members, quota.base, alert.level, alert.payload)
+  usage = quota.usage(engine)
+  if usage >= alert.level { return false }
+
+  var placing = quota.new_placing()
+  if quota.pool is some(id) and engine.pools.is_on(id, quota.members.watches, quota.base) {
+    placing = :in_pool(id)
+    if engine.interrupted_by(id, alert.level) is some(first) {
+      // A neighbor keeps its round, and this quota's alerts all move to another line.
+      if not quota.alerts.has(first) {
+        engine.withdraw_all(quota.alerts.keys())
+        @arm_all(edit engine, alert.quota, usage, edit rounds)
+        return true
+      }
+
+      tally(edit rounds)
+    }
+  }
+
+  pool = engine.arm(number, quota.members, quota.base, usage, alert.level, alert.payload, placing)
+  @quotas[alert.quota].pool = pool
   tally(edit rounds)
   true
 }

@@ -176,20 +176,26 @@ fn Engine.release(edit self, number: Int) {
   proof reserving_keeps_sound(old self, self)
 }
 
-// Sets a silent alert waiting for a level that its quota hasn't reached, and returns its pool. If
-// another of that quota's is in the pool `beside` and is no higher, this doesn't visit the members.
+// Where an alert is to wait: in this pool, in any that has its members and base, or in a new one
+// that `Pools.admit` won't offer to others.
+type Placing = in_pool(u32) | shared | apart
+
+// Sets a silent alert waiting for a level that its quota hasn't reached, and returns its pool. It
+// doesn't visit the members if it's placed in a pool behind the first in line.
 fn Engine.arm(
   edit self,
   number: Int,
   members: Members<K>,
   base: Base,
+  usage: i128,
   level: Int,
   take payload: Payload,
-  beside: u32? = none,
+  placing: Placing,
 ) -> u32 {
   proved require @is_sound() and @is_at_rest() and @roster.is_silent(number)
-  proved require members.are_in(@totals()) and 0 <= @totals().sum(members.keys.list) - base < level
-  proved require if beside is some(id) { @has_pool_on(id, members, base) }
+  proved require members.are_in(@totals()) and usage == @totals().sum(members.keys.list) - base
+  proved require 0 <= usage < level
+  proved require if placing is :in_pool(id) { @has_pool_on(id, members, base) }
   claim terminates
   claim never panics except [narrow]
   claim @is_sound() and @is_at_rest() and @has_pool_on(result, members, base)
@@ -201,12 +207,15 @@ fn Engine.arm(
   claim @roster.size == old @roster.size + 1
 
   spec positions = positions_of(members.watches)
-  spec slack = level - (sum_at(@totals().values, positions) - base)
+  spec slack = level - usage
   proof look_at_members(@counters, members)
-  pool = if beside is some(id) and level >= @pools.at(id).threshold {
-    id
-  } else {
-    @pools.admit(edit @counters, members.watches, level, base) else never
+  pool = match placing {
+    :in_pool(id) => {
+      if level < @pools.at(id).threshold { @pools.begin_round(edit @counters, id, level, usage) }
+      id
+    }
+    :shared => @pools.admit(edit @counters, members.watches, level, base) else never
+    :apart => @pools.open(edit @counters, members.watches, base, level, usage)
   }
 
   spec admitted = @pools
@@ -221,6 +230,16 @@ fn Engine.arm(
   proof lines_keep_armed(admitted, @pools, @counters, pool)
   proof newcomer_keeps_sound(old self, self, :pool(pool), number)
   pool
+}
+
+// Returns the number of the first in a pool's line, if a newcomer at this level would cut short a
+// round in which it has been woken.
+fn Engine.interrupted_by(self, pool: u32, level: Int) -> Int? {
+  proved require @is_sound() and @pools.get(pool) is not none
+  claim never panics
+
+  open = @pools.at(pool)
+  if open.is_woken and level < open.threshold { @roster.number(open.line) } else { none }
 }
 
 // Takes an alert out of its line, and returns whether it was waiting.

@@ -29,14 +29,14 @@ pub type Pool {
   pub readonly is_woken: Bool = false,
   // What the sum lacked when this round began.
   pub readonly opening_slack: ProofOnly<Int>,
-  is_open: ProofOnly<Bool> = proof_only(true),
+  is_open: Bool = true,
 }
 
 pub type Pools {
   list: List<Pool> = [],
   closed: List<u32> = [],
-  // The newest pool for each hash of a base and positions. A collision only keeps some triggers
-  // from sharing a pool, so the hash needn't be hard to guess.
+  // The newest pool that `admit` opened for each hash of a base and positions. A collision only
+  // keeps some triggers from sharing a pool, so the hash needn't be hard to guess.
   by_hash: Map<u64, u32> = Map(),
 }
 
@@ -111,21 +111,22 @@ internal fn Pools.admit<K: Key + Copy + Owned>(
     return id
   }
 
-  @open(edit counters, watches, base, hash, threshold, sum)
+  id = @open(edit counters, watches, base, threshold, sum)
+  @by_hash[hash] = id
+  id
 }
 
 // Opens a pool with an empty line, and begins its first round.
-inline fn Pools.open<K: Key + Copy + Owned>(
+internal inline fn Pools.open<K: Key + Copy + Owned>(
   edit self,
   edit counters: Counters<K>,
   take watches: List<Watch>,
   base: Base,
-  hash: u64,
   threshold: Int,
   sum: i128,
 ) -> u32 {
   spec positions = positions_of(old watches)
-  proved require @are_valid(counters) and hash == hash_at(positions, base)
+  proved require @are_valid(counters)
   proved require is_increasing(positions) and every at in positions { at < counters.size() }
   proved require sum == sum_at(counters.totals.values, positions) - base and 0 <= sum < threshold
   claim terminates
@@ -155,7 +156,6 @@ inline fn Pools.open<K: Key + Copy + Owned>(
   pool = Pool { watches, base, round, threshold, opening_slack: proof_only(slack) }
   proof begins_armed(pool, counters, id)
   if id < @list.size { @list[id] = pool } else { @list.push(pool) }
-  @by_hash[hash] = id
   prove @is_indexed()
   proof others_stay_armed(old self, self, old counters, counters, id)
   id
@@ -171,7 +171,7 @@ internal fn Pools.close<K: Key + Copy + Owned>(edit self, edit counters: Counter
 
   proof look_at(self, counters, id)
   watches = @list[id].watches.take()
-  @list[id].is_open = proof_only(false)
+  @list[id].is_open = false
   for done, watch in watches {
     invariant every other: Watch {
       belongs_to(counters, other, id) == watches[done..].has(other)
@@ -197,13 +197,22 @@ fn Pools.find(self, hash: u64, watches: [Watch], base: Base) -> u32? {
   }
 
   id = try @by_hash.get(hash)
-  known = @list[id].watches
-  if known.size != watches.size or @list[id].base != base { return none }
+  if @is_on(id, watches, base) { id } else { none }
+}
+
+// Returns whether this pool is open, on just these counters and with this base.
+internal inline fn Pools.is_on(self, id: u32, watches: [Watch], base: Base) -> Bool {
+  claim terminates
+  claim never panics
+  claim result == (@get(id) is some(open) and open.is_on(positions_of(watches), base))
+
+  pool = @list.get(id) else return false
+  if not pool.is_open or pool.watches.size != watches.size or pool.base != base { return false }
   for i, watch in watches {
-    if known[i].counter != watch.counter { return none }
+    if pool.watches[i].counter != watch.counter { return false }
   }
 
-  id
+  true
 }
 
 fn hash_of(watches: [Watch], base: Base) -> u64 {

@@ -2,9 +2,16 @@
 import thresholds { Monitor }
 
 // Waking one of many pools on a counter, joining and leaving a long line, adding to the counters
-// of one wide trigger, making each call on a quota whose members are in many others, or renewing a
-// quota that has many members and alerts.
-pub type Job = crowded_counter | long_line | wide_trigger | quota_calls | large_renewal
+// of one wide trigger, making each call on a quota whose members are in many others, renewing a
+// quota that has many members and alerts, or giving one ever lower alerts while a plain trigger
+// keeps getting ahead of them.
+pub type Job =
+  | crowded_counter
+  | long_line
+  | wide_trigger
+  | quota_calls
+  | large_renewal
+  | falling_levels
 
 const far = 1 << 40
 
@@ -65,6 +72,24 @@ pub fn run(job: Job, size: Int, does_job: Bool) -> Int {
       for n in 0..size / 10 { _ = monitor.add_alert(quota, far - n / 10, n) }
       if not does_job { return 0 }
       for _ in 0..2 { _ = monitor.renew(quota) }
+      size
+    }
+    :falling_levels => {
+      quota = monitor.open_quota([0, 1])
+      for n in 0..size { _ = monitor.add_alert(quota, far + n, n) }
+      if not does_job { return 0 }
+
+      // Each increment wakes the plain trigger, and doesn't fire it.
+      for n in 0..size {
+        :waiting(id) = monitor.watch([0, 1], monitor.value(0) + 100, n) else panic("it fired")
+        _ = monitor.add(0, 30)
+        if monitor.add_alert(quota, monitor.value(0) + 50, n) is :waiting(alert) {
+          _ = monitor.cancel(alert)
+        }
+
+        _ = monitor.cancel(id)
+      }
+
       size
     }
   }

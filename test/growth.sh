@@ -17,7 +17,7 @@ step() {
   echo $((($2 - $4) / $1))
 }
 
-for job in crowded_counter long_line wide_trigger quota_calls large_renewal; do
+for job in crowded_counter long_line wide_trigger quota_calls large_renewal falling_levels; do
   few=$(step $job 100)
   many=$(step $job 10000)
   echo "$job: $few units of work a step in a crowd of 100, and $many in one of 10000"

@@ -321,6 +321,30 @@ test "long runs of calls on quotas agree with the model" {
   expect pair.firings > 50
 }
 
+// The quotas and the plain triggers all begin on the same counters, so they meet in one line. Lower
+// alerts then have to move out of it, while there are few of them and while there are many.
+test "ever lower alerts among neighbors agree with the model" (seed: u16) {
+  var pair = Pair {}, rng = random.new(seed)
+  for _ in 0..2 { pair.open([0, 1]) }
+  for _ in 0..rng.below(20) { pair.add_alert(0, 3000) }
+  for step in 0..60 {
+    level = 3000 - 30 * step
+    name = rng.below(max(pair.triggers.size, 1))
+    match rng.below(10) {
+      0..=1 => pair.watch_ahead([0, 1], max(level - pair.value(0) - pair.value(1), 0))
+      2..=3 if not pair.triggers.is_empty() => pair.set_level(name, level)
+      4 if not pair.triggers.is_empty() => pair.cancel(name)
+      else => pair.add_alert(rng.below(2), level)
+    }
+
+    if rng.chance(0.1) { pair.add(rng.below(2), rng.below(1000)) }
+    pair.expect_same()
+  }
+
+  pair.add(0, 3000)
+  pair.expect_same()
+}
+
 // Generated batches are short, and soon meet a bad increment. About half of these get to their end,
 // unless the scale fills the counters up.
 test "long batches agree with the model" {

@@ -230,13 +230,34 @@ test "after a renewal, only the lowest of a quota's alerts is woken" {
   quota = monitor.open_quota(List.filled_by(10, key => key))
   for level in [1000, 800, 500] {
     _ = monitor.add_alert(quota, level, 0)
-    _ = monitor.add(0, 100)  // This wakes it, so the next starts a line of its own.
+    _ = monitor.add(0, 100)  // This wakes it before a lower one arrives.
   }
 
   _ = monitor.renew(quota)
   wakes = monitor.wakes
   for n in 0..500 { _ = monitor.add(n % 10, 1) }
   expect monitor.wakes - wakes == wakes_on_the_way([500], 500)
+}
+
+test "a lower alert takes over its quota's line, and the one that was woken starts afresh" {
+  var monitor = Monitor<Int, Int>.new()
+  quota = monitor.open_quota([0, 1])
+  _ = monitor.add_alert(quota, 1000, 0)
+  _ = monitor.add(0, 250)  // This is one more than its share.
+  _ = monitor.add_alert(quota, 900, 1)
+  expect monitor.wakes == 1 and monitor.rounds == 3
+  expect monitor.add(1, 750).size == 2 and monitor.wakes == 2
+}
+
+test "quotas with a few alerts on the same members still share a line, after lower ones too" {
+  var monitor = Monitor<Int, Int>.new()
+  quotas = List.filled_by(10, _ => monitor.open_quota([0, 1]))
+  for quota in quotas { _ = monitor.add_alert(quota, 1000, 0) }
+  _ = monitor.add(0, 250)
+  for quota in reverse quotas { _ = monitor.add_alert(quota, 900, 1) }
+
+  // The quota whose alert had been woken keeps its line, and the others have moved together.
+  expect monitor.add(1, 750).size == 20 and monitor.wakes == 3
 }
 
 test "a member that joins, or a stranger that leaves, doesn't even begin a round" {
