@@ -3,20 +3,27 @@
 # compares Stet's count of the heap's bytes, which includes the spare room in lists.
 set -e
 
-# Prints the most memory that $1 days of events held, if $2 triggers are kept from each.
+# Prints the most memory that $2 days of bench/$1.stet held, if $3 triggers are kept from each.
 peak() {
-  report=$(stet eval bench/events.stet --cost "play($1, $2)")
-  case $report in *" => $(($1 * $2))"*) ;; *) echo "$report" >&2; exit 1 ;; esac
+  report=$(stet eval "bench/$1.stet" --for 10m --cost "play($2, $3)")
+  case $report in *" => $(($2 * $3))"*) ;; *) echo "$report" >&2; exit 1 ;; esac
   echo "$report" | sed -n 's/.* \([0-9]*\) bytes of heap at most.*/\1/p'
 }
 
 for kept in 0 1; do
-  few=$(peak 4 $kept)
-  many=$(peak 44 $kept)
+  few=$(peak events 4 $kept)
+  many=$(peak events 44 $kept)
   echo "keeping $kept a day: $few bytes for 4 days, and $many for 44"
 
   # A day leaves just its counter and the triggers that are kept.
   [ "$many" -le $((few + 40 * 1000)) ]
+done
+
+for kept in 0 1; do
+  few=$(peak canceled 4 $kept)
+  many=$(peak canceled 365 $kept)
+  echo "open quotas that keep $kept: $few bytes for 4 days, and $many for 365"
+  [ "$many" -le $((2 * few)) ]
 done
 
 # Prints the most memory that $2 periods of job $1 held, each of which has to fire $3 alerts.
