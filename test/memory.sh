@@ -26,6 +26,22 @@ for kept in 0 1; do
   [ "$many" -le $((2 * few)) ]
 done
 
+# Prints the most memory that $1 days of random calls held, with the seed $2.
+turnover() {
+  report=$(stet eval bench/turnover.stet --cost "play($1, $2)")
+  case $report in *" => $1"*) ;; *) echo "$report" >&2; exit 1 ;; esac
+  echo "$report" | sed -n 's/.* \([0-9]*\) bytes of heap at most.*/\1/p'
+}
+
+for seed in 1 2 3; do
+  few=$(turnover 4 $seed)
+  many=$(turnover 104 $seed)
+  echo "random calls with seed $seed: $few bytes for 4 days, and $many for 104"
+
+  # A day leaves just its counter, and its quota with a few members and alerts.
+  [ "$many" -le $((few + 100 * 2000)) ]
+done
+
 # Prints the most memory that $2 periods of job $1 held, each of which has to fire $3 alerts.
 periods() {
   report=$(stet eval bench/periods.stet --cost "$1($2)")
