@@ -32,6 +32,7 @@
     with their product.
 13. **A call on my quota or its alerts never starts afresh the bounds of rule 5** for a plain trigger
     or another quota's alert.
+14. **Memory depends on the most that my monitor has held at once,** and not on what has come and gone.
 
 Rules 1 and 2 are about plain triggers, and rule 7 takes their place for alerts. Each increment of a
 batch is an update of its own, so a batch hands back all that it fired, even if it's then refused.

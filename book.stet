@@ -19,13 +19,15 @@ type Book<K: Key + Copy + Owned, Payload: Owned> {
 }
 
 // A quota with more alerts than this doesn't look for a line to share, since a neighbor there could
-// make them all move again and again.
+// make them all move again and again. Nor does it keep room for them once they've gone.
 const few_alerts = 16
 
 type Quota<K: Owned> {
   members: Members<K>,
   base: Base,
   alerts: Set<Int> = Set(),
+  // The most alerts that it has had since it last gave back their spare room.
+  peak: Size = 0,
   // Where its waiting alerts are. Once none is left, that pool may be closed or used for others.
   pool: u32? = none,
 }
@@ -48,6 +50,21 @@ fn Quota.usage<K: Key + Copy + Owned, Payload: Owned>(self, engine: Engine<K, Pa
 
   proof look_at_members(engine.counters, @members)
   sum_of(engine.counters, @members.watches) - @base
+}
+
+fn Quota.add_alert(edit self, number: Int) {
+  @alerts.add(number)
+  @peak = max(@peak, @alerts.size)
+}
+
+fn Quota.remove_alert(edit self, number: Int) {
+  @alerts.swap_remove(number)
+
+  // The removals since the peak pay for moving the alerts that are left.
+  if @peak > max(4 * @alerts.size, few_alerts) {
+    @alerts.shrink_to_fit()
+    @peak = @alerts.size
+  }
 }
 
 // How to find a line for a quota that has none.
@@ -265,7 +282,7 @@ fn Book.add_alert(edit self, edit engine: Engine<K, Payload>, take alert: Alert<
 
   prove @is_sound(engine)
   number = engine.reserve()
-  @quotas[alert.quota].alerts.add(number)
+  @quotas[alert.quota].add_alert(number)
   @alerts[number] = alert
   number
 }
@@ -327,7 +344,7 @@ fn Book.cancel(edit self, edit engine: Engine<K, Payload>, number: Int) -> Paylo
 
   prove @is_sound(engine)
   alert = @alerts.swap_remove(number) else never
-  @quotas[alert.quota].alerts.swap_remove(number)
+  @quotas[alert.quota].remove_alert(number)
   _ = engine.withdraw(number)
   engine.release(number)
   alert.payload
