@@ -217,6 +217,7 @@ fn Book.arm_all<K: Key + Copy + Owned, Payload: Owned + Copy>(
   claim never panics except [narrow, tally]
   claim engine.is_sound() and engine.is_at_rest()
   claim engine.only_changes_alerts(old engine, self, number)
+  claim @only_moves_line(old self, number)
   claim engine.has_charged(old engine, 0, rounds - old rounds)
   claim every each: Int {
     if @is_alert_on(each, number) { identical(engine.terms(each), @terms(engine.totals(), each)) }
@@ -230,7 +231,11 @@ fn Book.arm_all<K: Key + Copy + Owned, Payload: Owned + Copy>(
       and engine.is_at_rest()
       and identical(engine.totals(), (old engine).totals())
     invariant engine.has_charged(old engine, 0, rounds - old rounds)
-    invariant if pool is some(id) { engine.has_pool_on(id, quota.members, quota.base) }
+    invariant if pool is some(id) {
+      engine.has_pool_on(id, quota.members, quota.base)
+        and every i in done..alerts.size { engine.waits_for_no_more(id, @alerts[alerts[i]].level) }
+    }
+
     invariant every other: Int {
       identical(
         engine.terms(other),
@@ -262,6 +267,9 @@ fn Book.lowest_first(self, alerts: Set<Int>) -> List<Int> {
   claim terminates
   claim never panics
   claim is_permutation(result, alerts.keys())
+  claim every j in 0..result.size {
+    every i in 0..j { @alerts[result[i]].level <= @alerts[result[j]].level }
+  }
 
   var numbers = alerts.keys()
   numbers.sort_by_int(each => @alerts[each].level)
@@ -296,11 +304,19 @@ fn Book.wait_if_short<K: Key + Copy + Owned, Payload: Owned + Copy>(
 ) -> Bool {
   proved require engine.is_sound() and engine.is_at_rest() and @is_sound(engine)
   proved require @alerts.has(number) and engine.terms(number) is none
+  proved require every other: Int {
+    if other != number and @alerts.has(other) {
+      identical(engine.terms(other), @terms(engine.totals(), other))
+    }
+  }
+
+  spec own = (old @alerts)[number].quota
   claim terminates
   claim never panics except [narrow, tally]
   claim engine.is_sound() and engine.is_at_rest() and engine.only_changes_terms(old engine, number)
   claim engine.has_charged(old engine, 0, rounds - old rounds)
   claim identical(engine.terms(number), @terms(engine.totals(), number))
+  claim @only_moves_line(old self, own)
   claim result == (engine.terms(number) is not none)
 
   alert = @alerts[number]
@@ -319,7 +335,7 @@ fn Book.wait_if_short<K: Key + Copy + Owned, Payload: Owned + Copy>(
         return true
       }
 
-      tally(edit rounds)
+      tally(edit rounds)  // The quota's own alert starts afresh.
     }
   }
 

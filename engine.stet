@@ -196,10 +196,16 @@ fn Engine.arm(
   proved require members.are_in(@totals()) and usage == @totals().sum(members.keys.list) - base
   proved require 0 <= usage < level
   proved require if placing is :in_pool(id) { @has_pool_on(id, members, base) }
+
+  // This trigger's bounds start afresh too.
+  spec interrupted = (old self).interrupted(placing, level)
+
   claim terminates
   claim never panics except [narrow]
   claim @is_sound() and @is_at_rest() and @has_pool_on(result, members, base)
-  claim @only_changes_terms(old self, number) and @has_charged(old self, 0, 1)
+  claim @waits_for_no_more(result, level)
+  claim @only_changes_terms(old self, number)
+  claim @has_charged(old self, 0, 1 + Int(interrupted is not none))
   claim identical(
     @terms(number),
     some(Terms { keys: members.keys.list, threshold: base + level, payload: old payload }),
@@ -226,7 +232,13 @@ fn Engine.arm(
   @pools.set_line(pool, line)
   @watched =
     proof_only(@watched.with_entry(number, Watched { keys: members.keys.list, positions, base }))
-  @ledger = proof_only(@ledger.with_restart(number, positions.size, level, slack))
+  spec ahead = (old @pools).get(pool)?.threshold else 0
+  spec ledger = match interrupted {
+    some(first) => @ledger.with_restart(first, positions.size, ahead, ahead - usage)
+    none => @ledger
+  }
+
+  @ledger = proof_only(ledger.with_restart(number, positions.size, level, slack))
   proof lines_keep_armed(admitted, @pools, @counters, pool)
   proof newcomer_keeps_sound(old self, self, :pool(pool), number)
   pool
@@ -237,7 +249,9 @@ fn Engine.arm(
 fn Engine.interrupted_by(self, pool: u32, level: Int) -> Int? {
   proved require @is_sound() and @pools.get(pool) is not none
   claim never panics
+  claim result == @interrupted(:in_pool(pool), level)
 
+  proof look_at(self, :pool(pool))
   open = @pools.at(pool)
   if open.is_woken and level < open.threshold { @roster.number(open.line) } else { none }
 }

@@ -88,6 +88,15 @@ spec fn Book.counts_as(self, before: Book<K, Payload>) -> Bool {
   }
 }
 
+// Nothing has changed but where this quota's alerts wait.
+spec fn Book.only_moves_line(self, before: Book<K, Payload>, moved: Int) -> Bool {
+  identical(self, Book { ..before, quotas: @quotas })
+    and @has_other_quotas_of(before, moved)
+    and before.quotas.get(moved) is some(was)
+    and @quotas.get(moved) is some(quota)
+    and identical(quota, Quota { ..was, pool: quota.pool })
+}
+
 // No counter has changed, and no trigger but this quota's alerts.
 spec fn Engine.only_changes_alerts(
   self,

@@ -139,6 +139,10 @@ spec fn Engine.has_pool_on(self, id: u32, members: Members<K>, base: Int) -> Boo
   @pools.get(id) is some(pool) and pool.is_on(positions_of(members.watches), base)
 }
 
+spec fn Engine.waits_for_no_more(self, id: u32, level: Int) -> Bool {
+  @pools.get(id) is some(pool) and pool.threshold <= level
+}
+
 // What an `add` that succeeds promises.
 spec fn Engine.has_added(
   self,

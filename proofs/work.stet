@@ -38,6 +38,13 @@ spec fn Engine.has_charged(self, before: Engine<K, Payload>, wakes: Int, rounds:
     and @ledger.rounds() == before.ledger.rounds() + rounds
 }
 
+// The trigger that has been woken in its round, and that a newcomer would be placed ahead of.
+spec fn Engine.interrupted(self, placing: Placing, level: Int) -> Int? {
+  :in_pool(id) = placing else return none
+  pool = @pools.get(id) else return none
+  if pool.is_woken and level < pool.threshold { @roster.get(pool.line)?.number } else { none }
+}
+
 // This owner's triggers keep to their histories, and the other triggers' histories haven't changed.
 spec fn Engine.only_charges(self, before: Engine<K, Payload>, owner: Owner) -> Bool {
   @ledger_is_sound() and every link: Link {
