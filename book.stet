@@ -150,6 +150,7 @@ fn Book.set_members<K: Key + Copy + Owned, Payload: Owned + Copy>(
   claim engine.only_changes_alerts(old engine, old self, number)
     and @has_other_quotas_of(old self, number)
   claim engine.has_charged(old engine, 0, rounds - old rounds)
+  claim engine.only_restarts_alerts(old engine, old self, number)
   claim (old @quotas).get(number) is some(was)
     and @quotas.get(number) is some(quota)
     and quota.used(engine.totals()) == was.used(engine.totals())
@@ -185,6 +186,7 @@ fn Book.restart<K: Key + Copy + Owned, Payload: Owned + Copy>(
   claim engine.only_changes_alerts(old engine, old self, number)
     and @has_other_quotas_of(old self, number)
   claim engine.has_charged(old engine, 0, rounds - old rounds)
+  claim engine.only_restarts_alerts(old engine, old self, number)
   claim @quotas.get(number) is some(quota)
     and identical(quota.members, old members)
     and quota.used(engine.totals()) == usage
@@ -219,6 +221,7 @@ fn Book.arm_all<K: Key + Copy + Owned, Payload: Owned + Copy>(
   claim engine.only_changes_alerts(old engine, self, number)
   claim @only_moves_line(old self, number)
   claim engine.has_charged(old engine, 0, rounds - old rounds)
+  claim engine.only_restarts_alerts(old engine, old self, number)
   claim every each: Int {
     if @is_alert_on(each, number) { identical(engine.terms(each), @terms(engine.totals(), each)) }
   }
@@ -231,6 +234,7 @@ fn Book.arm_all<K: Key + Copy + Owned, Payload: Owned + Copy>(
       and engine.is_at_rest()
       and identical(engine.totals(), (old engine).totals())
     invariant engine.has_charged(old engine, 0, rounds - old rounds)
+    invariant engine.only_restarts_alerts(old engine, self, number)
     invariant if pool is some(id) {
       engine.has_pool_on(id, quota.members, quota.base)
         and every i in done..alerts.size { engine.waits_for_no_more(id, @alerts[alerts[i]].level) }
@@ -315,6 +319,7 @@ fn Book.wait_if_short<K: Key + Copy + Owned, Payload: Owned + Copy>(
   claim never panics except [narrow, tally]
   claim engine.is_sound() and engine.is_at_rest() and engine.only_changes_terms(old engine, number)
   claim engine.has_charged(old engine, 0, rounds - old rounds)
+  claim engine.only_restarts_alerts(old engine, old self, own)
   claim identical(engine.terms(number), @terms(engine.totals(), number))
   claim @only_moves_line(old self, own)
   claim result == (engine.terms(number) is not none)

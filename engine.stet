@@ -206,6 +206,10 @@ fn Engine.arm(
   claim @waits_for_no_more(result, level)
   claim @only_changes_terms(old self, number)
   claim @has_charged(old self, 0, 1 + Int(interrupted is not none))
+  claim every other: Int {
+    other == number or interrupted == other or @ledger.get(other) == (old @ledger).get(other)
+  }
+
   claim identical(
     @terms(number),
     some(Terms { keys: members.keys.list, threshold: base + level, payload: old payload }),

@@ -31,6 +31,7 @@ pub fn Monitor.open_quota(edit self, keys: [K]) -> QuotaId {
   claim @is_open(result) and @used(result) == 0
   claim every key: K { @is_member(result, key) == keys.has(key) }
   claim @only_changes_quota(old self, result) and @has_alerts_of(old self)
+  claim @restarts_nothing(old self)
 
   number = @book.open(edit @engine, keys)
   proof plain_calls_keep_quotas(old @book, old @engine, @engine)
@@ -58,6 +59,7 @@ pub fn Monitor.join<K: Key + Copy + Owned, Payload: Owned + Copy>(
   claim fails == not (old self).is_open(quota)
   claim if fails { (fails :closed) and identical(self, old self) }
   claim @only_changes_quota(old self, quota) and @has_alerts_of(old self)
+  claim @only_restarts_alerts(old self, quota)
   claim if succeeds {
     @is_open(quota) and @used(quota) == (old self).used(quota) and every key: K {
       @is_member(quota, key) == ((old self).is_member(quota, key) or keys.has(key))
@@ -81,6 +83,7 @@ pub fn Monitor.leave<K: Key + Copy + Owned, Payload: Owned + Copy>(
   claim fails == not (old self).is_open(quota)
   claim if fails { (fails :closed) and identical(self, old self) }
   claim @only_changes_quota(old self, quota) and @has_alerts_of(old self)
+  claim @only_restarts_alerts(old self, quota)
   claim if succeeds {
     @is_open(quota) and @used(quota) == (old self).used(quota) and every key: K {
       @is_member(quota, key) == ((old self).is_member(quota, key) and not keys.has(key))
@@ -103,6 +106,7 @@ pub fn Monitor.renew<K: Key + Copy + Owned, Payload: Owned + Copy>(
   claim fails == not (old self).is_open(quota)
   claim if fails { (fails :closed) and identical(self, old self) }
   claim @only_changes_quota(old self, quota) and @has_alerts_of(old self)
+  claim @only_restarts_alerts(old self, quota)
   claim if succeeds {
     result == (old self).used(quota)
       and @is_open(quota)
@@ -123,6 +127,7 @@ pub fn Monitor.close_quota(edit self, quota: QuotaId) -> i128 fails QuotaRefusal
   claim fails == not (old self).is_open(quota)
   claim if fails { (fails :closed) and identical(self, old self) }
   claim @only_changes_quota(old self, quota) and not @is_open(quota)
+  claim @restarts_nothing(old self)
   claim if succeeds { result == (old self).used(quota) }
   claim every id: TriggerId {
     if (old self).alert(id) is some(alert) and alert.quota == quota {
@@ -151,6 +156,7 @@ pub fn Monitor.add_alert<K: Key + Copy + Owned, Payload: Owned + Copy>(
   claim fails == (not (old self).is_open(quota) or level < 1)
   claim (fails :closed) == not (old self).is_open(quota)
   claim if fails { not (fails :no_such_alert) and identical(self, old self) }
+  claim @only_restarts_alerts(old self, quota)
   claim if succeeds {
     not (old self).has_issued(result.id())
       and @has_issued(result.id())
@@ -188,6 +194,7 @@ pub fn Monitor.set_level<K: Key + Copy + Owned, Payload: Owned + Copy>(
   claim (fails :no_such_alert) == ((old self).alert(id) is none)
   claim if fails { not (fails :closed) and identical(self, old self) }
   claim @only_changes_trigger(old self, id)
+  claim if (old self).alert(id) is some(was) { @only_restarts_alerts(old self, was.quota) }
   claim if succeeds {
     (old self).alert(id) is some(was)
       and identical(@alert(id), some(AlertTerms { ..was, level }))
@@ -255,6 +262,20 @@ pub spec fn Monitor.only_changes_quota(self, before: Monitor<K, Payload>, quota:
     and every id: TriggerId {
       before.alert(id)?.quota == quota or identical(@terms(id), before.terms(id))
     }
+}
+
+// Each plain trigger and each alert of another quota has the rounds and wakes that it had, so
+// what's left of its bounds is the same.
+pub spec fn Monitor.only_restarts_alerts(
+  self,
+  before: Monitor<K, Payload>,
+  quota: QuotaId,
+) -> Bool {
+  @engine.only_restarts_alerts(before.engine, @book, quota.number)
+}
+
+pub spec fn Monitor.restarts_nothing(self, before: Monitor<K, Payload>) -> Bool {
+  identical(@engine.ledger, before.engine.ledger)
 }
 
 // No counter, quota or other trigger has changed.

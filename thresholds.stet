@@ -214,6 +214,7 @@ pub fn Monitor.cancel(edit self, id: TriggerId) -> Payload? {
   }
 
   claim @terms(id) is none and @alert(id) is none and @only_changes_trigger(old self, id)
+  claim @restarts_nothing(old self)
   claim @waiting_count() == (old self).waiting_count() - Int((old self).terms(id) is not none)
 
   if @book.alerts.has(id.number) { return @book.cancel(edit @engine, id.number) }

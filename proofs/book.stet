@@ -97,6 +97,18 @@ spec fn Book.only_moves_line(self, before: Book<K, Payload>, moved: Int) -> Bool
     and identical(quota, Quota { ..was, pool: quota.pool })
 }
 
+// No trigger's rounds and wakes have changed but this quota's alerts'.
+spec fn Engine.only_restarts_alerts(
+  self,
+  before: Engine<K, Payload>,
+  book: Book<K, Payload>,
+  quota: Int,
+) -> Bool {
+  every number: Int {
+    book.is_alert_on(number, quota) or @ledger.get(number) == before.ledger.get(number)
+  }
+}
+
 // No counter has changed, and no trigger but this quota's alerts.
 spec fn Engine.only_changes_alerts(
   self,
