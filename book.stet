@@ -210,6 +210,7 @@ fn Book.arm_all<K: Key + Copy + Owned, Payload: Owned + Copy>(
   edit rounds: Int,
 ) {
   proved require engine.is_sound() and engine.is_at_rest() and @is_sound(engine)
+  proved require @is_lined_up(engine)
   proved require @quotas.get(number) is some(open) and usage == open.used(engine.totals())
   proved require every each: Int {
     if @is_alert_on(each, number) { engine.terms(each) is none }
@@ -219,7 +220,7 @@ fn Book.arm_all<K: Key + Copy + Owned, Payload: Owned + Copy>(
   claim never panics except [narrow, tally]
   claim engine.is_sound() and engine.is_at_rest()
   claim engine.only_changes_alerts(old engine, self, number)
-  claim @only_moves_line(old self, number)
+  claim @only_moves_line(old self, number) and @is_lined_up(engine)
   claim engine.has_charged(old engine, 0, rounds - old rounds)
   claim engine.only_restarts_alerts(old engine, old self, number)
   claim every each: Int {
@@ -235,6 +236,14 @@ fn Book.arm_all<K: Key + Copy + Owned, Payload: Owned + Copy>(
       and identical(engine.totals(), (old engine).totals())
     invariant engine.has_charged(old engine, 0, rounds - old rounds)
     invariant engine.only_restarts_alerts(old engine, self, number)
+    invariant every other: Int {
+      if not @is_alert_on(other, number) {
+        identical(engine.watched_by(other), (old engine).watched_by(other))
+      } else if engine.terms(other) is not none {
+        pool is some(id) and engine.watched_by(other).is_in(id, quota.members, quota.base)
+      }
+    }
+
     invariant if pool is some(id) {
       engine.has_pool_on(id, quota.members, quota.base)
         and every i in done..alerts.size { engine.waits_for_no_more(id, @alerts[alerts[i]].level) }
@@ -286,7 +295,7 @@ fn Book.add_alert(edit self, edit engine: Engine<K, Payload>, take alert: Alert<
   proved require @quotas.has(alert.quota) and alert.level >= 1
   claim terminates
   claim never panics except [narrow, tally]
-  claim engine.is_sound() and @is_sound(engine)
+  claim engine.is_sound() and @is_sound(engine) and @is_lined_up(engine)
   claim engine.has_terms_of(old engine) and engine.terms(result) is none
   claim old engine.roster.next_number <= result < engine.roster.next_number
   claim not (old @alerts).has(result) and identical(@alerts.get(result), some(old alert))
@@ -307,7 +316,7 @@ fn Book.wait_if_short<K: Key + Copy + Owned, Payload: Owned + Copy>(
   edit rounds: Int,
 ) -> Bool {
   proved require engine.is_sound() and engine.is_at_rest() and @is_sound(engine)
-  proved require @alerts.has(number) and engine.terms(number) is none
+  proved require @is_lined_up(engine) and @alerts.has(number) and engine.terms(number) is none
   proved require every other: Int {
     if other != number and @alerts.has(other) {
       identical(engine.terms(other), @terms(engine.totals(), other))
@@ -321,7 +330,7 @@ fn Book.wait_if_short<K: Key + Copy + Owned, Payload: Owned + Copy>(
   claim engine.has_charged(old engine, 0, rounds - old rounds)
   claim engine.only_restarts_alerts(old engine, old self, own)
   claim identical(engine.terms(number), @terms(engine.totals(), number))
-  claim @only_moves_line(old self, own)
+  claim @only_moves_line(old self, own) and @is_lined_up(engine)
   claim result == (engine.terms(number) is not none)
 
   alert = @alerts[number]
@@ -329,6 +338,7 @@ fn Book.wait_if_short<K: Key + Copy + Owned, Payload: Owned + Copy>(
   usage = quota.usage(engine)
   if usage >= alert.level { return false }
 
+  proof stand_in_one_line(self, engine)
   var placing = quota.new_placing()
   if quota.pool is some(id) and engine.pools.is_on(id, quota.members.watches, quota.base) {
     placing = :in_pool(id)

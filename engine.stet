@@ -9,13 +9,18 @@ type Engine<K: Key + Copy + Owned, Payload: Owned> {
   counters: Counters<K>,
   pools: Pools,
   roster: Roster<Payload>,
-  // The keys that each trigger was given, and the base that it counts from, by its number.
+  // The keys that each trigger was given, the base that it counts from and its pool, by its number.
   watched: ProofOnly<SpecMap<Int, Watched<K>>>,
   // Whose rounds and wakes the monitor has counted.
   ledger: ProofOnly<Ledger>,
 }
 
-spec type Watched<K: Owned> { keys: List<K>, positions: List<Position>, base: Base = 0 }
+spec type Watched<K: Owned> {
+  keys: List<K>,
+  positions: List<Position>,
+  base: Base = 0,
+  pool: u32? = none,
+}
 
 fn Engine.new() -> Engine<K, Payload> {
   claim result.is_sound() and result.is_at_rest() and result.roster.size == 0
@@ -142,7 +147,7 @@ inline fn Engine.watch_several(
   var line = @pools.at(pool).line
   number = @roster.add(edit line, :pool(pool), threshold, payload)
   @pools.set_line(pool, line)
-  @watched = proof_only(@watched.with_entry(number, Watched { keys, positions }))
+  @watched = proof_only(@watched.with_entry(number, Watched { keys, positions, pool }))
   @ledger = proof_only(@ledger.with_trigger(number, positions.size, threshold, slack))
   proof lines_keep_armed(admitted, @pools, @counters, pool)
   proof newcomer_keeps_sound(before, self, :pool(pool), number)
@@ -203,7 +208,8 @@ fn Engine.arm(
   claim terminates
   claim never panics except [narrow]
   claim @is_sound() and @is_at_rest() and @has_pool_on(result, members, base)
-  claim @waits_for_no_more(result, level)
+  claim @waits_for_no_more(result, level) and if placing is :in_pool(id) { result == id }
+  claim @watched_by(number).is_in(result, members, base) and @watches_others_as(old self, number)
   claim @only_changes_terms(old self, number)
   claim @has_charged(old self, 0, 1 + Int(interrupted is not none))
   claim every other: Int {
@@ -234,8 +240,9 @@ fn Engine.arm(
   var line = @pools.at(pool).line
   @roster.resume(edit line, number, pool, level, payload)
   @pools.set_line(pool, line)
-  @watched =
-    proof_only(@watched.with_entry(number, Watched { keys: members.keys.list, positions, base }))
+  @watched = proof_only(
+    @watched.with_entry(number, Watched { keys: members.keys.list, positions, base, pool })
+  )
   spec ahead = (old @pools).get(pool)?.threshold else 0
   spec ledger = match interrupted {
     some(first) => @ledger.with_restart(first, positions.size, ahead, ahead - usage)

@@ -5,11 +5,40 @@ part of thresholds
 // The engine has just the waiting alerts, and each for the sum at which it has to fire.
 spec fn Book.agrees_with(self, engine: Engine<K, Payload>) -> Bool {
   opaque
-  @is_sound(engine) and every number: Int {
+  @is_sound(engine) and @is_lined_up(engine) and every number: Int {
     if @alerts.has(number) {
       identical(engine.terms(number), @terms(engine.totals(), number))
     }
   }
+}
+
+// Each waiting alert is in its quota's pool.
+spec fn Book.is_lined_up(self, engine: Engine<K, Payload>) -> Bool {
+  every number: Int {
+    if @alerts.get(number) is some(alert) and engine.terms(number) is not none {
+      @quotas.get(alert.quota) is some(quota)
+        and quota.pool is some(id)
+        and engine.watched_by(number).is_in(id, quota.members, quota.base)
+    }
+  }
+}
+
+// So all of a quota's waiting alerts stand in one line, which watches each of its members once.
+proof fn stand_in_one_line<K: Key + Copy + Owned, Payload: Owned>(
+  book: Book<K, Payload>,
+  engine: Engine<K, Payload>,
+) {
+  require engine.is_sound(), book.is_lined_up(engine)
+  claim every number: Int {
+    if book.alerts.get(number) is some(alert) and engine.roster.numbered(number) is some(trigger) {
+      book.quotas.get(alert.quota) is some(quota)
+        and quota.pool is some(id)
+        and trigger.owner == :pool(id)
+        and engine.has_pool_on(id, quota.members, quota.base)
+    }
+  }
+
+  unfold engine.is_in_line()
 }
 
 // This holds even while an alert is out of its line.
@@ -205,7 +234,10 @@ proof fn plain_calls_keep_quotas<K: Key + Copy + Owned, Payload: Owned>(
   require identical(after.roster.reserved, before.roster.reserved)
   require after.roster.next_number >= before.roster.next_number
   require every number: Int {
-    if book.alerts.has(number) { identical(after.terms(number), before.terms(number)) }
+    if book.alerts.has(number) {
+      identical(after.terms(number), before.terms(number))
+        and identical(after.watched_by(number), before.watched_by(number))
+    }
   }
 
   claim every number: Int {
@@ -229,6 +261,7 @@ proof fn increments_count_in_quotas<K: Key + Copy + Owned, Payload: Owned>(
 ) {
   require book.agrees_with(before), after.has_added(before, key, amount, fired)
   require identical(after.roster.reserved, before.roster.reserved)
+  require identical(after.watched, before.watched)
 
   claim every number: Int {
     if book.quotas.get(number) is some(quota) {

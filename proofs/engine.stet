@@ -72,10 +72,14 @@ spec fn Engine.waits_for_first(self, owner: Owner) -> Bool {
 spec fn Engine.has_its_counters(self, trigger: Trigger<Payload>) -> Bool {
   positions = @watched_by(trigger.number).positions
   base = @watched_by(trigger.number).base
+  own = @watched_by(trigger.number).pool
   match trigger.owner {
-    :counter(at) =>
-      at < @counters.size() and positions.size == 1 and positions[0] == at and base == 0
-    :pool(id) => @pools.get(id) is some(pool) and pool.is_on(positions, base)
+    :counter(at) => at < @counters.size()
+      and positions.size == 1
+      and positions[0] == at
+      and base == 0
+      and own is none
+    :pool(id) => @pools.get(id) is some(pool) and pool.is_on(positions, base) and own == id
   }
 }
 
@@ -111,6 +115,7 @@ spec fn Engine.has_registered(
       and not @roster.reserved.has(id.number)
       and @roster.size == before.roster.size + 1
       and @has_charged(before, 0, 1)
+      and @watches_others_as(before, id.number)
       and identical(@terms(id.number), some(Terms { keys, threshold, payload }))
       and every other: Int {
         other == id.number or identical(@terms(other), before.terms(other))
@@ -137,6 +142,16 @@ spec fn Engine.has_terms_of(self, before: Engine<K, Payload>) -> Bool {
 
 spec fn Engine.has_pool_on(self, id: u32, members: Members<K>, base: Int) -> Bool {
   @pools.get(id) is some(pool) and pool.is_on(positions_of(members.watches), base)
+}
+
+spec fn Engine.watches_others_as(self, before: Engine<K, Payload>, number: Int) -> Bool {
+  every other: Int {
+    other == number or identical(@watched_by(other), before.watched_by(other))
+  }
+}
+
+spec fn Watched.is_in(self, id: u32, members: Members<K>, base: Int) -> Bool {
+  @pool == id and @positions == positions_of(members.watches) and @base == base
 }
 
 spec fn Engine.waits_for_no_more(self, id: u32, level: Int) -> Bool {
