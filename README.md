@@ -45,6 +45,9 @@ demo/main.stet is a longer example. Build it with `stet build demo/main.stet -o 
   twice counts once, and the sum of no keys is 0.
 - **An id** is never used twice, but only means something to the monitor that it came from. Another
   monitor may take it for one of its own, and cancel the wrong trigger or renew the wrong quota.
+- **A monitor can't be saved and restored,** and its ids can't be written down. A service that
+  restarts has to rebuild it from its own records, including each quota's usage and which alerts have
+  fired.
 
 ## Quotas
 A plain trigger counts all that its counters ever held, and fires once. A quota's *usage* only counts
@@ -85,6 +88,8 @@ fn main() {
 - **An alert** is *waiting* while the usage is below its level, and otherwise *silent*. It fires each
   time that it goes from waiting to silent, and keeps its id until it's canceled or its quota is closed.
 - **A level** is from 1 to 2^63 − 1, whatever the counters hold.
+- **Give `join` and `leave` many keys in one call,** since each call visits all of the quota's members.
+  Joining 50,000 keys singly took 37 s.
 - **A refusal** changes nothing. A call fails with `:closed` if its quota is closed, with
   `:no_such_alert` if `set_level` is given any other id than an existing alert's, or with
   `:level_too_low`.
@@ -158,21 +163,27 @@ canceled, one visit to the counters hands over to the next. Joining or leaving a
 time on average, in a monitor that has held n triggers at once.
 
 A newcomer with the lowest threshold starts a line of its own if the first in line has been woken in
-its current round. So triggers that keep arriving below the others may share nothing, and then each
-costs what it would alone.
+its current round. So plain triggers that keep arriving below the others may share nothing, and then
+each costs what it would alone. The same goes for different quotas, but not for the alerts of one.
 
 A quota's usage is its members' sum less a *base*, which is worked out again when it's renewed or its
 members change. So an increment does nothing for a quota. A waiting alert is a trigger that counts
-from that base, with its level for T. Its bounds start again when its level is set, and when its quota
-is renewed or its members change.
+from that base, with its level for T. A call on its quota or on one of that quota's alerts may start
+its bounds afresh, and no other call does.
 
-A call on a quota or an alert visits that quota's members, and a renewal, a change of members or a
-closing visits its alerts too. If those stand in several lines, it visits the members once for each.
-Each visit takes O(log) time on average. A new alert takes its id as `watch` does, which now and then
-has to pass over other triggers' places, or make room for more.
+All of a quota's waiting alerts stand in one line, in whatever order their levels were set. So its
+memory grows with its members plus its alerts, and an increment wakes it at most once. A lower alert
+goes to the front, even of one of the same quota's that has been woken. If the one that has been woken
+is a plain trigger or another quota's, it keeps its round, and the quota's alerts move to another line
+together. A quota with more than 16 alerts doesn't look for a line to share.
 
-Memory is reused as triggers, quotas and periods come and go, even on other counters. So it depends on
-how many counters there are, and on the busiest moment so far.
+A call on a quota or an alert visits that quota's members a few times at most. A renewal, a change of
+members, a closing or a move to another line visits its alerts too, and so does a `cancel` that gives
+back their spare room. Each visit takes O(log) time on average. A new alert takes its id as `watch`
+does, which now and then has to pass over other triggers' places, or make room for more.
+
+Memory is reused as triggers, alerts, members, quotas and periods come and go, even on other counters
+and quotas. So it depends on how many counters there are, and on the busiest moment so far.
 
 bench/quotas/main.stet is a billing service's month, with plain triggers. It has 200,000 accounts in teams and
 organizations, 660,000 triggers of which a third fire, 20 million increments, and 11,000 quotas that
@@ -218,8 +229,11 @@ These are proved of the code that runs, for any series of calls and any numbers:
 - `remaining`, `usage` and `waiting_count` are exact.
 - Each trigger keeps to its own bounds, even if others share its counters. A round has at most 2k
   wakes, and begins with under half of the last one's slack. So there are at most log2(T) + 1 rounds.
-  The same goes for an alert, from each time that a call sets it waiting. Part of this is only tested,
-  as described below.
+  The same goes for an alert, from each time that a call starts its bounds afresh. Part of this is only
+  tested, as described below.
+- A call on a quota or an alert never starts afresh the bounds of a plain trigger or of another quota's
+  alert.
+- All of a quota's waiting alerts stand in one line. What that saves in time and memory is only tested.
 - If `add` accepts an increment that wakes nobody, it takes a short path and never enters the code that
   wakes triggers, unless the counter is new.
 - Every call that changes a monitor ends. Those calls, `value`, `usage` and `remaining` can only panic
@@ -234,7 +248,7 @@ This is where those proofs stop:
 - **The bounds on a trigger's work** only cover what `wakes` and `rounds` count. A line on several
   counters has its work counted for the trigger that's first in it. When another comes to the front,
   it begins its round again, and that isn't counted. It's only tested that nothing else goes uncounted,
-  and that increments never start the bounds afresh, for a plain trigger or an alert.
+  and that increments and `watch` never start the bounds afresh, for a plain trigger or an alert.
 - **A batch's cost** isn't proved, apart from those bounds. That it causes no more wakes or rounds than
   its increments would is tested, against a copy of the monitor that's given them one at a time. It
   calls `add` for each, but no claim says that it takes the short path. test/large_batches.sh runs
@@ -251,7 +265,8 @@ on one counter is only woken to fire, and that memory is reused. So are the O(lo
 of joining or leaving a line: test/growth.sh counts their work in crowds of 100 and 10,000. It does
 the same for the calls on a quota, among that many other quotas and triggers, and for a renewal with
 that many members. test/large_quotas.sh checks the calls' answers with a million members, alerts or
-quotas. Times are only measured.
+quotas. test/levels.sh compares the work and memory of falling levels with those of rising ones, and
+tests/levels.tests checks a quota's wakes and memory in random series of calls. Times are only measured.
 
 The tests also compare the package with a plain model that adds up every sum after every update, and
 quotas and batches with one that adds each amount to every quota that it's for. They follow one

@@ -38,8 +38,8 @@ proof fn slack_doubles_back(history: History, round: Int) {
 }
 
 // The histories are listed by their triggers' numbers. A number that was skipped has an empty one.
-// An alert begins a new history each time that a call sets it waiting, and its earlier ones have
-// ended.
+// An alert begins a new history each time that a call starts its bounds afresh, and its earlier
+// ones have ended.
 pub spec data Ledger { histories: List<History> = [], ended: List<History> = [] }
 
 pub spec fn Ledger.get(self, number: Int) -> History {
@@ -88,7 +88,7 @@ pub spec fn Ledger.with_trigger(
   }
 }
 
-// The ledger once an alert has been set waiting, and has begun a first round again.
+// The ledger once an alert has been set waiting or interrupted, and has begun a first round again.
 pub spec fn Ledger.with_restart(
   self,
   number: Int,

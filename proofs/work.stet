@@ -1,8 +1,9 @@
 // Why each trigger stays within its own bounds on rounds and wakes, even if it shares a pool.
 //
 // A pool's wakes and rounds are charged to the first in its line. Once that one has been woken in a
-// round, it stays first until it has gone. So any other has had no wake in its latest round, and
-// may begin that round again for free when its turn comes.
+// round, it stays first until it has gone, or a lower alert of its own quota starts it afresh. So
+// any other has had no wake in its latest round, and may begin that round again for free when its
+// turn comes.
 
 part of thresholds
 
