@@ -260,6 +260,9 @@ fn Book.arm_all<K: Key + Copy + Owned, Payload: Owned + Copy>(
       )
     }
 
+    // Each is listed once, so this one is still silent.
+    prove @is_alert_on(each, number) and not alerts[..done].has(each)
+    prove engine.terms(each) is none
     alert = @alerts[each]
     if usage < alert.level {
       placing = if pool is some(id) { Placing.in_pool(id) } else { quota.new_placing() }
@@ -280,6 +283,7 @@ fn Book.lowest_first(self, alerts: Set<Int>) -> List<Int> {
   claim terminates
   claim never panics
   claim is_permutation(result, alerts.keys())
+  claim (every each in result { alerts.has(each) }) and result.all_distinct(each => each)
   claim every j in 0..result.size {
     every i in 0..j { @alerts[result[i]].level <= @alerts[result[j]].level }
   }
@@ -391,8 +395,6 @@ fn Engine.members_with(edit self, members: Members<K>, keys: [K]) -> Members<K> 
 
   newcomers = @watches_of(keys)
   spec more = newcomers
-  proof members_stay(members, (old self).totals(), @totals())
-  proof look_at_members(@counters, members)
   var watches = members.watches + newcomers
   watches.sort_by_int(watch => watch.counter)
   spec sorted = watches

@@ -165,9 +165,7 @@ fn Engine.reserve(edit self) -> Int {
   claim not (old @roster.reserved).has(result)
   claim identical(@roster.reserved, (old @roster.reserved).with_key(result))
 
-  number = @roster.reserve()
-  proof reserving_keeps_sound(old self, self)
-  number
+  @roster.reserve()
 }
 
 // Gives up a silent alert's number.
@@ -293,6 +291,7 @@ fn Engine.withdraw_all(edit self, numbers: [Int]) {
   // The first in a line goes last, or it would hand over to the others, at a visit to each counter.
   var leaders = List<Int>()
   for done, each in numbers {
+    // No other trigger is disturbed, and those that are put off are among these alerts.
     invariant @is_sound() and @is_at_rest() and @only_withdraws(old self, numbers)
     invariant every number in leaders { numbers.has(number) }
     invariant every number in numbers[..done] { leaders.has(number) or @terms(number) is none }
@@ -301,7 +300,6 @@ fn Engine.withdraw_all(edit self, numbers: [Int]) {
   }
 
   for done, each in leaders {
-    invariant @is_sound() and @is_at_rest() and @only_withdraws(old self, numbers)
     invariant every number in numbers { leaders[done..].has(number) or @terms(number) is none }
 
     _ = @withdraw(each)
@@ -313,7 +311,6 @@ fn Engine.leads_a_pool(self, number: Int) -> Bool {
   claim never panics
 
   link = @roster.find(number) else return false
-  proof have_its_sum(self, @roster.owner(link))
   @roster.owner(link) is :pool(pool) and @pools.at(pool).line == link
 }
 

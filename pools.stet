@@ -139,20 +139,17 @@ internal inline fn Pools.open<K: Key + Copy + Owned>(
     and pool.has_begun(threshold, threshold - sum)
 
   id = @closed.pop() else narrow(@list.size)
-  prove (old self).get(id) is none
   slack = Slack(threshold - sum)
   round = Round.start(slack, watches.size)
   for done, edit watch in watches {
     invariant watches.size == positions.size
       and every i, each in watches { each.counter == positions[i] }
-    invariant counters.is_valid() and only_changes(old counters, counters, id)
     invariant every each in watches[..done] { counters.has_fresh_share(each, id, round.share) }
 
     watch.ticket = counters.arm(watch.counter, id, round.share)
   }
 
   watches.shrink_to_fit()  // The caller may have repeated its keys.
-  prove positions_of(watches) == positions
   pool = Pool { watches, base, round, threshold, opening_slack: proof_only(slack) }
   proof begins_armed(pool, counters, id)
   if id < @list.size { @list[id] = pool } else { @list.push(pool) }

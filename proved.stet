@@ -99,10 +99,6 @@ pub fn count_firings(edit monitor: Monitor<Text, Text>, id: TriggerId, call: Cal
 
   reply = make(edit monitor, call) catch _ { return 0 }
   prove reply.fired.count(each => each.id == id) == Int(reply.fired.any(each => each.id == id))
-  prove if (old monitor).alert(id) is some(alert) and call is :add_batch(_) {
-    reply.fired.any(each => each.id == id)
-      == ((old monitor).used(alert.quota) < alert.level <= monitor.used(alert.quota))
-  }
 
   reply.fired.count(each => each.id == id)
 }

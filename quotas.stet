@@ -34,7 +34,6 @@ pub fn Monitor.open_quota(edit self, keys: [K]) -> QuotaId {
   claim @restarts_nothing(old self)
 
   number = @book.open(edit @engine, keys)
-  proof plain_calls_keep_quotas(old @book, old @engine, @engine)
   QuotaId { number }
 }
 
@@ -207,6 +206,11 @@ pub fn Monitor.set_level<K: Key + Copy + Owned, Payload: Owned + Copy>(
   alert.level = level
   was_waiting = @engine.withdraw(id.number)
   is_waiting = @book.wait_if_short(edit @engine, id.number, edit @rounds)
+
+  // The usage hasn't changed, so only the two levels say whether it was waiting and is now.
+  prove (old self).alert(id) is some(was)
+    and was_waiting == ((old self).used(was.quota) < was.level)
+    and is_waiting == ((old self).used(was.quota) < level)
   if is_waiting or not was_waiting { return none }
   Fired { id, payload: @book.alerts[id.number].payload }
 }

@@ -37,8 +37,6 @@ proof fn stand_in_one_line<K: Key + Copy + Owned, Payload: Owned>(
         and engine.has_pool_on(id, quota.members, quota.base)
     }
   }
-
-  unfold engine.is_in_line()
 }
 
 // This holds even while an alert is out of its line.
@@ -271,7 +269,6 @@ proof fn increments_count_in_quotas<K: Key + Copy + Owned, Payload: Owned>(
     }
   } by {
     if book.quotas.get(number) is some(quota) {
-      unfold book.agrees_with(before)
       sum_gains(before.totals(), after.totals(), quota.members.keys.list, key, amount)
       members_stay(quota.members, before.totals(), after.totals())
     }
