@@ -129,7 +129,13 @@ test "one trigger keeps its own bounds while others share its counters" {
   keys = List.filled_by(counters, key => key)
   var monitor = Monitor<Int, Int>.new(), rng = random.new(1)
   _ = monitor.watch(keys, 3 * threshold, 1)
-  _ = monitor.watch(keys, threshold, 0)
+  if each(false, true) {
+    quota = monitor.open_quota(keys)
+    _ = monitor.add_alert(quota, threshold, 0)
+  } else {
+    _ = monitor.watch(keys, threshold, 0)
+  }
+
   _ = monitor.watch(keys, 2 * threshold, 2)
 
   var left = threshold, opening_slack = threshold, wakes_in_round = 0, turn = 0
