@@ -1,9 +1,6 @@
 // Batches of increments by example, through the package's public interface.
-import thresholds { FiredAt, Increment, Monitor, QuotaId, TriggerId }
-
-type Names = Monitor<Text, Text>
-
-const largest = Int.max_value()
+import thresholds { FiredAt, Increment, Monitor, TriggerId }
+import ./helpers { Names, alert, largest, waiting }
 
 fn batch_of(records: [(Text, Int)]) -> List<Increment<Text>> {
   records.map(((key, amount)) => Increment { key, amount })
@@ -11,18 +8,6 @@ fn batch_of(records: [(Text, Int)]) -> List<Increment<Text>> {
 
 fn fired_at(id: TriggerId, name: Str, position: Size) -> FiredAt<Text> {
   FiredAt { id, payload: name, position }
-}
-
-// Registers a trigger that has to be left waiting.
-fn waiting(edit monitor: Names, keys: [Text], threshold: Int, name: Str) -> TriggerId {
-  :waiting(id) = monitor.watch(keys, threshold, name) else panic("{name} fired at once")
-  id
-}
-
-// Registers an alert that has to be left waiting.
-fn alert(edit monitor: Names, quota: QuotaId, level: Int, name: Str) -> TriggerId {
-  :waiting(id) = monitor.add_alert(quota, level, name) else panic("{name} fired at once")
-  id
 }
 
 test "a batch's firings are in order of position, and then of registration" {

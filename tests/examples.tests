@@ -1,20 +1,6 @@
 // Each rule by example, through the package's public interface.
-import thresholds { Fired, Monitor, TriggerId }
-
-type Names = Monitor<Text, Text>
-
-const largest = Int.max_value()
-
-// Registers a trigger that has to be left waiting.
-fn waiting(edit monitor: Names, keys: [Text], threshold: Int, name: Str) -> TriggerId {
-  :waiting(id) = monitor.watch(keys, threshold, name) else panic("{name} fired at once")
-  id
-}
-
-// Adds to a counter, and returns the names of the triggers that fired.
-fn add(edit monitor: Names, key: Str, amount: Int) -> List<Text> {
-  monitor.add(key, amount).map(fired => fired.payload)
-}
+import thresholds { Fired, Monitor }
+import ./helpers { Names, add, largest, waiting }
 
 test "a trigger fires once, on the update that reaches its threshold" {
   var monitor = Names.new()

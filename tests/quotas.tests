@@ -1,20 +1,6 @@
 // Quotas and their alerts by example, through the package's public interface.
-import thresholds { Fired, Monitor, QuotaId, TriggerId }
-
-type Names = Monitor<Text, Text>
-
-const largest = Int.max_value()
-
-// Adds to a counter, and returns the names of the triggers that fired.
-fn add(edit monitor: Names, key: Str, amount: Int) -> List<Text> {
-  monitor.add(key, amount).map(fired => fired.payload)
-}
-
-// Registers an alert that has to be left waiting.
-fn alert(edit monitor: Names, quota: QuotaId, level: Int, name: Str) -> TriggerId {
-  :waiting(id) = monitor.add_alert(quota, level, name) else panic("{name} fired at once")
-  id
-}
+import thresholds { Fired }
+import ./helpers { Names, add, alert, largest }
 
 test "usage is what members were given in this period, while they were members" {
   var monitor = Names.new()

@@ -15,6 +15,43 @@ fn Spread.key(self, counters: Int, turn: Int, edit rng: random.Rng) -> Int {
 
 fn binary_digits(n: Int) -> Int { n.to_radix(2, 1).size }
 
+// Follows the rounds of a trigger on the keys in `0..counters`. It has to be the only one that its
+// increments wake, so that all of their work is its own.
+type Follower {
+  counters: Int,
+  spread: Spread,
+  // What its sum lacks now, and what it lacked when this round began.
+  left: Int,
+  opening_slack: Int,
+  wakes_in_round: Int = 0,
+  turn: Int = 0,
+  rng: random.Rng = random.new(1),
+}
+
+fn Follower.new(counters: Int, spread: Spread, threshold: Int) -> Follower {
+  Follower { counters, spread, left: threshold, opening_slack: threshold }
+}
+
+fn Follower.start_afresh(edit self, threshold: Int) {
+  (@left, @opening_slack, @wakes_in_round, @turn) = (threshold, threshold, 0, 0)
+}
+
+// Adds to the next counter, and checks that the trigger fires on time and keeps to its bounds.
+fn Follower.add(edit self, edit monitor: Monitor<Int, Int>, amount: Int) {
+  (wakes, rounds) = (monitor.wakes, monitor.rounds)
+  key = @spread.key(@counters, @turn, edit @rng)
+  @left -= amount
+  @turn += 1
+  expect monitor.add(key, amount).size == Int(@left == 0)
+
+  @wakes_in_round += monitor.wakes - wakes
+  expect @wakes_in_round <= 2 * @counters
+  if monitor.rounds > rounds {
+    expect 2 * @left < @opening_slack
+    (@opening_slack, @wakes_in_round) = (@left, 0)
+  }
+}
+
 test "rounds are logarithmic in the threshold, and each has few wakes" {
   counters = each(1, 2, 3, 50)
   threshold = each(1, 7, 1000, 1 << 40, Int.max_value())
@@ -23,15 +60,9 @@ test "rounds are logarithmic in the threshold, and each has few wakes" {
   // Each increment is this fraction of what's left, so small ones make for the most rounds.
   fraction = each(2, 150)
 
-  var monitor = Monitor<Int, Int>.new(), rng = random.new(1), left = threshold, turn = 0
+  var monitor = Monitor<Int, Int>.new(), trigger = Follower.new(counters, spread, threshold)
   _ = monitor.watch(List.filled_by(counters, key => key), threshold, 0)
-  while left > 0 {
-    key = spread.key(counters, turn, edit rng)
-    amount = max(left / fraction, 1)
-    left -= amount
-    turn += 1
-    expect monitor.add(key, amount).size == Int(left == 0)
-  }
+  while trigger.left > 0 { trigger.add(edit monitor, max(trigger.left / fraction, 1)) }
 
   expect 1 <= monitor.rounds <= binary_digits(threshold)
   expect monitor.rounds <= monitor.wakes <= 2 * counters * monitor.rounds
@@ -127,7 +158,7 @@ test "one trigger keeps its own bounds while others share its counters" {
   // A visitor that lacks less goes to the front of the line, and one that lacks the same ties.
   visitors_lack = each(1, 50, 100, 200)  // This is a percentage of the trigger's own slack.
   keys = List.filled_by(counters, key => key)
-  var monitor = Monitor<Int, Int>.new(), rng = random.new(1)
+  var monitor = Monitor<Int, Int>.new()
   _ = monitor.watch(keys, 3 * threshold, 1)
   if each(false, true) {
     quota = monitor.open_quota(keys)
@@ -138,24 +169,13 @@ test "one trigger keeps its own bounds while others share its counters" {
 
   _ = monitor.watch(keys, 2 * threshold, 2)
 
-  var left = threshold, opening_slack = threshold, wakes_in_round = 0, turn = 0
-  while left > 0 {
+  var trigger = Follower.new(counters, spread, threshold)
+  while trigger.left > 0 {
+    left = trigger.left
     visitor = monitor.watch(keys, threshold - left + max(left * visitors_lack / 100, 1), 3)
     :waiting(id) = visitor else panic("it fired at once")
     _ = monitor.cancel(id)
-
-    (wakes, rounds) = (monitor.wakes, monitor.rounds)
-    amount = max(left / fraction, 1)
-    left -= amount
-    expect monitor.add(spread.key(counters, turn, edit rng), amount).size == Int(left == 0)
-    turn += 1
-
-    wakes_in_round += monitor.wakes - wakes
-    expect wakes_in_round <= 2 * counters
-    if monitor.rounds > rounds {
-      expect 2 * left < opening_slack
-      (opening_slack, wakes_in_round) = (left, 0)
-    }
+    trigger.add(edit monitor, max(left / fraction, 1))
   }
 }
 
@@ -168,7 +188,7 @@ test "calls on a quota don't start afresh the bounds of a neighbor on the same c
   fraction = each(3, 15)
   keys = List.filled_by(counters, key => key)
   threshold = 1_000_000
-  var monitor = Monitor<Int, Int>.new(), rng = random.new(1)
+  var monitor = Monitor<Int, Int>.new()
   (own, other) = (monitor.open_quota(keys), monitor.open_quota(keys))
   if is_plain {
     _ = monitor.watch(keys, threshold, 0)
@@ -176,8 +196,8 @@ test "calls on a quota don't start afresh the bounds of a neighbor on the same c
     _ = monitor.add_alert(own, threshold, 0)
   }
 
-  var left = threshold, opening_slack = threshold, wakes_in_round = 0, turn = 0
-  while left > 100 {
+  var neighbor = Follower.new(counters, spread, threshold)
+  while neighbor.left > 100 {
     // These begin behind the neighbor, and end up ahead of it.
     var visitors = List<TriggerId>()
     for n in 0..visiting_alerts {
@@ -186,21 +206,9 @@ test "calls on a quota don't start afresh the bounds of a neighbor on the same c
       visitors.push(id)
     }
 
-    _ = monitor.set_level(visitors[0], threshold - left + 1)
+    _ = monitor.set_level(visitors[0], threshold - neighbor.left + 1)
     for id in visitors { _ = monitor.cancel(id) }
-
-    (wakes, rounds) = (monitor.wakes, monitor.rounds)
-    amount = left / fraction
-    left -= amount
-    expect monitor.add(spread.key(counters, turn, edit rng), amount).is_empty()
-    turn += 1
-
-    wakes_in_round += monitor.wakes - wakes
-    expect wakes_in_round <= 2 * counters
-    if monitor.rounds > rounds {
-      expect 2 * left < opening_slack
-      (opening_slack, wakes_in_round) = (left, 0)
-    }
+    neighbor.add(edit monitor, neighbor.left / fraction)
   }
 }
 
@@ -210,24 +218,20 @@ test "an alert keeps to the bounds of its level in each period, whatever its cou
   spread = each(Spread.all)
   fraction = each(2, 40)
   keys = List.filled_by(counters, key => key)
-  var monitor = Monitor<Int, Int>.new(), rng = random.new(1)
+  var monitor = Monitor<Int, Int>.new()
   for key in keys { _ = monitor.add(key, Int.max_value() - 3 * level) }
   quota = monitor.open_quota(keys)
   _ = monitor.add_alert(quota, level, 0)
+  var alert = Follower.new(counters, spread, level)
   for _ in 0..3 {
     // Its first round has been counted already.
     (wakes, rounds) = (monitor.wakes, monitor.rounds - 1)
-    var left = level, turn = 0
-    while left > 0 {
-      amount = max(left / fraction, 1)
-      left -= amount
-      expect monitor.add(spread.key(counters, turn, edit rng), amount).size == Int(left == 0)
-      turn += 1
-    }
+    while alert.left > 0 { alert.add(edit monitor, max(alert.left / fraction, 1)) }
 
     expect monitor.rounds - rounds <= binary_digits(level)
     expect monitor.wakes - wakes <= 2 * counters * (monitor.rounds - rounds)
     expect monitor.renew(quota) == level
+    alert.start_afresh(level)
   }
 }
 
