@@ -54,6 +54,17 @@ test "a batch stops at a bad record, and the rest can be sent again" {
   expect monitor.usage(quota) == 120
 }
 
+test "bad records may come in a row, and at the end" {
+  var monitor = Names.new()
+  p = waiting(edit monitor, ["ann"], 5, "P")
+  batch = batch_of([("ann", -1), ("ann", -2), ("ann", 5), ("bo", -3)])
+  expect monitor.add_batch(batch) == :refused([], :negative_amount, 0)
+  expect monitor.add_batch(batch[1..]) == :refused([], :negative_amount, 0)
+  expect monitor.add_batch(batch[2..]) == :refused([fired_at(p, "P", 0)], :negative_amount, 1)
+  expect monitor.add_batch(batch[4..]) == :accepted([])
+  expect monitor.value("ann") == 5 and monitor.value("bo") == 0
+}
+
 test "an overflow goes by what the counter holds by then" {
   var monitor = Names.new()
   _ = monitor.add("ann", largest - 10)

@@ -1,5 +1,5 @@
 // Each rule by example, through the package's public interface.
-import thresholds { Fired, Monitor }
+import thresholds { Fired, Monitor, Refusal }
 import ./helpers { Names, add, largest, waiting }
 
 test "a trigger fires once, on the update that reaches its threshold" {
@@ -89,6 +89,11 @@ test "an amount that's refused changes nothing" {
   expect monitor.add("a", 6) fails :overflow
   expect monitor.value("a") == largest - 5
   expect add(edit monitor, "a", 5) == ["top"]
+}
+
+test "a refusal of an amount says why" {
+  expect "{Refusal.overflow}" == "a counter can't go past 9223372036854775807"
+  expect "{Refusal.negative_amount}" == "a counter can't be given a negative amount"
 }
 
 test "a sum may be too large for an Int" {

@@ -1,5 +1,5 @@
 // Quotas and their alerts by example, through the package's public interface.
-import thresholds { Fired }
+import thresholds { Fired, QuotaRefusal, TriggerId }
 import ./helpers { Names, add, alert, largest }
 
 test "usage is what members were given in this period, while they were members" {
@@ -186,4 +186,37 @@ test "alerts that arrive ever lower leave their neighbors on the same counters a
   expect add(edit monitor, "ann", 100) == ["P", "B"]
   expect monitor.renew(first) == 1000 and monitor.waiting_count() == 3
   expect add(edit monitor, "bo", 900) == ["A", "C", "D"]
+}
+
+test "an alert can wait before its quota has any member" {
+  var monitor = Names.new()
+  _ = add(edit monitor, "ann", 500)
+  quota = monitor.open_quota([])
+  a = alert(edit monitor, quota, 10, "A")
+  expect add(edit monitor, "ann", 10) == [] and monitor.remaining(a) == 10
+  monitor.join(quota, ["ann"])
+  expect add(edit monitor, "ann", 9) == []
+  expect add(edit monitor, "ann", 1) == ["A"]
+  expect monitor.renew(quota) == 10
+}
+
+test "the alerts that are left when most are canceled still fire in order, in each period" {
+  var monitor = Names.new()
+  quota = monitor.open_quota(["ann"])
+  var ids = Map<Int, TriggerId>()
+  for level in reverse 1..=40 { ids[level] = alert(edit monitor, quota, level, "{level}") }
+  for level, id in ids {
+    if level is not 35 | 20 | 5 { expect monitor.cancel(id) == "{level}" }
+  }
+
+  expect monitor.waiting_count() == 3
+  expect add(edit monitor, "ann", 40) == ["35", "20", "5"]
+  expect monitor.renew(quota) == 40
+  expect add(edit monitor, "ann", 20) == ["20", "5"] and monitor.remaining(ids[35]) == 15
+}
+
+test "a refusal of a call on a quota says why" {
+  expect "{QuotaRefusal.closed}" == "the quota is closed"
+  expect "{QuotaRefusal.no_such_alert}" == "only an alert that still exists has a level to change"
+  expect "{QuotaRefusal.level_too_low}" == "an alert's level has to be at least 1"
 }

@@ -1,6 +1,7 @@
 // How often triggers are woken.
 import random
 import thresholds { Monitor, TriggerId }
+import ./helpers { Names, add, alert, waiting }
 
 // Ways to spread a sum over a trigger's counters.
 type Spread = one_counter | in_turn | at_random
@@ -277,4 +278,66 @@ test "a member that joins, or a stranger that leaves, doesn't even begin a round
   monitor.join(quota, [1])
   monitor.leave(quota, [2])
   expect monitor.rounds == 1
+}
+
+test "an alert counts a round each time that it's set waiting, and none while it's silent" {
+  var monitor = Names.new()
+  quota = monitor.open_quota(["ann"])
+  a = alert(edit monitor, quota, 100, "A")
+  expect monitor.rounds == 1
+  expect monitor.set_level(a, 200) is none and monitor.rounds == 2
+  monitor.join(quota, ["bo"])
+  expect monitor.rounds == 3
+  monitor.leave(quota, ["ann"])
+  expect monitor.rounds == 4
+  expect monitor.renew(quota) == 0 and monitor.rounds == 5
+
+  expect add(edit monitor, "bo", 200) == ["A"] and monitor.wakes == 1 and monitor.rounds == 5
+  expect monitor.set_level(a, 150) is none
+  monitor.join(quota, ["cy"])
+  expect monitor.rounds == 5
+  expect monitor.renew(quota) == 200 and monitor.rounds == 6
+}
+
+test "a silent alert stays silent when its quota's alerts move to another line" {
+  var monitor = Names.new()
+  _ = waiting(edit monitor, ["ann", "bo"], 1000, "P")
+  quota = monitor.open_quota(["ann", "bo"])
+  a = alert(edit monitor, quota, 100, "A")
+  _ = alert(edit monitor, quota, 2000, "B")
+  expect add(edit monitor, "ann", 100) == ["A"]
+  expect add(edit monitor, "bo", 300) == [] and monitor.rounds == 3
+
+  // P has been woken, so C can't go ahead of it, and takes B along.
+  _ = alert(edit monitor, quota, 500, "C")
+  expect monitor.rounds == 5 and monitor.waiting_count() == 3 and monitor.remaining(a) is none
+  expect add(edit monitor, "ann", 100) == ["C"]
+  expect add(edit monitor, "bo", 500) == ["P"]
+  expect add(edit monitor, "ann", 1000) == ["B"]
+}
+
+test "quotas share a line if they have 16 alerts, and not if they have 17" {
+  (alerts, wakes) = each((16, 1), (17, 2))
+  var monitor = Names.new(), names = List<Text>()
+  quotas = List.filled_by(2, _ => monitor.open_quota(["ann", "bo"]))
+  for quota in quotas {
+    for _ in 0..alerts {
+      name = "{names.size}"
+      _ = alert(edit monitor, quota, 100, name)
+      names.push(name)
+    }
+  }
+
+  for quota in quotas { _ = monitor.renew(quota) }
+  expect add(edit monitor, "ann", 100) == names and monitor.wakes == wakes
+}
+
+test "a later trigger lines up with the newer line" {
+  var monitor = Names.new()
+  p = waiting(edit monitor, ["ann", "bo"], 1000, "P")
+  expect add(edit monitor, "ann", 250) == [] and monitor.wakes == 1
+  _ = waiting(edit monitor, ["ann", "bo"], 900, "Q")
+  _ = waiting(edit monitor, ["ann", "bo"], 2000, "R")
+  _ = monitor.cancel(p)
+  expect add(edit monitor, "bo", 1750) == ["Q", "R"] and monitor.wakes == 2
 }
