@@ -195,7 +195,7 @@ are raised. These are medians of five runs on one core, and runs vary by about 1
 | Text of about 16 bytes | 0.18 s | 5.7 s | 290 ns | 80 MB |
 
 Most of that is the wait for memory as a key is looked up, on a machine where a cache miss takes
-250 ns. bench/main.stet gave these times there, with integer keys. They include the wakes too.
+250 ns. bench/large_loads.stet gave these times there, with integer keys. They include the wakes too.
 
 | Counters | Triggers | Keys in each | Increments | Wakes | Time for an increment |
 |-:|-:|-:|-:|-:|-:|
@@ -266,7 +266,7 @@ of joining or leaving a line: test/growth.sh counts their work in crowds of 100 
 the same for the calls on a quota, among that many other quotas and triggers, and for a renewal with
 that many members. test/large_quotas.sh checks the calls' answers with a million members, alerts or
 quotas. test/levels.sh compares the work and memory of falling levels with those of rising ones, and
-tests/levels.tests checks a quota's wakes and memory in random series of calls. Times are only measured.
+test/levels.tests checks a quota's wakes and memory in random series of calls. Times are only measured.
 
 The tests also compare the package with a plain model that adds up every sum after every update, and
 quotas and batches with one that adds each amount to every quota that it's for. They follow one

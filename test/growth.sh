@@ -6,7 +6,7 @@ set -e
 
 # Prints the steps and the work of `run($1)`.
 measure() {
-  stet eval bench/growth.stet --cost "run($1)" |
+  stet eval test/loads/growth.stet --cost "run($1)" |
     sed -n -e 's/.* => \([0-9]*\)$/\1/p' -e 's/.*cost: \([0-9]*\) units of work.*/\1/p'
 }
 

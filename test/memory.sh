@@ -3,9 +3,9 @@
 # compares Stet's count of the heap's bytes, which includes the spare room in lists.
 set -e
 
-# Prints the most memory that $2 days of bench/$1.stet held, if $3 triggers are kept from each.
+# Prints the most memory that $2 days of test/loads/memory/$1.stet held, if $3 triggers are kept from each.
 peak() {
-  report=$(stet eval "bench/$1.stet" --for 10m --cost "play($2, $3)")
+  report=$(stet eval "test/loads/memory/$1.stet" --for 10m --cost "play($2, $3)")
   case $report in *" => $(($2 * $3))"*) ;; *) echo "$report" >&2; exit 1 ;; esac
   echo "$report" | sed -n 's/.* \([0-9]*\) bytes of heap at most.*/\1/p'
 }
@@ -28,7 +28,7 @@ done
 
 # Prints the most memory that $1 days of random calls held, with the seed $2.
 turnover() {
-  report=$(stet eval bench/turnover.stet --cost "play($1, $2)")
+  report=$(stet eval test/loads/memory/turnover.stet --cost "play($1, $2)")
   case $report in *" => $1"*) ;; *) echo "$report" >&2; exit 1 ;; esac
   echo "$report" | sed -n 's/.* \([0-9]*\) bytes of heap at most.*/\1/p'
 }
@@ -44,7 +44,7 @@ done
 
 # Prints the most memory that $2 periods of job $1 held, each of which has to fire $3 alerts.
 periods() {
-  report=$(stet eval bench/periods.stet --cost "$1($2)")
+  report=$(stet eval test/loads/memory/periods.stet --cost "$1($2)")
   case $report in *" => $(($2 * $3))"*) ;; *) echo "$report" >&2; exit 1 ;; esac
   echo "$report" | sed -n 's/.* \([0-9]*\) bytes of heap at most.*/\1/p'
 }

@@ -5,7 +5,7 @@ set -e
 
 # Prints the work that registering $2 triggers and making $3 increments takes.
 work() {
-  report=$(stet eval bench/crowds.stet --cost "add_quietly(:$1, $2, $3)")
+  report=$(stet eval test/loads/quiet.stet --cost "add_quietly(:$1, $2, $3)")
   case $report in *" => 0"*) ;; *) echo "$report" >&2; exit 1 ;; esac
   echo "$report" | sed -n 's/.*cost: \([0-9]*\) units of work.*/\1/p'
 }

@@ -2,8 +2,7 @@
 import thresholds { Monitor }
 
 // The crowd waits on counter 0, in its own line, in one pool, in a pool for each trigger, or as an
-// alert on each of many quotas. In the
-// last case the increments go to counters that are new.
+// alert on each of many quotas. In the last case the increments go to counters that are new.
 pub type Crowd = own_line | one_pool | many_pools | many_quotas | elsewhere
 
 const most_triggers = 3000

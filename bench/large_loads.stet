@@ -1,4 +1,4 @@
-// Times the package on large loads, and checks how many triggers fire in each.
+// Times large loads of plain triggers, and checks how many fire in each.
 import random
 import thresholds { Monitor }
 
