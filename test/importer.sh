@@ -1,13 +1,8 @@
 #!/bin/sh
 # Adds the package to a new program, and builds and runs the README's examples as a user would.
 set -e
-package=$PWD
-work=$(mktemp -d)
-trap 'rm -rf "$work"' EXIT
-cd "$work"
-stet new user tool empty
-cd user
-stet add "$package" you/thresholds
+. test/helpers.sh
+enter_new_program
 
 # Prints what the README's example number $1 prints.
 example() {

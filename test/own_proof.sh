@@ -1,13 +1,8 @@
 #!/bin/sh
 # Adds the package to a new program, whose own claim rests on the package's, for its own types.
 set -e
-package=$PWD
-work=$(mktemp -d)
-trap 'rm -rf "$work"' EXIT
-cd "$work"
-stet new user tool empty
-cd user
-stet add "$package" you/thresholds
+. test/helpers.sh
+enter_new_program
 cat > src/main.stet <<'END'
 import you/thresholds { Monitor }
 

@@ -2,19 +2,14 @@
 # Checks that waiting triggers don't slow an increment that wakes nobody. It compares Stet's count of
 # the work, and not times, so a busy machine gives the same answer.
 set -e
+. test/helpers.sh
 
-# Prints the work that registering $2 triggers and making $3 increments takes.
-work() {
-  report=$(stet eval test/loads/quiet.stet --cost "add_quietly(:$1, $2, $3)")
-  case $report in *" => 0"*) ;; *) echo "$report" >&2; exit 1 ;; esac
-  echo "$report" | sed -n 's/.*cost: \([0-9]*\) units of work.*/\1/p'
-}
-
-# Prints the work of a thousand increments beside $2 triggers.
+# Prints the work of a thousand increments beside $2 triggers in the crowd $1. None may be woken.
 increments() {
-  with=$(work "$1" "$2" 1000)
-  without=$(work "$1" "$2" 0)
-  echo $((with - without))
+  measure test/loads/quiet.stet "add_quietly(:$1, $2, 0)" 0
+  setup=$work
+  measure test/loads/quiet.stet "add_quietly(:$1, $2, 1000)" 0
+  echo $((work - setup))
 }
 
 for crowd in own_line one_pool many_pools many_quotas elsewhere; do
