@@ -1,15 +1,10 @@
 // Times batches of a million increments, and checks what they return.
 import thresholds { FiredAt, Increment, Monitor, QuotaId }
+import ./checks { check }
 
 type Usage = Monitor<Int, Int>
 
 const million = 1_000_000
-
-data Wrong { what: Text }
-
-fn check(what: Str, is_right: Bool) {
-  if not is_right { fail Wrong { what } }
-}
 
 fn report(what: Str, start: MonotonicTime) {
   Console.print("{what}: {(Clock.monotonic() - start).ms()} ms")

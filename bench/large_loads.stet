@@ -1,6 +1,7 @@
 // Times large loads of plain triggers, and checks how many fire in each.
 import random
 import thresholds { Monitor }
+import ./checks { check_equal }
 
 data Load {
   name: Text,
@@ -10,8 +11,6 @@ data Load {
   width: Int,
   increments: Int,
 }
-
-data Wrong { load: Text, fired: Int, due: Int }
 
 const loads: List<Load> = [
   Load { name: "quiet", counters: 1000, triggers: 100, width: 10, increments: 50_000_000 },
@@ -42,7 +41,7 @@ fn run(load: Load) {
     Set.of(keys).keys().sum(key => monitor.value(key)) >= threshold
   })
 
-  if fired != due { fail Wrong { load: load.name, fired, due } }
+  check_equal("what fired in the {load.name} load", fired, due)
   Console.print(
     "{load.name}: registered in {(registered - start).ms()} ms, {nanoseconds} ns an increment, "
       + "{monitor.wakes} wakes, {monitor.rounds} rounds, {fired} fired"

@@ -1,16 +1,11 @@
 // Times each call on very large quotas, and checks what it returns.
 import thresholds { Monitor }
+import ./checks { check_equal }
 
 type Usage = Monitor<Int, Int>
 
 const million = 1_000_000
 const largest = Int.max_value()
-
-data Wrong { what: Text, found: i128, due: i128 }
-
-fn check(what: Str, found: i128, due: i128) {
-  if found != due { fail Wrong { what, found, due } }
-}
 
 // Prints the time since `start`, and starts it again.
 fn report(what: Str, edit start: MonotonicTime) {
@@ -35,17 +30,17 @@ fn many_members() {
   monitor.join(quota, keys)
   report("a million members: open and join", edit start)
 
-  check("fired", add_to_all(edit monitor, keys[1..], 1), 0)
-  check("remaining", monitor.remaining(id) else 0, 1)
-  check("fired", monitor.add(0, 1).size, 1)
-  check("fired", Int(monitor.set_level(id, largest) is not none), 0)
-  check("renewed", monitor.renew(quota), million)
+  check_equal("fired", add_to_all(edit monitor, keys[1..], 1), 0)
+  check_equal("remaining", monitor.remaining(id) else 0, 1)
+  check_equal("fired", monitor.add(0, 1).size, 1)
+  check_equal("fired", Int(monitor.set_level(id, largest) is not none), 0)
+  check_equal("renewed", monitor.renew(quota), million)
   report("a million members: count, set a level and renew", edit start)
 
-  check("fired", add_to_all(edit monitor, keys, largest - 1), 1)
+  check_equal("fired", add_to_all(edit monitor, keys, largest - 1), 1)
   monitor.leave(quota, keys[1..])
-  check("usage", monitor.usage(quota), million * i128(largest - 1))
-  check("closed", monitor.close_quota(quota), million * i128(largest - 1))
+  check_equal("usage", monitor.usage(quota), million * i128(largest - 1))
+  check_equal("closed", monitor.close_quota(quota), million * i128(largest - 1))
   report("a million members: fill, leave and close", edit start)
 }
 
@@ -56,17 +51,17 @@ fn many_alerts() {
   for level in reverse 1..=million { _ = monitor.add_alert(quota, level, level) }
   report("a million alerts: register", edit start)
 
-  check("fired", monitor.add(0, million / 2).size, million / 2)
+  check_equal("fired", monitor.add(0, million / 2).size, million / 2)
   monitor.join(quota, [3])
   monitor.leave(quota, [0])
-  check("waiting", monitor.waiting_count(), million / 2)
+  check_equal("waiting", monitor.waiting_count(), million / 2)
   report("a million alerts: fire half, join and leave", edit start)
 
-  check("renewed", monitor.renew(quota), million / 2)
-  check("fired", monitor.add(3, million).size, million)
-  check("renewed", monitor.renew(quota), million)
-  check("closed", monitor.close_quota(quota), 0)
-  check("waiting", monitor.waiting_count(), 0)
+  check_equal("renewed", monitor.renew(quota), million / 2)
+  check_equal("fired", monitor.add(3, million).size, million)
+  check_equal("renewed", monitor.renew(quota), million)
+  check_equal("closed", monitor.close_quota(quota), 0)
+  check_equal("waiting", monitor.waiting_count(), 0)
   report("a million alerts: renew, fire all, renew and close", edit start)
 }
 
@@ -77,12 +72,12 @@ fn many_quotas() {
   for n, quota in quotas { _ = monitor.add_alert(quota, 100, n) }
   report("a million quotas: open and register", edit start)
 
-  check("fired", monitor.add(0, 99).size, 0)
-  check("fired", monitor.add(0, 1).size, million)
-  for quota in quotas { check("renewed", monitor.renew(quota), 100) }
-  check("waiting", monitor.waiting_count(), million)
-  for quota in quotas { check("closed", monitor.close_quota(quota), 0) }
-  check("fired", monitor.add(0, 100).size, 0)
+  check_equal("fired", monitor.add(0, 99).size, 0)
+  check_equal("fired", monitor.add(0, 1).size, million)
+  for quota in quotas { check_equal("renewed", monitor.renew(quota), 100) }
+  check_equal("waiting", monitor.waiting_count(), million)
+  for quota in quotas { check_equal("closed", monitor.close_quota(quota), 0) }
+  check_equal("fired", monitor.add(0, 100).size, 0)
   report("a million quotas: fire, renew and close", edit start)
 }
 

@@ -1,6 +1,7 @@
 // Alerts that are given their levels while their quota is in use. test/levels.sh compares the cost
 // of each order.
 import thresholds { Monitor, QuotaId, TriggerId }
+import ./checks { Wrong, check }
 
 type Usage = Monitor<Int, Int>
 
@@ -8,12 +9,6 @@ pub type Order = rising | falling
 
 // Whether each alert is registered at its level, or is lowered to it.
 pub type Way = registered | lowered
-
-data Wrong { what: Text }
-
-fn check(what: Str, is_right: Bool) {
-  if not is_right { fail Wrong { what } }
-}
 
 fn register(edit monitor: Usage, quota: QuotaId, level: Int, name: Int) -> TriggerId {
   :waiting(id) = monitor.add_alert(quota, level, name) else fail Wrong { what: "a new alert" }

@@ -4,6 +4,7 @@
 // has a trigger at 50, 80 and 100 percent. To run just one kind of key, pass `int` or `text`.
 import random
 import thresholds { Monitor, TriggerId }
+import /bench/checks { check_equal }
 
 const accounts = 200_000
 const increments = 20_000_000
@@ -29,8 +30,6 @@ type Billing<K: Key + Copy + Owned> {
 }
 
 data Record<K: Owned> { key: K, amount: Int }
-
-data Wrong { quota: Int }
 
 // Draws the quotas, so that about a third of their triggers will fire.
 fn draw_quotas(edit rng: random.Rng, busiest_first: [u32]) -> List<Quota> {
@@ -95,7 +94,7 @@ fn Billing.check(self) {
     used = @keys[quota.first..quota.end].sum(key => @usage.value(key))
     for level, percent in percents {
       remaining = if quota.alerts[level] is some(id) { @usage.remaining(id) else 0 } else { 0 }
-      if remaining != max(quota.limit * percent / 100 - used, 0) { fail Wrong { quota: number } }
+      check_equal("what remains of {number}", remaining, max(quota.limit * percent / 100 - used, 0))
     }
   }
 }

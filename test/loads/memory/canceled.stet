@@ -1,10 +1,9 @@
 // Quotas that stay open after their alerts have gone. test/memory.sh measures the memory that they
 // take.
 import thresholds { Monitor, TriggerId }
+import /bench/checks { check }
 
 const alerts = 20_000
-
-data Wrong { what: Text }
 
 // Each day opens a quota, and cancels all of its alerts but the last `kept`, which is 0 or 1.
 // Returns how many are left.
@@ -21,8 +20,8 @@ pub fn play(days: Int, kept: Int) -> Int {
   }
 
   waiting = monitor.waiting_count()
-  if not monitor.add(0, alerts - 1).is_empty() { fail Wrong { what: "a canceled alert fired" } }
+  check("what fired at the canceled levels", monitor.add(0, alerts - 1).is_empty())
   fired = monitor.add(0, 1).map(each => each.payload)
-  if fired != List.filled(kept, 0) { fail Wrong { what: "what fired at the highest level" } }
+  check("what fired at the highest level", fired == List.filled(kept, 0))
   waiting
 }

@@ -1,13 +1,12 @@
 // A billing service's periods. test/memory.sh measures the memory that they take.
 import thresholds { Monitor, QuotaId }
+import /bench/checks { check_equal }
 
 type Usage = Monitor<Int, Int>
 
 const use_per_account = 100
 
 data Quota { id: QuotaId, limit: Int }
-
-data Wrong { usage: i128, limit: Int }
 
 // Renews the quotas of 10,000 accounts at the end of each period. Returns how many alerts fired.
 pub fn renew_all(periods: Int) -> Int {
@@ -16,7 +15,7 @@ pub fn renew_all(periods: Int) -> Int {
   quotas = open_quotas(edit monitor, accounts)
   for _ in 0..periods {
     fired += use_up(edit monitor, accounts)
-    for quota in quotas { check(monitor.renew(quota.id), quota.limit) }
+    for quota in quotas { check_equal("renewed", monitor.renew(quota.id), quota.limit) }
   }
 
   fired
@@ -30,7 +29,9 @@ pub fn replace_all(periods: Int) -> Int {
   for _ in 0..periods {
     quotas = open_quotas(edit monitor, accounts)
     fired += use_up(edit monitor, accounts)
-    for quota in quotas { check(monitor.close_quota(quota.id), quota.limit) }
+    for quota in quotas {
+      check_equal("closed", monitor.close_quota(quota.id), quota.limit)
+    }
   }
 
   fired
@@ -65,8 +66,4 @@ fn use_up(edit monitor: Usage, accounts: Int) -> Int {
   }
 
   alerts.size
-}
-
-fn check(usage: i128, limit: Int) {
-  if usage != limit { fail Wrong { usage, limit } }
 }
