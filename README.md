@@ -185,8 +185,8 @@ does, which now and then has to pass over other triggers' places, or make room f
 Memory is reused as triggers, alerts, members, quotas and periods come and go, even on other counters
 and quotas. So it depends on how many counters there are, and on the busiest moment so far.
 
-bench/quotas/main.stet is a billing service's month, with plain triggers. It has 200,000 accounts in teams and
-organizations, 660,000 triggers of which a third fire, 20 million increments, and 11,000 quotas that
+bench/plain_month.stet is a billing service's month, with plain triggers. It has 200,000 accounts in teams and
+organizations, 660,000 triggers of which a third fire, 20 million increments, and 11,000 limits that
 are raised. These are medians of five runs on one core, and runs vary by about 15%.
 
 | Keys | To register | For the month | Time for an increment | Peak memory, with the caller's |

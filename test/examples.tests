@@ -4,12 +4,12 @@ import ./helpers { Names, add, largest, waiting }
 
 test "a trigger fires once, on the update that reaches its threshold" {
   var monitor = Names.new()
-  id = waiting(edit monitor, ["a", "b"], 100, "quota")
+  id = waiting(edit monitor, ["a", "b"], 100, "goal")
   expect add(edit monitor, "a", 60) == []
   expect add(edit monitor, "other", 500) == []
   expect add(edit monitor, "b", 39) == []
   expect add(edit monitor, "b", 0) == []
-  expect monitor.add("a", 1) == [Fired<Text> { id, payload: "quota" }]
+  expect monitor.add("a", 1) == [Fired<Text> { id, payload: "goal" }]
   expect add(edit monitor, "a", 1000) == []
   expect monitor.value("a") == 1061 and monitor.value("b") == 39 and monitor.value("unseen") == 0
 }
@@ -74,7 +74,7 @@ test "an old id doesn't reach a newer trigger" {
 
 test "what remains is exact, even when the trigger hasn't been woken" {
   var monitor = Names.new()
-  id = waiting(edit monitor, ["a", "b"], 1000, "quota")
+  id = waiting(edit monitor, ["a", "b"], 1000, "goal")
   _ = add(edit monitor, "a", 3)
   expect monitor.remaining(id) == 997
   _ = add(edit monitor, "b", 997)

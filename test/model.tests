@@ -167,15 +167,15 @@ test "a turnover of triggers on the same keys agrees with the model" {
   expect pair.ids.size - pair.waiting.size > 500
 }
 
-// This is bench/quotas in small, with a quota's triggers registered in any order.
-test "a month of pooled quotas agrees with the model" {
+// This is bench/plain_month.stet in small, with a group's triggers registered in any order.
+test "a month of plain triggers agrees with the model" {
   percents = each([50, 80, 100], [100, 80, 50], [80, 100, 50])
   accounts = 24
-  quotas = [1, 4, 12].flat_map(
+  groups = [1, 4, 12].flat_map(
     size => List.filled_by(accounts, key => key).chunks(size).map(keys => copy keys)
   )
   var pair = Pair {}, rng = random.new(1), first_ids = List<Int>()
-  for keys in quotas {
+  for keys in groups {
     first_ids.push(pair.ids.size)
     limit = keys.size * rng.between(2000, 12_000)
     for percent in percents { pair.watch(keys, limit * percent / 100) }
@@ -184,10 +184,10 @@ test "a month of pooled quotas agrees with the model" {
   for increment in 0..1000 {
     pair.add(rng.below(if rng.chance(0.5) { 3 } else { accounts }) * 7 % accounts, rng.below(201))
     if increment % 32 == 31 {
-      raised = increment / 32 * 13 % quotas.size
+      raised = increment / 32 * 13 % groups.size
       for level in 0..3 { pair.cancel(first_ids[raised] + level) }
-      limit = quotas[raised].size * rng.between(4000, 16_000)
-      for percent in percents { pair.watch(quotas[raised], limit * percent / 100) }
+      limit = groups[raised].size * rng.between(4000, 16_000)
+      for percent in percents { pair.watch(groups[raised], limit * percent / 100) }
     }
   }
 

@@ -1,10 +1,14 @@
-// Times a billing service's month of pooled quotas, with integer keys and with text keys.
+// Times a billing service's month with plain triggers alone, with integer keys and with text keys.
 //
-// Each account has a quota of its own, and a part in its team's and its organization's. Every quota
-// has a trigger at 50, 80 and 100 percent. To run just one kind of key, pass `int` or `text`.
+// Each account is in a group of its own, in its team's and in its organization's. Every group has a
+// limit, with a plain trigger at 50, 80 and 100 percent. This opens no quota, so it raises a limit
+// by canceling those and registering others. A real service would open a quota and call
+// `set_level`, as demo/main.stet does.
+//
+// To run just one kind of key, pass `int` or `text`.
 import random
 import thresholds { Monitor, TriggerId }
-import /bench/checks { check_equal }
+import ./checks { check_equal }
 
 const accounts = 200_000
 const increments = 20_000_000
@@ -13,59 +17,59 @@ const percents = [50, 80, 100]
 // The busiest tenth of the accounts get 60 percent of the increments.
 const busy_accounts = accounts / 10
 
-// A quota is for the accounts in `first..end`.
-data Quota { first: u32, end: u32, limit: Int, alerts: [TriggerId?; 3] = [none; 3] }
+// A group has the accounts in `first..end`.
+data Group { first: u32, end: u32, limit: Int, triggers: [TriggerId?; 3] = [none; 3] }
 
-data Alert { quota: u32, percent: u8 }
+data Notice { group: u32, percent: u8 }
 
 type Billing<K: Key + Copy + Owned> {
   keys: List<K>,
-  quotas: List<Quota>,
-  usage: Monitor<K, Alert> = Monitor.new(),
+  groups: List<Group>,
+  usage: Monitor<K, Notice> = Monitor.new(),
   registered: Int = 0,
   canceled: Int = 0,
   fired: Int = 0,
-  // A hash of which alerts fired, on which increments and in what order.
+  // A hash of which triggers fired, on which increments and in what order.
   digest: u64 = 0,
 }
 
 data Record<K: Owned> { key: K, amount: Int }
 
-// Draws the quotas, so that about a third of their triggers will fire.
-fn draw_quotas(edit rng: random.Rng, busiest_first: [u32]) -> List<Quota> {
+// Draws the groups, so that about a third of their triggers will fire.
+fn draw_groups(edit rng: random.Rng, busiest_first: [u32]) -> List<Group> {
   var likely_use = List.filled(accounts, 40 * increments / (accounts - busy_accounts))
   for account in busiest_first[..busy_accounts] {
     likely_use[account] = 60 * increments / busy_accounts
   }
 
-  var quotas = List<Quota>()
+  var groups = List<Group>()
   for (smallest, largest) in [(1, 1), (5, 15), (500, 1500)] {
     var first = 0
     while first < accounts {
       end = min(first + rng.between(smallest, largest), accounts)
       limit = likely_use[first..end].sum() * rng.between(50, 320) / 100
-      quotas.push(Quota { first: u32(first), end: u32(end), limit })
+      groups.push(Group { first: u32(first), end: u32(end), limit })
       first = end
     }
   }
 
-  quotas
+  groups
 }
 
-fn Billing.announce(edit self, alert: Alert, increment: Int) {
+fn Billing.announce(edit self, notice: Notice, increment: Int) {
   @fired += 1
-  for n in [increment, Int(alert.quota), Int(alert.percent)] {
+  for n in [increment, Int(notice.group), Int(notice.percent)] {
     @digest = (@digest ^ u64(n)) *% 0x100_0000_01b3
   }
 }
 
-fn Billing.set_alerts(edit self, number: Int, increment: Int) {
-  Quota { first, end, limit, .. } = @quotas[number]
-  for level, percent in percents {
-    alert = Alert { quota: u32(number), percent: u8(percent) }
+fn Billing.watch_group(edit self, number: Int, increment: Int) {
+  Group { first, end, limit, .. } = @groups[number]
+  for step, percent in percents {
+    notice = Notice { group: u32(number), percent: u8(percent) }
     @registered += 1
-    match @usage.watch(@keys[first..end], limit * percent / 100, alert) {
-      :waiting(id) => @quotas[number].alerts[level] = id
+    match @usage.watch(@keys[first..end], limit * percent / 100, notice) {
+      :waiting(id) => @groups[number].triggers[step] = id
       :fired(due) => @announce(due, increment)
     }
   }
@@ -78,23 +82,27 @@ fn Billing.count(edit self, records: [Record<K>], first: Int) {
 }
 
 fn Billing.raise(edit self, number: Int, increment: Int) {
-  for level in 0..percents.size {
-    if @quotas[number].alerts[level].take() is some(id) and @usage.cancel(id) is not none {
+  for step in 0..percents.size {
+    if @groups[number].triggers[step].take() is some(id) and @usage.cancel(id) is not none {
       @canceled += 1
     }
   }
 
-  @quotas[number].limit += @quotas[number].limit / 2
-  @set_alerts(number, increment)
+  @groups[number].limit += @groups[number].limit / 2
+  @watch_group(number, increment)
 }
 
-// Adds up every quota, and checks that just the right alerts are still waiting.
+// Adds up every group, and checks that just the right triggers are still waiting.
 fn Billing.check(self) {
-  for number, quota in @quotas {
-    used = @keys[quota.first..quota.end].sum(key => @usage.value(key))
-    for level, percent in percents {
-      remaining = if quota.alerts[level] is some(id) { @usage.remaining(id) else 0 } else { 0 }
-      check_equal("what remains of {number}", remaining, max(quota.limit * percent / 100 - used, 0))
+  for number, group in @groups {
+    used = @keys[group.first..group.end].sum(key => @usage.value(key))
+    for step, percent in percents {
+      remaining = if group.triggers[step] is some(id) { @usage.remaining(id) else 0 } else { 0 }
+      check_equal(
+        "what remains for group {number}",
+        remaining,
+        max(group.limit * percent / 100 - used, 0),
+      )
     }
   }
 }
@@ -102,11 +110,11 @@ fn Billing.check(self) {
 fn run<K: Key + Copy + Owned>(name: Str, take keys: List<K>) {
   var rng = random.new(1), busiest_first = List.filled_by(accounts, account => u32(account))
   rng.shuffle(edit busiest_first)
-  var billing = Billing { keys, quotas: draw_quotas(edit rng, busiest_first) }
-  raised = rng.sample(List.filled_by(billing.quotas.size, n => u32(n)), billing.quotas.size / 20)
+  var billing = Billing { keys, groups: draw_groups(edit rng, busiest_first) }
+  raised = rng.sample(List.filled_by(billing.groups.size, n => u32(n)), billing.groups.size / 20)
 
   start = Clock.monotonic()
-  for number in 0..billing.quotas.size { billing.set_alerts(number, 0) }
+  for number in 0..billing.groups.size { billing.watch_group(number, 0) }
   registered = Clock.monotonic()
 
   // The records arrive in batches, and drawing them isn't timed.
