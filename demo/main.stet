@@ -1,20 +1,23 @@
-// A billing service watches pooled quotas. Each user has a counter of megabytes, and each team's
-// quota is for the sum of its members'.
-import thresholds { Monitor, TriggerId }
+// A billing service gives each team a quota. Each user has a counter of megabytes, and a team's
+// usage is what its members upload.
+//
+// A quota suits this because a team's plan can change. For a fixed threshold that's only reached
+// once, a plain trigger is simpler, and README.md begins with one.
+import thresholds { Monitor, QuotaId, TriggerId }
 
-data Alert { team: Text, message: Text }
+data Notice { team: Text, message: Text }
 
-type Usage = Monitor<Text, Alert>
+type Usage = Monitor<Text, Notice>
 
-fn announce(alert: Alert) { Console.print("  {alert.team}: {alert.message}") }
+fn announce(notice: Notice) { Console.print("  {notice.team}: {notice.message}") }
 
-// Returns the alert's id, unless the team had already used that much.
-fn set_alert(edit usage: Usage, members: [Text], megabytes: Int, take alert: Alert) -> TriggerId? {
-  match usage.watch(members, megabytes, alert) {
+// Returns the new alert's id, and announces it if the team had already used that much.
+fn set_alert(edit usage: Usage, quota: QuotaId, megabytes: Int, take notice: Notice) -> TriggerId {
+  match usage.add_alert(quota, megabytes, notice) {
     :waiting(id) => id
-    :fired(due) => {
-      announce(due)
-      none
+    :fired(fired) => {
+      announce(fired.payload)
+      fired.id
     }
   }
 }
@@ -26,19 +29,19 @@ fn upload(edit usage: Usage, user: Text, megabytes: Int) {
 
 fn main() {
   var usage = Usage.new()
-  design: List<Text> = ["ann", "bo"]
-  sales: List<Text> = ["bo", "cy"]
-  _ = set_alert(edit usage, design, 800, Alert { team: "design", message: "80% used" })
-  _ = set_alert(edit usage, sales, 500, Alert { team: "sales", message: "quota reached" })
-  limit = set_alert(edit usage, design, 1000, Alert { team: "design", message: "quota reached" })
+  design = usage.open_quota(["ann", "bo"])
+  sales = usage.open_quota(["bo", "cy"])
+  _ = set_alert(edit usage, design, 800, Notice { team: "design", message: "80% used" })
+  _ = set_alert(edit usage, sales, 500, Notice { team: "sales", message: "quota reached" })
+  limit = set_alert(edit usage, design, 1000, Notice { team: "design", message: "quota reached" })
 
   upload(edit usage, "ann", 450)
   upload(edit usage, "cy", 150)
   upload(edit usage, "bo", 350)
 
+  // The alert keeps its id. A move to a smaller plan could fire it here.
   Console.print("design buys a larger plan")
-  if limit is some(id) { _ = usage.cancel(id) }
-  _ = set_alert(edit usage, design, 100_000, Alert { team: "design", message: "quota reached" })
+  if usage.set_level(limit, 100_000) is some(fired) { announce(fired.payload) }
 
   Console.print("ann uploads 1 MB at a time")
   var uploads = 0

@@ -1,6 +1,6 @@
 import system { FakeStdout }
 
-test "each alert comes with the upload that earns it, and the canceled one never does" {
+test "each alert comes with the upload that earns it, and not at a level that was changed" {
   var stdout = FakeStdout.new()
   _ = with Console = edit stdout { main() }
   expect stdout.out.utf8_lossy().lines() == [

@@ -76,6 +76,21 @@ test "most increments wake nobody" {
   expect fired == 1 and monitor.wakes < 200
 }
 
+// These are the demo's uploads, with plain triggers in place of its quotas' alerts.
+test "a plain trigger that's replaced by a higher one is seldom woken, and fires on time" {
+  var monitor = Names.new()
+  _ = waiting(edit monitor, ["ann", "bo"], 800, "A")
+  _ = waiting(edit monitor, ["bo", "cy"], 500, "B")
+  replaced = waiting(edit monitor, ["ann", "bo"], 1000, "C")
+  expect add(edit monitor, "ann", 450) == [] and add(edit monitor, "cy", 150) == []
+  expect add(edit monitor, "bo", 350) == ["A", "B"]
+  _ = monitor.cancel(replaced)
+  _ = waiting(edit monitor, ["ann", "bo"], 100_000, "D")
+  for _ in 1..99_200 { expect add(edit monitor, "ann", 1) == [] }
+  expect add(edit monitor, "ann", 1) == ["D"] and monitor.waiting_count() == 0
+  expect monitor.wakes == 31
+}
+
 test "a trigger on one counter is only woken to fire" {
   var monitor = Monitor<Int, Int>.new()
   for threshold in 1..=100 { _ = monitor.watch([0], 10 * threshold, threshold) }
