@@ -35,7 +35,10 @@ type Quota<K: Owned> {
 type Alert<Payload: Owned> { quota: Int, level: Int, payload: Payload }
 
 type Members<K: Owned> {
-  // These are in increasing order of position, and have no tickets.
+  // These are in increasing order of position. None is armed, so each ticket is 0 and means
+  // nothing. They're watches, and not just positions, because that's the list that a pool keeps. So
+  // the same code in pools.stet can sum, hash and compare both, and a new pool only has to fill in
+  // tickets.
   watches: List<Watch>,
   keys: ProofOnly<Keys<K>>,
 }
@@ -121,7 +124,7 @@ fn Book.close(edit self, edit engine: Engine<K, Payload>, number: Int) {
   for done, alert in alerts {
     invariant engine.is_sound() and engine.has_terms_of(withdrawn)
     invariant every each: Int {
-      @alerts.has(each) == engine.roster.reserved.has(each)
+      @alerts.has(each) == engine.roster.alert_numbers.has(each)
         and if alerts[..done].has(each) {
           not @alerts.has(each)
         } else {
@@ -129,7 +132,7 @@ fn Book.close(edit self, edit engine: Engine<K, Payload>, number: Int) {
         }
     }
 
-    engine.release(alert)
+    engine.remove_silent(alert)
     _ = @alerts.swap_remove(alert)
   }
 }
@@ -198,11 +201,11 @@ fn Book.restart<K: Key + Copy + Owned, Payload: Owned + Copy>(
   quota.base = Base(sum_of(engine.counters, members.watches) - usage)
   quota.members = members
   engine.withdraw_all(quota.alerts.keys())
-  @arm_all(edit engine, number, usage, edit rounds)
+  @set_all_waiting(edit engine, number, usage, edit rounds)
 }
 
 // Sets waiting those of a quota's alerts that are above its usage. They all have to be silent.
-fn Book.arm_all<K: Key + Copy + Owned, Payload: Owned + Copy>(
+fn Book.set_all_waiting<K: Key + Copy + Owned, Payload: Owned + Copy>(
   edit self,
   edit engine: Engine<K, Payload>,
   number: Int,
@@ -266,7 +269,9 @@ fn Book.arm_all<K: Key + Copy + Owned, Payload: Owned + Copy>(
     alert = @alerts[each]
     if usage < alert.level {
       placing = if pool is some(id) { Placing.in_pool(id) } else { quota.new_placing() }
-      pool = engine.arm(each, quota.members, quota.base, usage, alert.level, alert.payload, placing)
+      pool = engine.set_waiting(
+        each, quota.members, quota.base, usage, alert.level, alert.payload, placing,
+      )
       tally(edit rounds)
     }
   }
@@ -274,7 +279,7 @@ fn Book.arm_all<K: Key + Copy + Owned, Payload: Owned + Copy>(
   @quotas[number].pool = pool
 }
 
-// If alerts are armed in this order, the others line up behind the first.
+// If alerts are set waiting in this order, the others line up behind the first.
 fn Book.lowest_first(self, alerts: Set<Int>) -> List<Int> {
   proved require every each: Int {
     if alerts.has(each) { @alerts.has(each) }
@@ -306,7 +311,7 @@ fn Book.add_alert(edit self, edit engine: Engine<K, Payload>, take alert: Alert<
   claim @has_other_alerts_of(old self, result) and @counts_as(old self)
 
   prove @is_sound(engine)
-  number = engine.reserve()
+  number = engine.add_silent()
   @quotas[alert.quota].add_alert(number)
   @alerts[number] = alert
   number
@@ -350,7 +355,7 @@ fn Book.wait_if_short<K: Key + Copy + Owned, Payload: Owned + Copy>(
       // A neighbor keeps its round, and this quota's alerts all move to another line.
       if not quota.alerts.has(first) {
         engine.withdraw_all(quota.alerts.keys())
-        @arm_all(edit engine, alert.quota, usage, edit rounds)
+        @set_all_waiting(edit engine, alert.quota, usage, edit rounds)
         return true
       }
 
@@ -358,7 +363,9 @@ fn Book.wait_if_short<K: Key + Copy + Owned, Payload: Owned + Copy>(
     }
   }
 
-  pool = engine.arm(number, quota.members, quota.base, usage, alert.level, alert.payload, placing)
+  pool = engine.set_waiting(
+    number, quota.members, quota.base, usage, alert.level, alert.payload, placing,
+  )
   @quotas[alert.quota].pool = pool
   tally(edit rounds)
   true
@@ -381,7 +388,7 @@ fn Book.cancel(edit self, edit engine: Engine<K, Payload>, number: Int) -> Paylo
   alert = @alerts.swap_remove(number) else never
   @quotas[alert.quota].remove_alert(number)
   _ = engine.withdraw(number)
-  engine.release(number)
+  engine.remove_silent(number)
   alert.payload
 }
 

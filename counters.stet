@@ -173,8 +173,8 @@ internal fn Counters.due(self, at: Position) -> Due? {
     }
   }
 
-  wakeup = try @queues.due(counter.queue - 1, nearest - counter.room)
-  Due { pool: u32(wakeup.trigger), ticket: u32(places + wakeup.ticket), excess: -counter.room }
+  entry = try @queues.due(counter.queue - 1, nearest - counter.room)
+  Due { pool: entry.pool, ticket: u32(places + entry.ticket), excess: -counter.room }
 }
 
 // Has a counter wake this pool once it has grown by more than `share`, and returns the ticket.

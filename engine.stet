@@ -154,29 +154,29 @@ inline fn Engine.watch_several(
   :waiting(TriggerId { number })
 }
 
-// Returns the number for a new alert, which is silent.
-fn Engine.reserve(edit self) -> Int {
+// Adds a silent alert, and returns its number.
+fn Engine.add_silent(edit self) -> Int {
   proved require @is_sound()
   claim terminates
   claim never panics except [narrow, tally]
   claim @is_sound() and @has_terms_of(old self) and @terms(result) is none
   claim @roster.size == old @roster.size
   claim old @roster.next_number <= result < @roster.next_number
-  claim not (old @roster.reserved).has(result)
-  claim identical(@roster.reserved, (old @roster.reserved).with_key(result))
+  claim not (old @roster.alert_numbers).has(result)
+  claim identical(@roster.alert_numbers, (old @roster.alert_numbers).with_key(result))
 
-  @roster.reserve()
+  @roster.add_silent()
 }
 
 // Gives up a silent alert's number.
-fn Engine.release(edit self, number: Int) {
+fn Engine.remove_silent(edit self, number: Int) {
   proved require @is_sound() and @roster.is_silent(number)
   claim never panics
   claim @is_sound() and @has_terms_of(old self) and @roster.size == old @roster.size
-  claim identical(@roster.reserved, (old @roster.reserved).without(number))
+  claim identical(@roster.alert_numbers, (old @roster.alert_numbers).without(number))
 
-  @roster.release(number)
-  proof reserving_keeps_sound(old self, self)
+  @roster.remove_silent(number)
+  proof silent_alerts_keep_sound(old self, self)
 }
 
 // Where an alert is to wait: in this pool, in any that has its members and base, or in a new one
@@ -185,7 +185,7 @@ type Placing = in_pool(u32) | shared | apart
 
 // Sets a silent alert waiting for a level that its quota hasn't reached, and returns its pool. It
 // doesn't visit the members if it's placed in a pool behind the first in line.
-fn Engine.arm(
+fn Engine.set_waiting(
   edit self,
   number: Int,
   members: Members<K>,
@@ -425,7 +425,7 @@ inline fn Engine.fire_own_line(
   proof change_keeps_sound(old self, self, :counter(at))
 }
 
-type Outcome = renewed | new_round | reached
+type Outcome = fresh_share | new_round | reached
 
 // Wakes the pool whose wake-up this counter has passed.
 inline fn Engine.wake(
@@ -452,10 +452,10 @@ inline fn Engine.wake(
   // The wake is charged to the first in line.
   spec first = @roster.get(@roster.first(:pool(pool)))?.number else 0
   @ledger = proof_only(@ledger.with_wake(first))
-  if @pools.renew(edit @counters, at, due) {
+  if @pools.grant_share(edit @counters, at, due) {
     // However a wake ends, it has only changed this pool.
     proof change_keeps_sound(old self, self, :pool(pool))
-    return :renewed
+    return :fresh_share
   }
 
   sum = @pools.sum(@counters, pool)

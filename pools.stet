@@ -227,7 +227,7 @@ inline fn mix(hash: u64, at: Position) -> u64 {
 
 // Hears from a counter that has passed a pool's wake-up, and gives it a fresh share.
 // Returns false if the reserve can't pay for that, which ends the round.
-internal fn Pools.renew<K: Key + Copy + Owned>(
+internal fn Pools.grant_share<K: Key + Copy + Owned>(
   edit self,
   edit counters: Counters<K>,
   at: Position,
@@ -245,12 +245,12 @@ internal fn Pools.renew<K: Key + Copy + Owned>(
     identical(self, old self) and identical(counters, old counters)
   }
 
-  // Renewals run out, and by then over half of the round's slack is gone.
+  // Fresh shares run out, and by then over half of the round's slack is gone.
   claim (old self).get(due.pool) is some(was)
     and @get(due.pool) is some(pool)
     and if result {
       identical(pool, Pool { ..was, round: pool.round, is_woken: true })
-        and 0 <= pool.round.renewals_left() < was.round.renewals_left()
+        and 0 <= pool.round.shares_left() < was.round.shares_left()
     } else {
       2 * (was.threshold - was.sum(counters.totals.values)) < was.opening_slack
     }
@@ -259,14 +259,14 @@ internal fn Pools.renew<K: Key + Copy + Owned>(
   spec was = @list[due.pool]
   spec index = was.watches.find(woken) else 0
   edit pool = @list[due.pool]
-  if not pool.round.renew(due.excess) {
+  if not pool.round.pay_for_share(due.excess) {
     proof half_is_gone(was, counters, due.pool, index)
     return false
   }
 
   counters.grant(Watch { counter: at, ticket: due.ticket }, pool.round.share)
   pool.is_woken = true
-  proof renewal_keeps_armed(was, @list[due.pool], old counters, counters, due.pool, index)
+  proof grant_keeps_armed(was, @list[due.pool], old counters, counters, due.pool, index)
   proof stays_indexed(old self, self, due.pool)
   proof others_stay_armed(old self, self, old counters, counters, due.pool)
   true
@@ -350,12 +350,12 @@ pub spec fn Pool.has_counters_of(self, was: Pool) -> Bool {
 
 pub spec fn Pool.sum(self, values: [Int]) -> Int { sum_at(values, @positions()) - @base }
 
-// The pool is at the start of a round, whose reserve pays for few renewals.
+// The pool is at the start of a round, whose reserve pays for few fresh shares.
 pub spec fn Pool.has_begun(self, threshold: Int, slack: Int) -> Bool {
   @threshold == threshold
     and @opening_slack == slack
     and not @is_woken
-    and (@watches.is_empty() or @round.renewals_left() < 2 * @watches.size)
+    and (@watches.is_empty() or @round.shares_left() < 2 * @watches.size)
 }
 
 pub spec fn Pools.are_valid<K: Key + Copy + Owned>(self, counters: Counters<K>) -> Bool {

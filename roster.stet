@@ -3,8 +3,7 @@
 // A trigger's place in the list is the low bits of its number. Numbers go round the list in laps,
 // skipping the places that are taken, so they always increase and none is used twice.
 //
-// An alert waits many times under one number. So its number is *reserved*, and its place stays
-// taken while it's silent.
+// An alert waits many times under one number. So its place stays taken while it's silent.
 //
 // Triggers that watch the same counters stand in a *line*, with the lowest threshold first. A line
 // is a heap that's linked through the list, so it needs no memory of its own. The bits of a
@@ -25,7 +24,7 @@ pub const nobody: Link = 0
 pub type Owner = counter(u32) | pool(u32)
 
 // The payload needs a tag anyway, so that also says which kind of owner the entry has, and whether
-// its number is reserved. An alert's owner is a pool.
+// it's an alert's. An alert's owner is a pool.
 type Contents<Payload: Owned> =
   | vacant
   | of_counter(Payload)
@@ -51,7 +50,7 @@ pub type Roster<Payload: Owned> {
   // How many places those and the silent alerts have.
   taken: Size = 0,
   pub readonly next_number: Int = 0,
-  pub readonly reserved: ProofOnly<SpecSet<Int>> = proof_only(SpecSet<Int>()),
+  pub readonly alert_numbers: ProofOnly<SpecSet<Int>> = proof_only(SpecSet<Int>()),
   // Where each trigger sits in its line.
   plan: ProofOnly<Plan> = proof_only(Plan.empty()),
 }
@@ -60,7 +59,7 @@ internal fn Roster.new() -> Roster<Payload> {
   claim result.is_valid() and result.size == 0 and result.next_number == 0
   claim every link: Link { result.get(link) is none }
   claim every owner: Owner { result.first(owner) == nobody }
-  claim every number: Int { not result.reserved.has(number) }
+  claim every number: Int { not result.alert_numbers.has(number) }
 
   Roster {}
 }
@@ -120,7 +119,7 @@ internal fn Roster.add(
   proved require @is_valid() and line == @first(owner)
   claim terminates
   claim never panics except [narrow, tally]
-  claim @is_valid() and old @next_number <= result < @next_number and not @reserved.has(result)
+  claim @is_valid() and old @next_number <= result < @next_number and not @alert_numbers.has(result)
   claim @has_gained(old self, Trigger { number: result, owner, threshold, payload })
   claim line == @first(owner)
 
@@ -142,19 +141,19 @@ internal fn Roster.add(
   number
 }
 
-// Returns a new number, which keeps its place until it's released. It starts out silent.
-internal fn Roster.reserve(edit self) -> Int {
+// Adds a silent alert, and returns its number. It keeps its place until `remove_silent`.
+internal fn Roster.add_silent(edit self) -> Int {
   proved require @is_valid()
   claim terminates
   claim never panics except [narrow, tally]
   claim @is_valid() and @has_triggers_of(old self) and old @next_number <= result < @next_number
-  claim @get(u32.wrap(result)) is none and not (old @reserved).has(result)
-  claim identical(@reserved, (old @reserved).with_key(result))
+  claim @get(u32.wrap(result)) is none and not (old @alert_numbers).has(result)
+  claim identical(@alert_numbers, (old @alert_numbers).with_key(result))
 
   number = @take_number()
   @entry(u32.wrap(number)) = Entry { number, contents: :silent }
   @taken += 1
-  @reserved = proof_only(@reserved.with_key(number))
+  @alert_numbers = proof_only(@alert_numbers.with_key(number))
   number
 }
 
@@ -182,15 +181,15 @@ internal fn Roster.resume(
 }
 
 // Gives up a silent alert's place.
-internal fn Roster.release(edit self, number: Int) {
+internal fn Roster.remove_silent(edit self, number: Int) {
   proved require @is_valid() and @is_silent(number)
   claim never panics
   claim @is_valid() and @has_triggers_of(old self)
-  claim identical(@reserved, (old @reserved).without(number))
+  claim identical(@alert_numbers, (old @alert_numbers).without(number))
 
   @entry(u32.wrap(number)).contents = :vacant
   @taken -= 1
-  @reserved = proof_only(@reserved.without(number))
+  @alert_numbers = proof_only(@alert_numbers.without(number))
 }
 
 // Takes a trigger out of its line, and returns its payload. An alert is left silent.
@@ -540,11 +539,11 @@ pub spec fn Roster.numbered(self, number: Int) -> Trigger<Payload>? {
 
 pub spec fn Roster.is_valid(self) -> Bool {
   opaque
-  @is_in_place() and @plan.is_in_order() and @follows_plan(nobody, none) and @knows_reserved()
+  @is_in_place() and @plan.is_in_order() and @follows_plan(nobody, none) and @knows_alerts()
 }
 
 pub spec fn Roster.is_silent(self, number: Int) -> Bool {
-  @reserved.has(number) and @numbered(number) is none
+  @alert_numbers.has(number) and @numbered(number) is none
 }
 
 // The same triggers are waiting, in the same lines.

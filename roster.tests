@@ -76,10 +76,10 @@ test "an old number doesn't find the trigger that has its place now" {
   }
 }
 
-test "a reserved number keeps its place through laps and growth, until it's released" {
+test "an alert keeps its place through laps and growth, until it's removed" {
   var pair = Pair {}, line = nobody
   pair.roster.next_number = each(0, (1 << 32) - 100)
-  numbers = List.filled_by(20, _ => pair.roster.reserve())
+  numbers = List.filled_by(20, _ => pair.roster.add_silent())
   for period in 1..=10 {
     for n in 0..10 * period { pair.add(0, 1 + n) }
     while not pair.model.is_empty() { pair.remove(0) }
@@ -97,7 +97,7 @@ test "a reserved number keeps its place through laps and growth, until it's rele
     }
   }
 
-  for number in numbers { pair.roster.release(number) }
+  for number in numbers { pair.roster.remove_silent(number) }
   expect pair.roster.is_sound() and pair.roster.taken == 0
 }
 

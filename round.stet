@@ -18,8 +18,8 @@ pub fn Round.start(slack: Slack, counters: Size) -> Round {
   // woken too early.
   claim if counters == 1 { result.reserve == 0 } else { 2 * counters * result.share < slack }
 
-  // The shares are large enough that few renewals fit in a round.
-  claim if counters > 0 { result.renewals_left() < 2 * counters }
+  // The shares are large enough that few fresh ones fit in a round.
+  claim if counters > 0 { result.shares_left() < 2 * counters }
 
   spare = slack - 1
   share = match counters {
@@ -31,19 +31,19 @@ pub fn Round.start(slack: Slack, counters: Size) -> Round {
   Round { share, reserve: spare - counters * share }
 }
 
-// Gives a fresh share to a counter that has gone past its last one by `excess`. Returns false if
-// the reserve can't pay for that, which ends the round.
-pub fn Round.renew(edit self, excess: Int) -> Bool {
+// Pays for a fresh share for a counter that has gone past its last one by `excess`. Returns false
+// if the reserve can't pay for that, which ends the round.
+pub fn Round.pay_for_share(edit self, excess: Int) -> Bool {
   require excess > 0
   claim result == (excess + old @share <= old @reserve)
   claim @share == old @share
   claim @reserve == old @reserve - if result { excess + @share } else { 0 }
-  claim if result { 0 <= @renewals_left() < (old self).renewals_left() }
+  claim if result { 0 <= @shares_left() < (old self).shares_left() }
 
   if excess > @reserve - @share { return false }
   @reserve -= excess + @share
   true
 }
 
-// The most times that `renew` can still succeed.
-pub spec fn Round.renewals_left(self) -> Int { @reserve / (@share + 1) }
+// The most times that `pay_for_share` can still succeed.
+pub spec fn Round.shares_left(self) -> Int { @reserve / (@share + 1) }

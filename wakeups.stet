@@ -16,8 +16,8 @@ pub type Point = u64
 // No wake-up is this far away.
 pub const nowhere: Point = u64.max_value()
 
-// The trigger is to be woken once the counter is greater than `point`.
-pub data Wakeup { point: Point, trigger: Int, ticket: Ticket }
+// The pool is to be woken once the counter is greater than `point`.
+pub data QueueEntry { point: Point, pool: u32, ticket: Ticket }
 
 // A queue may keep room for this many entries, so that a few can come and go without allocating.
 const small_room = 8
@@ -25,7 +25,7 @@ const small_room = 8
 type Queue {
   // The nearest point, copied here so that reading a counter needn't reach into the heap.
   nearest: Point = nowhere,
-  entries: List<Wakeup> = [],
+  entries: List<QueueEntry> = [],
   // The most entries that it has had since it last gave back its spare room.
   peak: Size = 0,
 }
@@ -64,11 +64,11 @@ internal inline fn Queues.nearest(self, index: Size) -> Point {
 }
 
 // Returns a queue's nearest wake-up, if a counter with this value has passed it.
-internal fn Queues.due(self, index: Size, value: Int) -> Wakeup? {
+internal fn Queues.due(self, index: Size, value: Int) -> QueueEntry? {
   proved require @is_valid() and index < @size()
   claim never panics
-  claim if result is some(wakeup) {
-    @get(index, wakeup.ticket) == wakeup and wakeup.point == @nearest_in(index) < value
+  claim if result is some(entry) {
+    @get(index, entry.ticket) == entry and entry.point == @nearest_in(index) < value
   } else {
     value <= @nearest_in(index)
   }
@@ -77,13 +77,13 @@ internal fn Queues.due(self, index: Size, value: Int) -> Wakeup? {
   if value > queue.nearest { queue.entries[0] } else { none }
 }
 
-internal fn Queues.add(edit self, index: Size, point: Point, trigger: Int) -> Ticket {
+internal fn Queues.add(edit self, index: Size, point: Point, pool: u32) -> Ticket {
   proved require @is_valid() and index < @size()
   claim terminates
   claim never panics
   claim @is_valid() and @only_changes(old self, index, result)
   claim (old self).get(index, result) is none
-  claim @get(index, result) == Wakeup { point, trigger, ticket: result }
+  claim @get(index, result) == QueueEntry { point, pool, ticket: result }
 
   // The stock only grows when every ticket is in use.
   claim @positions.size == old @positions.size + Int((old @free_tickets).is_empty())
@@ -95,7 +95,7 @@ internal fn Queues.add(edit self, index: Size, point: Point, trigger: Int) -> Ti
   }
 
   @holders = proof_only(@holders.with_item_at(ticket, index))
-  @list[index].insert(edit @positions, Wakeup { point, trigger, ticket })
+  @list[index].insert(edit @positions, QueueEntry { point, pool, ticket })
   proof one_changed(old self, self, index)
   ticket
 }
@@ -106,7 +106,7 @@ internal fn Queues.move(edit self, index: Size, ticket: Ticket, point: Point) {
   claim never panics
   claim @is_valid() and @only_changes(old self, index, ticket)
   claim (old self).get(index, ticket) is some(was)
-    and @get(index, ticket) == Wakeup { ..was, point }
+    and @get(index, ticket) == QueueEntry { ..was, point }
 
   @list[index].move(edit @positions, ticket, point)
   proof one_changed(old self, self, index)
@@ -124,17 +124,17 @@ internal fn Queues.remove(edit self, index: Size, ticket: Ticket) {
   proof one_changed(old self, self, index)
 }
 
-inline fn Queue.insert(edit self, edit positions: [Size], wakeup: Wakeup) {
-  proved require @is_sound(positions) and wakeup.ticket < positions.size
-  proved require lookup(@entries, positions, wakeup.ticket) is none
+inline fn Queue.insert(edit self, edit positions: [Size], entry: QueueEntry) {
+  proved require @is_sound(positions) and entry.ticket < positions.size
+  proved require lookup(@entries, positions, entry.ticket) is none
   claim terminates
   claim never panics
-  claim @is_sound(positions) and lookup(@entries, positions, wakeup.ticket) == wakeup
-  claim hold_the_same(old @entries, old positions, @entries, positions, wakeup.ticket)
+  claim @is_sound(positions) and lookup(@entries, positions, entry.ticket) == entry
+  claim hold_the_same(old @entries, old positions, @entries, positions, entry.ticket)
 
   position = @entries.size
-  positions[wakeup.ticket] = position
-  @entries.push(wakeup)
+  positions[entry.ticket] = position
+  @entries.push(entry)
   @peak = max(@peak, @entries.size)
   settle(edit @entries, edit positions, position)
   @nearest = @entries[0].point
@@ -147,7 +147,7 @@ inline fn Queue.move(edit self, edit positions: [Size], ticket: Ticket, point: P
   claim @is_sound(positions)
   claim hold_the_same(old @entries, old positions, @entries, positions, ticket)
   claim lookup(old @entries, old positions, ticket) is some(was)
-    and lookup(@entries, positions, ticket) == Wakeup { ..was, point }
+    and lookup(@entries, positions, ticket) == QueueEntry { ..was, point }
 
   position = positions[ticket]
   @entries[position].point = point
@@ -177,7 +177,7 @@ inline fn Queue.remove(edit self, edit positions: [Size], ticket: Ticket) {
 }
 
 // Restores the heap's order after a change to the entry at `start`.
-fn settle(edit entries: [Wakeup], edit positions: [Size], start: Size) {
+fn settle(edit entries: [QueueEntry], edit positions: [Size], start: Size) {
   proved require are_linked(entries, positions) and is_ordered_around(entries, start)
   claim terminates
   claim never panics
@@ -210,7 +210,7 @@ fn settle(edit entries: [Wakeup], edit positions: [Size], start: Size) {
 
 fn parent(position: Size) -> Size { (position - 1) / 2 }
 
-fn exchange(edit entries: [Wakeup], edit positions: [Size], a: Size, b: Size) {
+fn exchange(edit entries: [QueueEntry], edit positions: [Size], a: Size, b: Size) {
   proved require a < entries.size and b < entries.size and are_linked(entries, positions)
   claim are_linked(entries, positions)
   claim hold_the_same(old entries, old positions, entries, positions, -1)
@@ -225,7 +225,7 @@ fn exchange(edit entries: [Wakeup], edit positions: [Size], a: Size, b: Size) {
 pub spec fn Queues.size(self) -> Int { @list.size }
 
 // The entry that has this ticket, if it's in this queue.
-pub spec fn Queues.get(self, index: Int, ticket: Int) -> Wakeup? {
+pub spec fn Queues.get(self, index: Int, ticket: Int) -> QueueEntry? {
   opaque
   queue = @list.get(index) else return none
   lookup(queue.entries, @positions, ticket)

@@ -11,7 +11,7 @@ test "a wake-up is due once its point is passed, and not before" {
   _ = queues.add(0, 9, 1)
   ticket = queues.add(0, 5, 2)
   expect queues.due(0, 5) is none
-  expect queues.due(0, 6) == Wakeup { point: 5, trigger: 2, ticket }
+  expect queues.due(0, 6) == QueueEntry { point: 5, pool: 2, ticket }
 }
 
 test "nothing is due in an empty queue, even at the largest value" {
@@ -24,7 +24,7 @@ test "nothing is due in an empty queue, even at the largest value" {
 test "a steady turnover needs no more memory" {
   var queues = empty_queues()
   for n in 0..1000 {
-    queues.remove(n % queue_count, queues.add(n % queue_count, Point(n), n))
+    queues.remove(n % queue_count, queues.add(n % queue_count, Point(n), u32(n)))
   }
 
   expect queues.positions.size == 1 and queues.list.all(queue => queue.entries.is_empty())
@@ -36,18 +36,19 @@ type Which = Int where 0 <= it < queue_count
 type Step = add(point: u8) | add_three(u8, u8, u8) | move(pick: u8, point: u8) | remove(pick: u8)
 
 test "each queue agrees with an unordered list" (steps: List<(Which, Step)>) {
-  var queues = empty_queues(), models = List.filled(queue_count, List<Wakeup>())
-  for trigger, (index, step) in steps {
+  var queues = empty_queues(), models = List.filled(queue_count, List<QueueEntry>())
+  for done, (index, step) in steps {
+    pool = u32(done)
     edit model = models[index]
     match step {
-      :add(point) => add_to_both(edit queues, index, edit model, point, trigger)
+      :add(point) => add_to_both(edit queues, index, edit model, point, pool)
       :add_three(a, b, c) => for point in [a, b, c] {
-        add_to_both(edit queues, index, edit model, point, trigger)
+        add_to_both(edit queues, index, edit model, point, pool)
       }
       :move(pick, point) => if not model.is_empty() {
-        edit wakeup = model[Int(pick) % model.size]
-        wakeup.point = point
-        queues.move(index, wakeup.ticket, point)
+        edit entry = model[Int(pick) % model.size]
+        entry.point = point
+        queues.move(index, entry.ticket, point)
       }
       :remove(pick) => if not model.is_empty() {
         queues.remove(index, model.remove(Int(pick) % model.size).ticket)
@@ -55,9 +56,9 @@ test "each queue agrees with an unordered list" (steps: List<(Which, Step)>) {
     }
 
     for checked, expected in models {
-      wakeups = drained(queues, checked)
-      expect wakeups.map(wakeup => wakeup.point) == expected.map(wakeup => wakeup.point).sorted()
-      expect Set.of(wakeups) == Set.of(expected)
+      entries = drained(queues, checked)
+      expect entries.map(entry => entry.point) == expected.map(entry => entry.point).sorted()
+      expect Set.of(entries) == Set.of(expected)
     }
   }
 }
@@ -65,19 +66,19 @@ test "each queue agrees with an unordered list" (steps: List<(Which, Step)>) {
 fn add_to_both(
   edit queues: Queues,
   index: Size,
-  edit model: List<Wakeup>,
+  edit model: List<QueueEntry>,
   point: Point,
-  trigger: Int,
+  pool: u32,
 ) {
-  model.push(Wakeup { point, trigger, ticket: queues.add(index, point, trigger) })
+  model.push(QueueEntry { point, pool, ticket: queues.add(index, point, pool) })
 }
 
-fn drained(take queues: Queues, index: Size) -> List<Wakeup> {
-  var wakeups = List<Wakeup>()
-  while queues.due(index, Int.max_value()) is some(wakeup) {
-    wakeups.push(wakeup)
-    queues.remove(index, wakeup.ticket)
+fn drained(take queues: Queues, index: Size) -> List<QueueEntry> {
+  var entries = List<QueueEntry>()
+  while queues.due(index, Int.max_value()) is some(entry) {
+    entries.push(entry)
+    queues.remove(index, entry.ticket)
   }
 
-  wakeups
+  entries
 }

@@ -46,7 +46,7 @@ spec fn Book.is_sound(self, engine: Engine<K, Payload>) -> Bool {
       if @quotas.get(number) is some(quota) { quota.fits(engine.totals()) }
     })
     and every number: Int {
-      @alerts.has(number) == engine.roster.reserved.has(number)
+      @alerts.has(number) == engine.roster.alert_numbers.has(number)
         and if @alerts.has(number) { number < engine.roster.next_number }
     }
 }
@@ -229,7 +229,7 @@ proof fn plain_calls_keep_quotas<K: Key + Copy + Owned, Payload: Owned>(
   after: Engine<K, Payload>,
 ) {
   require book.agrees_with(before), after.totals().extends(before.totals())
-  require identical(after.roster.reserved, before.roster.reserved)
+  require identical(after.roster.alert_numbers, before.roster.alert_numbers)
   require after.roster.next_number >= before.roster.next_number
   require every number: Int {
     if book.alerts.has(number) {
@@ -258,7 +258,7 @@ proof fn increments_count_in_quotas<K: Key + Copy + Owned, Payload: Owned>(
   fired: [Fired<Payload>],
 ) {
   require book.agrees_with(before), after.has_added(before, key, amount, fired)
-  require identical(after.roster.reserved, before.roster.reserved)
+  require identical(after.roster.alert_numbers, before.roster.alert_numbers)
   require identical(after.watched, before.watched)
 
   claim every number: Int {

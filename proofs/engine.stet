@@ -112,7 +112,7 @@ spec fn Engine.has_registered(
       and identical(@ledger, before.ledger)
     :waiting(id) => before.totals().sum(keys) < threshold
       and before.roster.next_number <= id.number < @roster.next_number
-      and not @roster.reserved.has(id.number)
+      and not @roster.alert_numbers.has(id.number)
       and @roster.size == before.roster.size + 1
       and @has_charged(before, 0, 1)
       and @watches_others_as(before, id.number)
@@ -392,8 +392,8 @@ proof fn growth_keeps_sound<K: Key + Copy + Owned, Payload: Owned>(
   unfold before.is_in_line()
 }
 
-// Numbers can be reserved or released without disturbing any trigger.
-proof fn reserving_keeps_sound<K: Key + Copy + Owned, Payload: Owned>(
+// Silent alerts can be added or removed without disturbing any trigger.
+proof fn silent_alerts_keep_sound<K: Key + Copy + Owned, Payload: Owned>(
   before: Engine<K, Payload>,
   after: Engine<K, Payload>,
 ) {

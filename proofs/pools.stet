@@ -196,7 +196,7 @@ proof fn unused_shares<K: Key + Copy + Owned>(
       + (watches.size - 1) * share
 }
 
-// If the reserve can't pay for a renewal, over half of the round's slack is gone.
+// If the reserve can't pay for a fresh share, over half of the round's slack is gone.
 proof fn half_is_gone<K: Key + Copy + Owned>(
   pool: Pool,
   counters: Counters<K>,
@@ -215,8 +215,8 @@ proof fn half_is_gone<K: Key + Copy + Owned>(
   unused_shares(counters, pool.watches, index, pool.round.share)
 }
 
-// A renewal moves one point by just what it takes from the reserve.
-proof fn renewal_keeps_armed<K: Key + Copy + Owned>(
+// A fresh share moves one point by just what it takes from the reserve.
+proof fn grant_keeps_armed<K: Key + Copy + Owned>(
   was: Pool,
   pool: Pool,
   before: Counters<K>,

@@ -20,12 +20,13 @@ spec fn Roster.holds(self, link: Link) -> Bool {
 
 spec fn Entry.is_waiting(self) -> Bool { @contents is not :vacant | :silent }
 
-// The reserved numbers are just those of the alerts' entries.
-spec fn Roster.knows_reserved(self) -> Bool {
+// `alert_numbers` has just the numbers of the alerts' entries.
+spec fn Roster.knows_alerts(self) -> Bool {
   opaque
   every number: Int {
     entry = @in_place_of(u32.wrap(number))
-    @reserved.has(number) == (entry.number == number and entry.contents is :of_alert(_) | :silent)
+    @alert_numbers.has(number)
+      == (entry.number == number and entry.contents is :of_alert(_) | :silent)
   }
 }
 

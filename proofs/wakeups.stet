@@ -29,7 +29,7 @@ spec fn Queue.is_sound(self, positions: [Size]) -> Bool {
     and @entries.size <= @peak <= max(4 * @entries.size, small_room)
 }
 
-spec fn lookup(entries: [Wakeup], positions: [Size], ticket: Int) -> Wakeup? {
+spec fn lookup(entries: [QueueEntry], positions: [Size], ticket: Int) -> QueueEntry? {
   if 0 <= ticket < positions.size
       and positions[ticket] < entries.size
       and entries[positions[ticket]].ticket == ticket {
@@ -40,7 +40,7 @@ spec fn lookup(entries: [Wakeup], positions: [Size], ticket: Int) -> Wakeup? {
 }
 
 // Each entry's ticket leads back to it.
-spec fn are_linked(entries: [Wakeup], positions: [Size]) -> Bool {
+spec fn are_linked(entries: [QueueEntry], positions: [Size]) -> Bool {
   every at, entry in entries {
     entry.ticket < positions.size and positions[entry.ticket] == at
   }
@@ -48,9 +48,9 @@ spec fn are_linked(entries: [Wakeup], positions: [Size]) -> Bool {
 
 // Apart from one ticket, the heap has the same entries, and other heaps' positions are untouched.
 spec fn hold_the_same(
-  entries: [Wakeup],
+  entries: [QueueEntry],
   positions: [Size],
-  new_entries: [Wakeup],
+  new_entries: [QueueEntry],
   new_positions: [Size],
   changed: Int,
 ) -> Bool {
@@ -62,12 +62,12 @@ spec fn hold_the_same(
   }
 }
 
-spec fn is_ordered(entries: [Wakeup]) -> Bool {
+spec fn is_ordered(entries: [QueueEntry]) -> Bool {
   every i in 1..entries.size { entries[(i - 1) / 2].point <= entries[i].point }
 }
 
 // The heap would be in order if the entry at `at` had a suitable point.
-spec fn is_ordered_around(entries: [Wakeup], at: Int) -> Bool {
+spec fn is_ordered_around(entries: [QueueEntry], at: Int) -> Bool {
   0 <= at < entries.size and every i in 1..entries.size {
     if (i - 1) / 2 == at {
       at == 0 or entries[(at - 1) / 2].point <= entries[i].point
@@ -102,7 +102,7 @@ proof fn one_changed(before: Queues, after: Queues, index: Int) {
   }
 }
 
-proof fn first_is_nearest(entries: [Wakeup], size: Int) {
+proof fn first_is_nearest(entries: [QueueEntry], size: Int) {
   require is_ordered(entries), size <= entries.size
   claim every i in 0..size { entries[0].point <= entries[i].point }
   decreases size
@@ -116,7 +116,7 @@ pub proof fn nearest_is_least(queues: Queues, index: Int) {
 
   spec nearest = queues.nearest_in(index)
   claim every ticket: Ticket {
-    if queues.get(index, ticket) is some(wakeup) { nearest <= wakeup.point }
+    if queues.get(index, ticket) is some(entry) { nearest <= entry.point }
   }
 
   claim nearest == nowhere or queues.get(index, queues.first_ticket(index))?.point == nearest

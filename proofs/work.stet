@@ -28,7 +28,7 @@ spec fn Engine.keeps_to_its_history(self, link: Link) -> Bool {
       pool.opening_slack <= round.slack
         and (pool.is_woken or round.wakes == 0)
         and (pool.watches.is_empty()
-          or round.wakes + pool.round.renewals_left() < 2 * pool.watches.size)
+          or round.wakes + pool.round.shares_left() < 2 * pool.watches.size)
     } else {
       round.wakes == 0
     }
