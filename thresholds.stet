@@ -1,13 +1,32 @@
 // Triggers that fire when the sum of some counters reaches a threshold.
 //
 // Each trigger shares out its slack among its counters, and only hears from one that goes past its
-// share, so most increments wake no trigger at all. pools.stet does that, with the arithmetic in
-// round.stet. counters.stet keeps the wake-up points, and roster.stet the triggers themselves.
-// engine.stet joins them up, quotas.stet has the calls for quotas, and batches.stet takes batches.
+// share, so most increments wake no trigger at all.
+//
+// The public calls:
+// - thresholds.stet has those for counters and plain triggers.
+// - quotas.stet has those for quotas and their alerts.
+// - batches.stet has the one for a batch of increments.
+//
+// Their steps, which are parts of this module too:
+// - book.stet keeps the open quotas and their alerts.
+// - engine.stet and engine/ keep the counters, the pools and the roster in agreement.
+//
+// The modules below those:
+// - pools.stet shares out slack among a set of counters, with the arithmetic in round.stet.
+// - counters.stet keeps the counters and their wake-up points, with their queues in wakeups.stet.
+// - roster.stet keeps the triggers themselves, in their lines.
+// - limits.stet has the only two ways to panic.
+//
+// What's only there for the proofs:
+// - totals.stet and ledger.stet define the terms of the claims, and proofs/ has the lemmas.
+// - proved.stet has laws about any series of calls.
 
 pub module
 
-part batches, book, engine, quotas, proofs/batches, proofs/book, proofs/engine, proofs/work
+part batches, book, engine, quotas
+part engine/alerts, engine/increments, engine/members, engine/plain_triggers
+part proofs/batches, proofs/book, proofs/engine, proofs/work
 
 import ./counters {
   Counters, Due, Line, Position, Watch, all_is_bounded, have_own_positions, values_are_counts,
