@@ -49,7 +49,7 @@ fn Engine.set_waiting(
   proved require if placing is :in_pool(id) { @has_pool_on(id, members, base) }
 
   // This trigger's bounds start afresh too.
-  spec interrupted = (old self).interrupted(placing, level)
+  spec interrupted = if placing is :in_pool(id) { (old self).interrupted(id, level) } else { none }
 
   claim terminates
   claim never panics except [narrow]
@@ -68,8 +68,6 @@ fn Engine.set_waiting(
   )
   claim @roster.size == old @roster.size + 1
 
-  spec positions = positions_of(members.watches)
-  spec slack = level - usage
   proof look_at_members(@counters, members)
   pool = match placing {
     :in_pool(id) => {
@@ -80,24 +78,14 @@ fn Engine.set_waiting(
     :apart => @pools.open(edit @counters, members.watches, base, level, usage)
   }
 
-  spec admitted = @pools
-  proof look_at(old self, :pool(pool))
-  proof look_at_histories(old self, :pool(pool))
-  var line = @pools.at(pool).line
-  @roster.resume(edit line, number, pool, level, payload)
-  @pools.set_line(pool, line)
-  @watched = proof_only(
-    @watched.with_entry(number, Watched { keys: members.keys.list, positions, base, pool })
-  )
-  spec ahead = (old @pools).get(pool)?.threshold else 0
-  spec ledger = match interrupted {
-    some(first) => @ledger.with_restart(first, positions.size, ahead, ahead - usage)
-    none => @ledger
+  spec watched = Watched {
+    keys: members.keys.list,
+    positions: positions_of(members.watches),
+    base,
+    pool,
   }
 
-  @ledger = proof_only(ledger.with_restart(number, positions.size, level, slack))
-  proof lines_keep_armed(admitted, @pools, @counters, pool)
-  proof newcomer_keeps_sound(old self, self, :pool(pool), number)
+  _ = @join_line(pool, number, level, payload, proof_only(watched), proof_only(old self))
   pool
 }
 
@@ -106,7 +94,7 @@ fn Engine.set_waiting(
 fn Engine.interrupted_by(self, pool: u32, level: Int) -> Int? {
   proved require @is_sound() and @pools.get(pool) is not none
   claim never panics
-  claim result == @interrupted(:in_pool(pool), level)
+  claim result == @interrupted(pool, level)
 
   proof look_at(self, :pool(pool))
   open = @pools.at(pool)

@@ -36,11 +36,7 @@ fn Engine.watches_of(edit self, keys: [K]) -> List<Watch> {
   }
 
   spec given = watches
-  watches.sort_by_int(watch => watch.counter)
-  spec sorted = watches
-  watches.dedup()
-  proof dedup_keeps_members(sorted)
-  prove every watch in watches { given.has(watch) }
+  sort_and_dedup(edit watches)
   proof lists_the_positions(@totals(), keys, given, watches)
   watches
 }
@@ -56,10 +52,7 @@ fn Engine.members_with(edit self, members: Members<K>, keys: [K]) -> Members<K> 
   newcomers = @watches_of(keys)
   spec more = newcomers
   var watches = members.watches + newcomers
-  watches.sort_by_int(watch => watch.counter)
-  spec sorted = watches
-  watches.dedup()
-  proof dedup_keeps_members(sorted)
+  sort_and_dedup(edit watches)
   proof joins_the_positions(@totals(), members.keys.list, members.watches, keys, more, watches)
   watches.shrink_to_fit()
   Members { watches, keys: proof_only(Keys { list: members.keys.list + keys }) }
@@ -91,4 +84,19 @@ fn Engine.members_without(self, members: Members<K>, keys: [K]) -> Members<K> {
     watches: members.watches.filter(watch => not leavers.has(watch.counter)),
     keys: proof_only(Keys { list: members.keys.list.filter(key => not keys.has(key)) }),
   }
+}
+
+// Puts watches that aren't armed in increasing order of position, with each counter once.
+inline fn sort_and_dedup(edit watches: List<Watch>) {
+  proved require every watch in watches { watch.ticket == 0 }
+  claim terminates
+  claim never panics
+  claim is_increasing(positions_of(watches))
+  claim every watch in watches { (old watches).has(watch) }
+  claim every watch in old watches { watches.has(watch) }
+
+  watches.sort_by_int(watch => watch.counter)
+  spec sorted = watches
+  watches.dedup()
+  proof dedup_keeps_members(sorted)
 }

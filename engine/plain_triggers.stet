@@ -59,19 +59,8 @@ inline fn Engine.watch_several(
   proof sum_by_position(@totals(), keys, positions)
   proof same_sum((old self).totals(), @totals(), keys)
   pool = @pools.admit(edit @counters, watches, threshold) else return :fired(payload)
-
-  spec admitted = @pools
-  spec slack = threshold - sum_at(@totals().values, positions)
   proof values_are_counts(@counters)
-  prove slack <= threshold
-  proof look_at(before, :pool(pool))
-  proof look_at_histories(before, :pool(pool))
-  var line = @pools.at(pool).line
-  number = @roster.add(edit line, :pool(pool), threshold, payload)
-  @pools.set_line(pool, line)
-  @watched = proof_only(@watched.with_entry(number, Watched { keys, positions, pool }))
-  @ledger = proof_only(@ledger.with_trigger(number, positions.size, threshold, slack))
-  proof lines_keep_armed(admitted, @pools, @counters, pool)
-  proof newcomer_keeps_sound(before, self, :pool(pool), number)
+  spec watched = Watched { keys, positions, pool }
+  number = @join_line(pool, none, threshold, payload, proof_only(watched), proof_only(before))
   :waiting(TriggerId { number })
 }

@@ -158,6 +158,33 @@ spec fn Engine.waits_for_no_more(self, id: u32, level: Int) -> Bool {
   @pools.get(id) is some(pool) and pool.threshold <= level
 }
 
+// Only this pool and its wake-ups have changed, and it's waiting for the lower of this threshold
+// and its first trigger's.
+spec fn Engine.is_ready_for(
+  self,
+  before: Engine<K, Payload>,
+  id: u32,
+  watched: Watched<K>,
+  threshold: Int,
+) -> Bool {
+  pool = @pools.get(id) else return false
+  slack = threshold - pool.sum(@totals().values)
+  identical(self, Engine { ..before, counters: @counters, pools: @pools })
+    and @pools.are_valid(@counters)
+    and only_changes(before.counters, @counters, id)
+    and @pools.has_others_of(before.pools, id)
+    and @totals().has_positions(watched.keys, watched.positions)
+    and watched.pool == id
+    and pool.is_on(watched.positions, watched.base)
+    and 1 <= slack <= threshold
+    and match before.pools.get(id) {
+      none => pool.line == nobody and pool.has_begun(threshold, slack)
+      some(was) if threshold >= was.threshold => identical(pool, was)
+      some(was) =>
+        pool.line == was.line and pool.has_counters_of(was) and pool.has_begun(threshold, slack)
+    }
+}
+
 // What an `add` that succeeds promises.
 spec fn Engine.has_added(
   self,

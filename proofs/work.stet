@@ -40,8 +40,7 @@ spec fn Engine.has_charged(self, before: Engine<K, Payload>, wakes: Int, rounds:
 }
 
 // The trigger that has been woken in its round, and that a newcomer would be placed ahead of.
-spec fn Engine.interrupted(self, placing: Placing, level: Int) -> Int? {
-  :in_pool(id) = placing else return none
+spec fn Engine.interrupted(self, id: u32, level: Int) -> Int? {
   pool = @pools.get(id) else return none
   if pool.is_woken and level < pool.threshold { @roster.get(pool.line)?.number } else { none }
 }
