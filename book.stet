@@ -6,8 +6,7 @@
 //
 // While an alert is waiting, it's a trigger in the engine, in a pool with that base and with a copy
 // of its payload. So `add` fires it like any other, and never looks here or copies a payload.
-//
-// All of a quota's waiting alerts stand in one line, so its members are only watched once.
+// placing.stet decides where it waits.
 
 part of thresholds
 
@@ -18,9 +17,8 @@ type Book<K: Key + Copy + Owned, Payload: Owned> {
   next_number: Int = 0,
 }
 
-// A quota with more alerts than this doesn't look for a line to share, since a neighbor there could
-// make them all move again and again. Nor does it keep room for them once they've gone.
-const few_alerts = 16
+// A quota may keep room for this many alerts, so that a few can come and go without allocating.
+const small_room = 16
 
 type Quota<K: Owned> {
   members: Members<K>,
@@ -52,15 +50,10 @@ fn Quota.remove_alert(edit self, number: Int) {
   @alerts.swap_remove(number)
 
   // The removals since the peak pay for moving the alerts that are left.
-  if @peak > max(4 * @alerts.size, few_alerts) {
+  if @peak > max(4 * @alerts.size, small_room) {
     @alerts.shrink_to_fit()
     @peak = @alerts.size
   }
-}
-
-// How to find a line for a quota that has none.
-fn Quota.new_placing(self) -> Placing {
-  if @alerts.size <= few_alerts { :shared } else { :apart }
 }
 
 // Opens a quota, and returns its number.
@@ -188,102 +181,7 @@ fn Book.restart<K: Key + Copy + Owned, Payload: Owned + Copy>(
   edit quota = @quotas[number]
   quota.base = Base(sum_of(engine.counters, members.watches) - usage)
   quota.members = members
-  engine.withdraw_all(quota.alerts.keys())
-  @set_all_waiting(edit engine, number, usage, edit rounds)
-}
-
-// Sets waiting those of a quota's alerts that are above its usage. They all have to be silent.
-fn Book.set_all_waiting<K: Key + Copy + Owned, Payload: Owned + Copy>(
-  edit self,
-  edit engine: Engine<K, Payload>,
-  number: Int,
-  usage: i128,
-  edit rounds: Int,
-) {
-  proved require engine.is_sound() and engine.is_at_rest() and @is_sound(engine)
-  proved require @is_lined_up(engine)
-  proved require @quotas.get(number) is some(open) and usage == open.used(engine.totals())
-  proved require every each: Int {
-    if @is_alert_on(each, number) { engine.terms(each) is none }
-  }
-
-  claim terminates
-  claim never panics except [narrow, tally]
-  claim engine.is_sound() and engine.is_at_rest()
-  claim engine.only_changes_alerts(old engine, self, number)
-  claim @only_moves_line(old self, number) and @is_lined_up(engine)
-  claim engine.has_charged(old engine, 0, rounds - old rounds)
-  claim engine.only_restarts_alerts(old engine, old self, number)
-  claim every each: Int {
-    if @is_alert_on(each, number) { identical(engine.terms(each), @terms(engine.totals(), each)) }
-  }
-
-  quota = @quotas[number]
-  alerts = @lowest_first(quota.alerts)
-  var pool: u32? = none
-  for done, each in alerts {
-    invariant engine.is_sound()
-      and engine.is_at_rest()
-      and identical(engine.totals(), (old engine).totals())
-    invariant engine.has_charged(old engine, 0, rounds - old rounds)
-    invariant engine.only_restarts_alerts(old engine, self, number)
-    invariant every other: Int {
-      if not @is_alert_on(other, number) {
-        identical(engine.watched_by(other), (old engine).watched_by(other))
-      } else if engine.terms(other) is not none {
-        pool is some(id) and engine.watched_by(other).is_in(id, quota.members, quota.base)
-      }
-    }
-
-    invariant if pool is some(id) {
-      engine.has_pool_on(id, quota.members, quota.base)
-        and every i in done..alerts.size { engine.waits_for_no_more(id, @alerts[alerts[i]].level) }
-    }
-
-    invariant every other: Int {
-      identical(
-        engine.terms(other),
-        if alerts[..done].has(other) {
-          @terms((old engine).totals(), other)
-        } else {
-          (old engine).terms(other)
-        },
-      )
-    }
-
-    // Each is listed once, so this one is still silent.
-    prove @is_alert_on(each, number) and not alerts[..done].has(each)
-    prove engine.terms(each) is none
-    alert = @alerts[each]
-    if usage < alert.level {
-      placing = if pool is some(id) { Placing.in_pool(id) } else { quota.new_placing() }
-      pool = engine.set_waiting(
-        each, quota.members, quota.base, usage, alert.level, alert.payload, placing,
-      )
-      tally(edit rounds)
-    }
-  }
-
-  @quotas[number].pool = pool
-}
-
-// If alerts are set waiting in this order, the others line up behind the first.
-fn Book.lowest_first(self, alerts: Set<Int>) -> List<Int> {
-  proved require every each: Int {
-    if alerts.has(each) { @alerts.has(each) }
-  }
-
-  claim terminates
-  claim never panics
-  claim is_permutation(result, alerts.keys())
-  claim (every each in result { alerts.has(each) }) and result.all_distinct(each => each)
-  claim every j in 0..result.size {
-    every i in 0..j { @alerts[result[i]].level <= @alerts[result[j]].level }
-  }
-
-  var numbers = alerts.keys()
-  numbers.sort_by_int(each => @alerts[each].level)
-  numbers
+  @move_alerts(edit engine, number, usage, edit rounds)
 }
 
 // Adds a silent alert to a quota, and returns its number.
@@ -303,60 +201,6 @@ fn Book.add_alert(edit self, edit engine: Engine<K, Payload>, take alert: Alert<
   @quotas[alert.quota].add_alert(number)
   @alerts[number] = alert
   number
-}
-
-// Sets a silent alert waiting if its quota's usage is below its level, and returns whether it was.
-fn Book.wait_if_short<K: Key + Copy + Owned, Payload: Owned + Copy>(
-  edit self,
-  edit engine: Engine<K, Payload>,
-  number: Int,
-  edit rounds: Int,
-) -> Bool {
-  proved require engine.is_sound() and engine.is_at_rest() and @is_sound(engine)
-  proved require @is_lined_up(engine) and @alerts.has(number) and engine.terms(number) is none
-  proved require every other: Int {
-    if other != number and @alerts.has(other) {
-      identical(engine.terms(other), @terms(engine.totals(), other))
-    }
-  }
-
-  spec own = (old @alerts)[number].quota
-  claim terminates
-  claim never panics except [narrow, tally]
-  claim engine.is_sound() and engine.is_at_rest() and engine.only_changes_terms(old engine, number)
-  claim engine.has_charged(old engine, 0, rounds - old rounds)
-  claim engine.only_restarts_alerts(old engine, old self, own)
-  claim identical(engine.terms(number), @terms(engine.totals(), number))
-  claim @only_moves_line(old self, own) and @is_lined_up(engine)
-  claim result == (engine.terms(number) is not none)
-
-  alert = @alerts[number]
-  quota = @quotas[alert.quota]
-  usage = quota.usage(engine)
-  if usage >= alert.level { return false }
-
-  proof stand_in_one_line(self, engine)
-  var placing = quota.new_placing()
-  if quota.pool is some(id) and engine.pools.is_on(id, quota.members.watches, quota.base) {
-    placing = :in_pool(id)
-    if engine.interrupted_by(id, alert.level) is some(first) {
-      // A neighbor keeps its round, and this quota's alerts all move to another line.
-      if not quota.alerts.has(first) {
-        engine.withdraw_all(quota.alerts.keys())
-        @set_all_waiting(edit engine, alert.quota, usage, edit rounds)
-        return true
-      }
-
-      tally(edit rounds)  // The quota's own alert starts afresh.
-    }
-  }
-
-  pool = engine.set_waiting(
-    number, quota.members, quota.base, usage, alert.level, alert.payload, placing,
-  )
-  @quotas[alert.quota].pool = pool
-  tally(edit rounds)
-  true
 }
 
 // Removes an alert for good, and returns its payload.

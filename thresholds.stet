@@ -9,7 +9,7 @@
 // - batches.stet has the one for a batch of increments.
 //
 // Their steps, which are parts of this module too:
-// - book.stet keeps the open quotas and their alerts.
+// - book.stet keeps the open quotas and their alerts, and placing.stet decides where those wait.
 // - engine.stet and engine/ keep the counters, the pools and the roster in agreement.
 //
 // The modules below those:
@@ -24,7 +24,7 @@
 
 pub module
 
-part batches, book, engine, quotas
+part batches, book, engine, placing, quotas
 part engine/alerts, engine/increments, engine/members, engine/plain_triggers
 part proofs/batches, proofs/book, proofs/engine, proofs/work
 

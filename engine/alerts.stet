@@ -1,4 +1,5 @@
-// The engine's steps for an alert, which waits many times under one number. book.stet decides when.
+// The engine's steps for an alert, which waits many times under one number. placing.stet decides
+// where.
 
 part of thresholds
 
@@ -27,12 +28,10 @@ fn Engine.remove_silent(edit self, number: Int) {
   proof silent_alerts_keep_sound(old self, self)
 }
 
-// Where an alert is to wait: in this pool, in any that has its members and base, or in a new one
-// that `Pools.admit` won't offer to others.
-type Placing = in_pool(u32) | shared | apart
-
 // Sets a silent alert waiting for a level that its quota hasn't reached, and returns its pool. It
 // doesn't visit the members if it's placed in a pool behind the first in line.
+//
+// It counts a first round for the alert, and another for one that it starts afresh.
 fn Engine.set_waiting(
   edit self,
   number: Int,
@@ -42,22 +41,33 @@ fn Engine.set_waiting(
   level: Int,
   take payload: Payload,
   placing: Placing,
+  edit rounds: Int,
 ) -> u32 {
   proved require @is_sound() and @is_at_rest() and @roster.is_silent(number)
   proved require members.are_in(@totals()) and usage == @totals().sum(members.keys.list) - base
   proved require 0 <= usage < level
-  proved require if placing is :in_pool(id) { @has_pool_on(id, members, base) }
+  proved require match placing {
+    :in_line(id) => @has_pool_on(id, members, base) and @interrupted(id, level) is none
+    :cutting_in(id) => @has_pool_on(id, members, base) and @interrupted(id, level) is not none
+    :shared | :apart => true
+  }
 
   // This trigger's bounds start afresh too.
-  spec interrupted = if placing is :in_pool(id) { (old self).interrupted(id, level) } else { none }
+  spec interrupted = if placing is :cutting_in(id) {
+    (old self).interrupted(id, level)
+  } else {
+    none
+  }
 
   claim terminates
-  claim never panics except [narrow]
+  claim never panics except [narrow, tally]
   claim @is_sound() and @is_at_rest() and @has_pool_on(result, members, base)
-  claim @waits_for_no_more(result, level) and if placing is :in_pool(id) { result == id }
+  claim @waits_for_no_more(result, level)
+    and if placing is :in_line(id) | :cutting_in(id) { result == id }
   claim @watched_by(number).is_in(result, members, base) and @watches_others_as(old self, number)
   claim @only_changes_terms(old self, number)
   claim @has_charged(old self, 0, 1 + Int(interrupted is not none))
+  claim @has_charged(old self, 0, rounds - old rounds)
   claim every other: Int {
     other == number or interrupted == other or @ledger.get(other) == (old @ledger).get(other)
   }
@@ -70,7 +80,7 @@ fn Engine.set_waiting(
 
   proof look_at_members(@counters, members)
   pool = match placing {
-    :in_pool(id) => {
+    :in_line(id) | :cutting_in(id) => {
       if level < @pools.at(id).threshold { @pools.begin_round(edit @counters, id, level, usage) }
       id
     }
@@ -86,6 +96,7 @@ fn Engine.set_waiting(
   }
 
   _ = @join_line(pool, number, level, payload, proof_only(watched), proof_only(old self))
+  tally(edit rounds, if placing is :cutting_in(_) { 2 } else { 1 })
   pool
 }
 

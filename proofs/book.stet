@@ -14,13 +14,15 @@ spec fn Book.agrees_with(self, engine: Engine<K, Payload>) -> Bool {
 
 // Each waiting alert is in its quota's pool.
 spec fn Book.is_lined_up(self, engine: Engine<K, Payload>) -> Bool {
-  every number: Int {
-    if @alerts.get(number) is some(alert) and engine.terms(number) is not none {
-      @quotas.get(alert.quota) is some(quota)
-        and quota.pool is some(id)
-        and engine.watched_by(number).is_in(id, quota.members, quota.base)
-    }
-  }
+  every number: Int { @is_in_its_line(number, engine) }
+}
+
+spec fn Book.is_in_its_line(self, number: Int, engine: Engine<K, Payload>) -> Bool {
+  alert = @alerts.get(number) else return true
+  engine.terms(number) is none
+    or (@quotas.get(alert.quota) is some(quota)
+      and quota.pool is some(id)
+      and engine.watched_by(number).is_in(id, quota.members, quota.base))
 }
 
 // So all of a quota's waiting alerts stand in one line, which watches each of its members once.
