@@ -50,59 +50,36 @@ inline fn Engine.position_of(edit self, key: K) -> Position {
   at
 }
 
-// Puts a trigger in the line of a pool that has been made ready for it since `before`, and returns
-// its number. A silent alert brings its own, and a plain trigger gets a new one.
-inline fn Engine.join_line(
+// Finishes a trigger's joining of a pool's line. Since `before`, the pool has been made ready for
+// it, and the roster has put it in `line`.
+inline fn Engine.finish_joining(
   edit self,
   pool: u32,
-  alert: Int?,
-  threshold: Int,
-  take payload: Payload,
+  line: Link,
+  number: Int,
   watched: ProofOnly<Watched<K>>,
   before: ProofOnly<Engine<K, Payload>>,
-) -> Int {
+) {
+  spec threshold = (old @roster).numbered(number)?.threshold else 0
   proved require before.is_sound() and @is_ready_for(before, pool, watched, threshold)
-  proved require if alert is some(silent) { @roster.is_silent(silent) }
+  proved require @has_lined_up(before, pool, number) and line == @roster.first(:pool(pool))
 
   // This trigger's bounds start afresh too.
   spec interrupted = before.interrupted(pool, threshold)
 
-  claim terminates
-  claim never panics except [narrow, tally]
-  claim @is_sound() and @roster.size == old @roster.size + 1
+  claim never panics
+  claim @is_sound()
   claim (old @pools).get(pool) is some(was)
-    and @pools.get(pool) is some(open)
-    and open.has_counters_of(was)
-    and open.threshold == was.threshold
-  claim match alert {
-    some(silent) => result == silent and @roster.next_number == old @roster.next_number
-    none => old @roster.next_number <= result < @roster.next_number
-      and not @roster.alert_numbers.has(result)
-  }
-
-  claim identical(@watched_by(result), watched) and @watches_others_as(old self, result)
-  claim @only_changes_terms(old self, result)
-  claim identical(
-    @terms(result),
-    some(Terms { keys: watched.keys, threshold: watched.base + threshold, payload: old payload }),
-  )
-  claim @has_charged(old self, 0, 1 + Int(interrupted is not none))
+    and identical(@pools.get(pool), some(was.with_line(line)))
+  claim identical(@watched_by(number), watched) and @watches_others_as(before, number)
+  claim @only_changes_terms(before, number)
+  claim @has_charged(before, 0, 1 + Int(interrupted is not none))
   claim every other: Int {
-    other == result or interrupted == other or @ledger.get(other) == (old @ledger).get(other)
+    other == number or interrupted == other or @ledger.get(other) == before.ledger.get(other)
   }
 
-  spec admitted = @pools
   proof look_at(before, :pool(pool))
   proof look_at_histories(before, :pool(pool))
-  var line = @pools.at(pool).line
-  number = match alert {
-    some(silent) => {
-      @roster.resume(edit line, silent, pool, threshold, payload)
-      silent
-    }
-    none => @roster.add(edit line, :pool(pool), threshold, payload)
-  }
-
   @pools.set_line(pool, line)
   @watched = proof_only(@watched.with_entry(number, watched))
   spec counters = watched.positions.size
@@ -114,9 +91,8 @@ inline fn Engine.join_line(
   }
 
   @ledger = proof_only(ledger.with_restart(number, counters, threshold, threshold - sum))
-  proof lines_keep_armed(admitted, @pools, @counters, pool)
+  proof lines_keep_armed(old @pools, @pools, @counters, pool)
   proof newcomer_keeps_sound(before, self, :pool(pool), number)
-  number
 }
 
 // Removes a trigger, and returns its payload.

@@ -94,15 +94,11 @@ fn Billing.raise(edit self, number: Int, increment: Int) {
 
 // Adds up every group, and checks that just the right triggers are still waiting.
 fn Billing.check(self) {
-  for number, group in @groups {
+  for group in @groups {
     used = @keys[group.first..group.end].sum(key => @usage.value(key))
     for step, percent in percents {
       remaining = if group.triggers[step] is some(id) { @usage.remaining(id) else 0 } else { 0 }
-      check_equal(
-        "what remains for group {number}",
-        remaining,
-        max(group.limit * percent / 100 - used, 0),
-      )
+      check_equal("what remains", remaining, max(group.limit * percent / 100 - used, 0))
     }
   }
 }

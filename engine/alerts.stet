@@ -32,7 +32,7 @@ fn Engine.remove_silent(edit self, number: Int) {
 // doesn't visit the members if it's placed in a pool behind the first in line.
 //
 // It counts a first round for the alert, and another for one that it starts afresh.
-fn Engine.set_waiting(
+inline fn Engine.set_waiting(
   edit self,
   number: Int,
   members: Members<K>,
@@ -88,6 +88,9 @@ fn Engine.set_waiting(
     :apart => @pools.open(edit @counters, members.watches, base, level, usage)
   }
 
+  proof look_at(old self, :pool(pool))
+  var line = @pools.at(pool).line
+  @roster.resume(edit line, number, pool, level, payload)
   spec watched = Watched {
     keys: members.keys.list,
     positions: positions_of(members.watches),
@@ -95,7 +98,7 @@ fn Engine.set_waiting(
     pool,
   }
 
-  _ = @join_line(pool, number, level, payload, proof_only(watched), proof_only(old self))
+  @finish_joining(pool, line, number, proof_only(watched), proof_only(old self))
   tally(edit rounds, if placing is :cutting_in(_) { 2 } else { 1 })
   pool
 }

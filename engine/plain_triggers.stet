@@ -60,7 +60,10 @@ inline fn Engine.watch_several(
   proof same_sum((old self).totals(), @totals(), keys)
   pool = @pools.admit(edit @counters, watches, threshold) else return :fired(payload)
   proof values_are_counts(@counters)
+  proof look_at(before, :pool(pool))
+  var line = @pools.at(pool).line
+  number = @roster.add(edit line, :pool(pool), threshold, payload)
   spec watched = Watched { keys, positions, pool }
-  number = @join_line(pool, none, threshold, payload, proof_only(watched), proof_only(before))
+  @finish_joining(pool, line, number, proof_only(watched), proof_only(before))
   :waiting(TriggerId { number })
 }

@@ -158,7 +158,7 @@ spec fn Engine.waits_for_no_more(self, id: u32, level: Int) -> Bool {
   @pools.get(id) is some(pool) and pool.threshold <= level
 }
 
-// Only this pool and its wake-ups have changed, and it's waiting for the lower of this threshold
+// No other pool or wake-up has changed, and this pool is waiting for the lower of this threshold
 // and its first trigger's.
 spec fn Engine.is_ready_for(
   self,
@@ -169,7 +169,7 @@ spec fn Engine.is_ready_for(
 ) -> Bool {
   pool = @pools.get(id) else return false
   slack = threshold - pool.sum(@totals().values)
-  identical(self, Engine { ..before, counters: @counters, pools: @pools })
+  identical(self, Engine { ..before, counters: @counters, pools: @pools, roster: @roster })
     and @pools.are_valid(@counters)
     and only_changes(before.counters, @counters, id)
     and @pools.has_others_of(before.pools, id)
@@ -183,6 +183,16 @@ spec fn Engine.is_ready_for(
       some(was) =>
         pool.line == was.line and pool.has_counters_of(was) and pool.has_begun(threshold, slack)
     }
+}
+
+// The roster has gained this trigger, in this pool's line.
+spec fn Engine.has_lined_up(self, before: Engine<K, Payload>, id: u32, number: Int) -> Bool {
+  @roster.is_valid()
+    and 0 < number < @roster.next_number
+    and before.roster.next_number <= @roster.next_number
+    and @roster.numbered(number) is some(trigger)
+    and trigger.owner == :pool(id)
+    and @roster.has_gained(before.roster, trigger)
 }
 
 // What an `add` that succeeds promises.
