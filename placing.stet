@@ -137,7 +137,11 @@ fn Book.move_alerts<K: Key + Copy + Owned, Payload: Owned + Copy>(
     invariant engine.is_sound()
       and engine.is_at_rest()
       and identical(engine.totals(), (old engine).totals())
+
+    // Each first round is counted.
     invariant engine.has_charged(old engine, 0, rounds - old rounds)
+
+    // The lowest goes first, so none cuts a neighbor's round short.
     invariant engine.only_restarts_alerts(old engine, self, number)
     invariant every other: Int {
       if not @is_alert_on(other, number) {

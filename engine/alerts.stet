@@ -88,7 +88,6 @@ inline fn Engine.set_waiting(
     :apart => @pools.open(edit @counters, members.watches, base, level, usage)
   }
 
-  proof look_at(old self, :pool(pool))
   var line = @pools.at(pool).line
   @roster.resume(edit line, number, pool, level, payload)
   spec watched = Watched {

@@ -59,7 +59,7 @@ inline fn Engine.watch_several(
   proof sum_by_position(@totals(), keys, positions)
   proof same_sum((old self).totals(), @totals(), keys)
   pool = @pools.admit(edit @counters, watches, threshold) else return :fired(payload)
-  proof values_are_counts(@counters)
+
   proof look_at(before, :pool(pool))
   var line = @pools.at(pool).line
   number = @roster.add(edit line, :pool(pool), threshold, payload)
