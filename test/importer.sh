@@ -12,8 +12,8 @@ example() {
   out/main
 }
 
+[ "$(example 1)" = "Monster hunter: 100 slain" ]
 message="the team's quota is used up"
-[ "$(example 1)" = "$message" ]
 [ "$(example 2)" = "$(printf '%s\n' "$message" "January: 120" "$message")" ]
 [ "$(example 3)" = "record 1: the team has used 30
 record 2 is set aside: a counter can't be given a negative amount
